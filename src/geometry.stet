@@ -1,0 +1,68 @@
+// Points and rectangles in screen coordinates, where y grows downward. They're whole numbers, so
+// that whether two things touch never depends on rounding.
+
+// Within this limit, the squared distance between any two points fits in an Int four times over.
+pub const max_coordinate = 500_000_000
+
+pub type Coordinate = Int where -max_coordinate <= it <= max_coordinate
+pub type Length = Int where 0 <= it <= 2 * max_coordinate
+
+pub data Point { x: Coordinate, y: Coordinate }
+pub data Extent { width: Length, height: Length }
+
+// A rectangle includes its edges.
+pub data Rect { left: Coordinate, top: Coordinate, right: Coordinate, bottom: Coordinate }
+  where left <= right and top <= bottom
+
+pub fn Point.new(x: Coordinate, y: Coordinate) -> Point { Point { x, y } }
+
+// Rounds to the nearest point. Returns none if a number is out of range, infinite or NaN.
+pub fn Point.nearest(x: F64, y: F64) -> Point? {
+  Point {
+    x: try x.round().to_int(-max_coordinate, max_coordinate),
+    y: try y.round().to_int(-max_coordinate, max_coordinate),
+  }
+}
+
+pub fn Extent.new(width: Length, height: Length) -> Extent { Extent { width, height } }
+
+// The rectangle that has these two opposite corners.
+pub fn Rect.between(a: Point, b: Point) -> Rect {
+  Rect { left: min(a.x, b.x), top: min(a.y, b.y), right: max(a.x, b.x), bottom: max(a.y, b.y) }
+}
+
+pub fn Rect.width(self) -> Length { @right - @left }
+pub fn Rect.height(self) -> Length { @bottom - @top }
+pub fn Rect.extent(self) -> Extent { Extent(@width(), @height()) }
+pub fn Rect.top_left(self) -> Point { Point(@left, @top) }
+
+pub fn Rect.corners(self) -> [Point; 4] {
+  [Point(@left, @top), Point(@right, @top), Point(@right, @bottom), Point(@left, @bottom)]
+}
+
+// Whether the two have a point in common, even if it's only on an edge.
+pub fn Rect.meets(self, other: Rect) -> Bool {
+  @left <= other.right and other.left <= @right and @top <= other.bottom and other.top <= @bottom
+}
+
+pub fn Rect.contains(self, other: Rect) -> Bool {
+  @left <= other.left and other.right <= @right and @top <= other.top and other.bottom <= @bottom
+}
+
+pub fn Rect.has(self, point: Point) -> Bool {
+  @left <= point.x <= @right and @top <= point.y <= @bottom
+}
+
+// Moves each edge outward. It stops at the end of the coordinates, since nothing lies past that.
+internal fn Rect.grown(self, amount: Length) -> Rect {
+  Rect {
+    left: max(@left - amount, -max_coordinate),
+    top: max(@top - amount, -max_coordinate),
+    right: min(@right + amount, max_coordinate),
+    bottom: min(@bottom + amount, max_coordinate),
+  }
+}
+
+internal fn Rect.closest_to(self, point: Point) -> Point {
+  Point(point.x.clamp(@left, @right), point.y.clamp(@top, @bottom))
+}

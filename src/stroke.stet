@@ -1,0 +1,57 @@
+// The one piece that every mark is built from: a dot, a segment of a line or an edge of an area.
+
+import ./geometry { Point, Rect, max_coordinate }
+
+// A dot's thickness is twice its radius, so this goes up to two Lengths.
+pub type Thickness = Int where 0 <= it <= 4 * max_coordinate
+
+// All that lies within half of `thickness` of a straight segment, so its ends are round.
+pub data Stroke { from: Point, to: Point, thickness: Thickness }
+
+pub fn Stroke.bounds(self) -> Rect { Rect.between(@from, @to).grown((@thickness + 1) / 2) }
+
+// Whether the stroke and the box have any point in common. Nothing is rounded.
+pub fn Stroke.touches(self, box: Rect) -> Bool {
+  if not @bounds().meets(box) { return false }
+
+  // A segment and a box that don't cross are closest at an end of one or a corner of the other.
+  @end_reaches(@from, box)
+    or @end_reaches(@to, box)
+    or @crosses(box)
+    or box.corners().any(corner => @side_reaches(corner))
+}
+
+fn Stroke.end_reaches(self, end: Point, box: Rect) -> Bool {
+  4 * squared_distance(end, box.closest_to(end)) <= @thickness * @thickness
+}
+
+// Whether the segment itself meets the box, whatever its thickness.
+fn Stroke.crosses(self, box: Rect) -> Bool {
+  Rect.between(@from, @to).meets(box)
+    and box.corners().any(corner => @across(corner) >= 0)
+    and box.corners().any(corner => @across(corner) <= 0)
+}
+
+// Whether the point is in the straight part of the stroke, between its round ends.
+fn Stroke.side_reaches(self, point: Point) -> Bool {
+  squared_length = squared_distance(@from, @to)
+  if not 0 < @along(point) < squared_length { return false }
+
+  across = i128(@across(point))
+  4 * across * across <= i128(@thickness * @thickness) * squared_length
+}
+
+// How far the point is along the segment, times the segment's length.
+fn Stroke.along(self, point: Point) -> Int {
+  (@to.x - @from.x) * (point.x - @from.x) + (@to.y - @from.y) * (point.y - @from.y)
+}
+
+// How far the point is from the segment's line, times the segment's length. It's positive below a
+// segment that runs to the right.
+fn Stroke.across(self, point: Point) -> Int {
+  (@to.x - @from.x) * (point.y - @from.y) - (@to.y - @from.y) * (point.x - @from.x)
+}
+
+fn squared_distance(a: Point, b: Point) -> Int {
+  (a.x - b.x) * (a.x - b.x) + (a.y - b.y) * (a.y - b.y)
+}
