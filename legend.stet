@@ -3,9 +3,13 @@
 pub module
 
 import ./src/geometry
+import ./src/mark
 
 pub type Coordinate = geometry.Coordinate
 pub type Length = geometry.Length
 pub type Point = geometry.Point
 pub type Extent = geometry.Extent
 pub type Rect = geometry.Rect
+pub type Shape = mark.Shape
+pub type Importance = mark.Importance
+pub type Mark = mark.Mark

@@ -1,7 +1,37 @@
 // A slow, plain account of what touches what, which shares no arithmetic with the package. It uses
 // floats, and is only exact for coordinates of up to a few hundred.
 
+import math { pi }
 import ./geometry { Point, Rect }
+import ./mark { Mark }
+
+pub fn touches(mark: Mark, box: Rect) -> Bool {
+  match mark.shape {
+    :point(center, radius) => squared_gap(center, center, 0.0, box) <= F64(radius * radius)
+    :line(points, width) => any i in 0..points.size {
+      segment_touches(points[max(i - 1, 0)], points[i], width, box)
+    }
+    :area(outline) => turn_around_center(outline, box).abs() > pi or any i in 0..outline.size {
+      segment_touches(outline[i], outline[(i + 1) % outline.size], 0, box)
+    }
+  }
+}
+
+// How far someone at the center of the box would turn while watching the outline being drawn.
+fn turn_around_center(outline: [Point], box: Rect) -> F64 {
+  offsets = outline.map(point => {
+    (F64(2 * point.x - box.left - box.right), F64(2 * point.y - box.top - box.bottom))
+  })
+
+  var angle = 0.0
+  for i, (x, y) in offsets {
+    (next_x, next_y) = offsets[(i + 1) % offsets.size]
+    if (x, y) == (0.0, 0.0) { return 0.0 }
+    angle += (x * next_y - y * next_x).atan2(x * next_x + y * next_y)
+  }
+
+  angle
+}
 
 // Searches along the segment for its closest approach to the box.
 pub fn segment_touches(from: Point, to: Point, thickness: Int, box: Rect) -> Bool {

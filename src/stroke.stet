@@ -21,6 +21,15 @@ pub fn Stroke.touches(self, box: Rect) -> Bool {
     or box.corners().any(corner => @side_reaches(corner))
 }
 
+// What this edge adds to its outline's winding number around a point: 1 if it passes above the
+// point going right, and -1 going left. The ray goes up because a plot's areas mostly run from left
+// to right, so that few of their edges are above any one point.
+pub fn Stroke.winding(self, point: Point) -> Int {
+  if @from.x <= point.x < @to.x and @across(point) > 0 { return 1 }
+  if @to.x <= point.x < @from.x and @across(point) < 0 { return -1 }
+  0
+}
+
 fn Stroke.end_reaches(self, end: Point, box: Rect) -> Bool {
   4 * squared_distance(end, box.closest_to(end)) <= @thickness * @thickness
 }

@@ -1,0 +1,96 @@
+// What's drawn in a plot, and what it means for a legend to touch it.
+
+import ./geometry { Length, Point, Rect }
+import ./stroke { Stroke }
+
+pub type Shape =
+  // A disc. For a marker of another shape, give a disc that surrounds it.
+  | point(center: Point, radius: Length)
+  // Straight segments from each point to the next, with round ends and joins.
+  | line(points: List<Point>, width: Length)
+  // A filled polygon, whose last point is joined to its first. If it crosses itself, every part
+  // that it winds around is filled, as in SVG.
+  | area(outline: List<Point>)
+
+// A weight is the cost of hiding the whole mark, and hiding a tenth of it costs a tenth of that.
+// Only the ratios of weights matter.
+pub type Importance = weight(u32) | essential
+
+pub data Mark { shape: Shape, importance: Importance }
+
+pub fn Mark.point(center: Point, radius: Length, importance: Importance) -> Mark {
+  Mark { shape: :point(center, radius), importance }
+}
+
+pub fn Mark.line(take points: List<Point>, width: Length, importance: Importance) -> Mark {
+  Mark { shape: :line(points, width), importance }
+}
+
+pub fn Mark.area(take outline: List<Point>, importance: Importance) -> Mark {
+  Mark { shape: :area(outline), importance }
+}
+
+// A filled rectangle, such as a bar or the box around a label.
+pub fn Mark.rect(rect: Rect, importance: Importance) -> Mark {
+  Mark.area(rect.corners(), importance)
+}
+
+pub fn Mark.is_essential(self) -> Bool { @importance is :essential }
+
+// Whether the mark and the box have any point in common, even if it's only on an edge.
+pub fn Mark.touches(self, box: Rect) -> Bool {
+  // A box that touches none of an area's edges is all inside or all outside, so one corner decides.
+  @shape.has_stroke_touching(box) or @shape.encloses(box.top_left())
+}
+
+internal fn Shape.has_stroke_touching(self, box: Rect) -> Bool {
+  any index in 0..@stroke_count() { @stroke(index).touches(box) }
+}
+
+// Whether this is an area that winds around the point. On an edge, it may give either answer.
+internal fn Shape.encloses(self, point: Point) -> Bool {
+  if self is not :area(_) { return false }
+
+  var winding = 0
+  for index in 0..@stroke_count() { winding += @stroke(index).winding(point) }
+  winding != 0
+}
+
+internal fn Shape.stroke_count(self) -> Size {
+  match self {
+    :point(_, _) => 1
+    :line(points, _) => if points.size <= 1 { points.size } else { points.size - 1 }
+    :area(outline) => outline.size
+  }
+}
+
+internal fn Shape.stroke(self, index: Size) -> Stroke {
+  require index < @stroke_count()
+
+  match self {
+    :point(center, radius) => Stroke { from: center, to: center, thickness: 2 * radius }
+    :line(points, width) => Stroke {
+      from: points[index],
+      to: point_after(points, index),
+      thickness: width,
+    }
+    :area(outline) => Stroke { from: outline[index], to: point_after(outline, index), thickness: 0 }
+  }
+}
+
+// After the last point comes the first. That closes an area, and makes a line of one point a dot.
+fn point_after(points: [Point], index: Size) -> Point {
+  require index < points.size
+
+  if index + 1 < points.size { points[index + 1] } else { points[0] }
+}
+
+// The positions in `marks` of those that the box touches, in order.
+pub fn touched_by(marks: [Mark], box: Rect) -> List<Int> {
+  var touched = List<Int>()
+  for index, mark in marks {
+    if mark.touches(box) { touched.push(index) }
+  }
+
+  touched
+}
