@@ -3,6 +3,7 @@
 pub module
 
 import ./src/geometry
+import ./src/layout
 import ./src/mark
 
 pub type Coordinate = geometry.Coordinate
@@ -13,3 +14,5 @@ pub type Rect = geometry.Rect
 pub type Shape = mark.Shape
 pub type Importance = mark.Importance
 pub type Mark = mark.Mark
+pub type Legend = layout.Legend
+pub type Contents = layout.Contents
