@@ -66,3 +66,13 @@ internal fn Rect.grown(self, amount: Length) -> Rect {
 internal fn Rect.closest_to(self, point: Point) -> Point {
   Point(point.x.clamp(@left, @right), point.y.clamp(@top, @bottom))
 }
+
+// The smallest rectangle that contains both.
+internal fn Rect.joined(self, other: Rect) -> Rect {
+  Rect {
+    left: min(@left, other.left),
+    top: min(@top, other.top),
+    right: max(@right, other.right),
+    bottom: max(@bottom, other.bottom),
+  }
+}

@@ -1,6 +1,6 @@
 // The one piece that every mark is built from: a dot, a segment of a line or an edge of an area.
 
-import ./geometry { Point, Rect, max_coordinate }
+import ./geometry { Length, Point, Rect, max_coordinate }
 
 // A dot's thickness is twice its radius, so this goes up to two Lengths.
 pub type Thickness = Int where 0 <= it <= 4 * max_coordinate
@@ -8,7 +8,10 @@ pub type Thickness = Int where 0 <= it <= 4 * max_coordinate
 // All that lies within half of `thickness` of a straight segment, so its ends are round.
 pub data Stroke { from: Point, to: Point, thickness: Thickness }
 
-pub fn Stroke.bounds(self) -> Rect { Rect.between(@from, @to).grown((@thickness + 1) / 2) }
+// Half of the thickness, rounded up.
+pub fn Stroke.reach(self) -> Length { (@thickness + 1) / 2 }
+
+pub fn Stroke.bounds(self) -> Rect { Rect.between(@from, @to).grown(@reach()) }
 
 // Whether the stroke and the box have any point in common. Nothing is rounded.
 pub fn Stroke.touches(self, box: Rect) -> Bool {
