@@ -1,0 +1,63 @@
+// A map of where a plot's weight lies, which weighs any box in constant time.
+
+import ./geometry { Rect }
+import ./grid { Footprint, Grid }
+import ./mark { Mark }
+
+// The cells along each side. On a plot that fills a screen, a cell is about the size of a marker.
+const resolution = 256
+
+// A weight is counted in this many parts, so that sharing it among all the cells loses little.
+const parts_per_weight = 1 << 30
+
+// `sums` is a summed-area table. For each corner of a cell, it has all the weight that's above the
+// corner and to its left.
+pub type Occupancy { grid: Grid, sums: List<i128> }
+
+// Spreads each mark's weight evenly over the cells that it touches. Essential marks aren't on the
+// map, since they're never traded against anything.
+pub fn Occupancy.new(plot: Rect, marks: [Mark]) -> Occupancy {
+  grid = Grid(plot, resolution)
+  var weights = List.filled(grid.columns * grid.rows, i128(0))
+  var footprint = Footprint(grid)
+  for mark in marks {
+    :weight(weight) = mark.importance else continue
+    footprint.trace(mark.shape)
+    if footprint.cells.is_empty() { continue }
+
+    per_cell = Int(weight) * parts_per_weight / footprint.cells.size
+    for cell in footprint.cells { weights[cell] += per_cell }
+  }
+
+  Occupancy { grid, sums: summed(weights, grid) }
+}
+
+fn summed(weights: [i128], grid: Grid) -> List<i128> {
+  stride = grid.rows + 1
+  var sums = List.filled((grid.columns + 1) * stride, i128(0))
+  for column in 0..grid.columns {
+    var above: i128 = 0
+    for row in 0..grid.rows {
+      above += weights[column * grid.rows + row]
+      sums[(column + 1) * stride + row + 1] = sums[column * stride + row + 1] + above
+    }
+  }
+
+  sums
+}
+
+// The share of the plot's weight, from 0 to 1, that's in the cells that the box meets.
+pub fn Occupancy.share_under(self, box: Rect) -> F64 {
+  columns = @grid.columns_meeting(box.left, box.right)
+  rows = @grid.rows_meeting(box.top, box.bottom)
+  weight = @sum_before(columns.end, rows.end)
+    - @sum_before(columns.start, rows.end)
+    - @sum_before(columns.end, rows.start)
+    + @sum_before(columns.start, rows.start)
+
+  if weight == 0 { 0.0 } else { F64(weight) / F64(@sum_before(@grid.columns, @grid.rows)) }
+}
+
+fn Occupancy.sum_before(self, column: Int, row: Int) -> i128 {
+  @sums[column * (@grid.rows + 1) + row]
+}
