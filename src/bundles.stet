@@ -1,0 +1,44 @@
+// A long list of strokes, cut into bundles so that a question can skip those that are far away.
+
+import ./geometry { Point, Rect }
+import ./stroke { Stroke }
+
+type Bundle { bounds: Rect, strokes: List<Stroke> }
+
+pub type Bundles { bundles: List<Bundle> }
+
+// Any order gives the right answers. They come quickly if neighbors in the list are close together.
+pub fn Bundles.new(strokes: [Stroke]) -> Bundles {
+  // A question looks at every bundle and opens a few, which this size balances.
+  size = strokes.size.isqrt() + 4
+  var bundles = List<Bundle>(), start = 0
+  while start < strokes.size {
+    end = min(start + size, strokes.size)
+    bundles.push(Bundle(strokes[start..end]))
+    start = end
+  }
+
+  Bundles { bundles }
+}
+
+fn Bundle.new(strokes: [Stroke]) -> Bundle {
+  require not strokes.is_empty()
+
+  var bounds = strokes[0].bounds()
+  for stroke in strokes { bounds = bounds.joined(stroke.bounds()) }
+  Bundle { bounds, strokes }
+}
+
+pub fn Bundles.touches(self, box: Rect) -> Bool { @bundles.any(bundle => bundle.touches(box)) }
+
+fn Bundle.touches(self, box: Rect) -> Bool {
+  @bounds.meets(box) and @strokes.any(stroke => stroke.touches(box))
+}
+
+// How many times the strokes wind around the point.
+pub fn Bundles.winding(self, point: Point) -> Int { @bundles.sum(bundle => bundle.winding(point)) }
+
+fn Bundle.winding(self, point: Point) -> Int {
+  if not @bounds.left <= point.x <= @bounds.right { return 0 }
+  @strokes.sum(stroke => stroke.winding(point))
+}
