@@ -1,0 +1,18 @@
+import ./samples { rect }
+
+expect stops(10, 20, 4) == [10, 12, 15, 17, 20]
+expect stops(10, 12, 64) == [10, 11, 12]
+expect stops(10, 10, 64) == [10]
+expect stops(10, 9, 64) == []
+
+test "the corners come first, starting at the top right" {
+  found = ranked(rect(0, 0, 100, 100), [Extent(20, 10)], Options { gap: 5, steps: each(1, 7, 64) })
+  expect found[..4].map(candidate => candidate.box)
+    == [rect(75, 5, 95, 15), rect(5, 5, 25, 15), rect(75, 85, 95, 95), rect(5, 85, 25, 95)]
+}
+
+test "a shape is tested only if it fits within the gap" {
+  extents = [Extent(91, 10), Extent(90, 90), Extent(10, 91)]
+  expect ranked(rect(0, 0, 100, 100), extents, Options { gap: 5 })
+    == [Candidate { shape: 1, box: rect(5, 5, 95, 95) }]
+}

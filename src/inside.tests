@@ -1,0 +1,60 @@
+import ./geometry { Point }
+import ./samples { rect }
+
+const plot: Rect = rect(0, 0, 400, 300)
+const tall: Extent = Extent(60, 80)
+const wide: Extent = Extent(200, 20)
+
+// A dot in each corner, clockwise from the top left.
+fn corner_dots(weights: [u32; 4]) -> List<Mark> {
+  List.filled_by(4, i => Mark.point(rect(30, 30, 370, 270).corners()[i], 3, :weight(weights[i])))
+}
+
+test "a rising line sends the legend to the top left" {
+  marks = [Mark.line([Point(0, 300), Point(400, 0)], 2, :weight(1))]
+  expect place(plot, marks, [tall, wide], Options {})?.box == rect(8, 8, 68, 88)
+}
+
+test "a later shape is used if only it fits in the clear" {
+  marks = [Mark.rect(rect(0, 40, 400, 300), :weight(1))]
+  expect place(plot, marks, [tall, wide], Options {})?.box == rect(192, 8, 392, 28)
+}
+
+test "a clear slot is found even if it's tighter than the map's cells" {
+  large = rect(0, 0, 40_000, 30_000)
+  marks = [
+    Mark.rect(rect(0, 89, 40_000, 30_000), :weight(0)),
+    Mark.rect(rect(69, 0, 40_000, 89), :weight(1)),
+  ]
+
+  expect place(large, marks, [tall], Options {})?.box == rect(8, 8, 68, 88)
+}
+
+test "a corner with room around it beats one that only just misses a mark" {
+  marks = [Mark.point(Point(360, 92), 3, :weight(1))]
+  expect place(plot, marks, [tall], Options {})?.box == rect(8, 8, 68, 88)
+}
+
+test "if nothing is clear, the lightest mark is hidden" {
+  options = Options { steps: 1, tolerance: 1.0 }
+  expect place(plot, corner_dots([5, 4, 3, 2]), [tall], options)?.hidden == [3]
+  expect place(plot, corner_dots([1, 4, 3, 2]), [tall], options)?.hidden == [0]
+}
+
+test "nothing over the tolerance is hidden" {
+  marks = corner_dots([1, 3, 3, 3])
+  expect place(plot, marks, [tall], Options { steps: 1, tolerance: 0.11 })?.hidden == [0]
+  expect place(plot, marks, [tall], Options { steps: 1, tolerance: 0.09 }) is none
+}
+
+test "any weight is hidden rather than an essential mark" {
+  var marks = corner_dots([0, 0, 0, u32.max_value()])
+  marks.push(Mark.line([Point(0, 20), Point(380, 20), Point(380, 300)], 0, :essential))
+  expect place(plot, marks, [tall], Options { steps: 1, tolerance: 1.0 })?.hidden == [3]
+}
+
+test "over an even background, a corner wins" {
+  marks = [Mark.rect(plot, :weight(each(0, 1)))]
+  placement = place(plot, marks, [tall], Options { tolerance: 1.0 }) else panic("it fits")
+  expect candidates.standing(placement.box, plot, Options {}) == :corner
+}
