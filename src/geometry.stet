@@ -33,6 +33,7 @@ pub fn Rect.between(a: Point, b: Point) -> Rect {
 
 pub fn Rect.width(self) -> Length { @right - @left }
 pub fn Rect.height(self) -> Length { @bottom - @top }
+pub fn Rect.area(self) -> Int { @width() * @height() }
 pub fn Rect.extent(self) -> Extent { Extent(@width(), @height()) }
 pub fn Rect.top_left(self) -> Point { Point(@left, @top) }
 

@@ -16,7 +16,8 @@ pub fn place(plot: Rect, marks: [Mark], extents: [Extent], options: Options) -> 
   ranked = candidates.ranked(plot, extents, options)
   chosen = try (best_clear(ranked, marks, options) else least_hiding(ranked, plot, marks, options))
   Candidate { shape, box } = chosen.candidate
-  Placement { box, shape, hidden: touched_by(marks, box), hidden_share: chosen.share }
+  hidden = touched_by(marks, box)
+  Placement { box, shape, hidden, hidden_share: chosen.share, margin: none, plot }
 }
 
 fn best_clear(ranked: [Candidate], marks: [Mark], options: Options) -> Weighed? {

@@ -5,6 +5,16 @@ import ./geometry { Length, max_coordinate }
 // There can't be more steps across a plot than it has units.
 pub type Steps = Int where 1 <= it <= 2 * max_coordinate
 pub type Share = F64 where 0.0 <= it <= 1.0
+pub type Side = left | top | right | bottom
+
+// A side of the plot that the legend may move out to.
+pub data Outside {
+  side: Side,
+  // The thickness of any axis, labels or title on that side. The legend goes beyond them.
+  axis: Length = 0,
+  // Free space past those, which is used before the plot gives up any.
+  spare: Length = 0,
+}
 
 pub data Options {
   // The most of the plot's weight that the legend may hide.
@@ -13,4 +23,6 @@ pub data Options {
   gap: Length = 8,
   // Each shape is moved across the plot, and down it, in this many steps. 1 tests just the corners.
   steps: Steps = 64,
+  // Where the legend may go if nothing inside is clear enough. These sides seldom have an axis.
+  outside: List<Outside> = [Outside { side: :right }, Outside { side: :top }],
 }

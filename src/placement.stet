@@ -1,6 +1,10 @@
 // The answer to a search.
 
-import ./geometry { Rect }
+import ./geometry { Length, Rect }
+import ./options { Side }
+
+// The side that a legend went out to, and how far that edge of the plot has to move in.
+pub data Margin { side: Side, size: Length }
 
 pub data Placement {
   // Where to draw the legend or inset.
@@ -11,4 +15,8 @@ pub data Placement {
   hidden: List<Int>,
   // An estimate of the share of the plot's weight that's hidden, from 0 to 1.
   hidden_share: F64,
+  // This is none if the box is inside the plot.
+  margin: Margin?,
+  // Where to draw the plot, once it has given up the margin.
+  plot: Rect,
 }

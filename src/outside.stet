@@ -1,0 +1,67 @@
+// Puts the legend beside the plot, which shrinks to make room for it.
+
+import ./geometry { Coordinate, Extent, Rect }
+import ./options { Options, Outside, Side }
+import ./placement { Margin, Placement }
+
+// Chooses the side and shape that leave the most of the plot. Returns none if no shape fits.
+pub fn place(plot: Rect, extents: [Extent], options: Options) -> Placement? {
+  // With no gap at all, the legend would touch the marks on the plot's edge.
+  gap = max(options.gap, 1)
+  var found = List<Placement>()
+  for outside in options.outside {
+    for shape, extent in extents {
+      if beside(plot, outside, shape, extent, gap) is some(placement) { found.push(placement) }
+    }
+  }
+
+  found.min_by(placement => plot.area() - placement.plot.area())
+}
+
+fn beside(plot: Rect, outside: Outside, shape: Size, extent: Extent, gap: Int) -> Placement? {
+  side = outside.side
+  (depth, length) = depth_and_length(extent, side)
+  (plot_depth, plot_length) = depth_and_length(plot.extent(), side)
+  size = max(gap + depth - outside.spare, 0)
+  if length > plot_length or size >= plot_depth { return none }
+
+  rest = shrunk(plot, side, size)
+  box = try box_beside(rest, side, outside.axis + gap, extent)
+  Placement { box, shape, hidden: [], hidden_share: 0.0, margin: Margin { side, size }, plot: rest }
+}
+
+// An extent's size away from a side, and along it.
+fn depth_and_length(extent: Extent, side: Side) -> (Int, Int) {
+  match side {
+    :left | :right => (extent.width, extent.height)
+    :top | :bottom => (extent.height, extent.width)
+  }
+}
+
+fn shrunk(plot: Rect, side: Side, size: Int) -> Rect {
+  match side {
+    :left => Rect { ..plot, left: plot.left + size }
+    :top => Rect { ..plot, top: plot.top + size }
+    :right => Rect { ..plot, right: plot.right - size }
+    :bottom => Rect { ..plot, bottom: plot.bottom - size }
+  }
+}
+
+// The box lines up with the plot's top, or else is centered above or below it. Returns none if it
+// would be past the end of the coordinates.
+fn box_beside(plot: Rect, side: Side, distance: Int, extent: Extent) -> Rect? {
+  centered = plot.left + (plot.width() - extent.width) / 2
+  (left, top): (Int, Int) = match side {
+    :left => (plot.left - distance - extent.width, plot.top)
+    :top => (centered, plot.top - distance - extent.height)
+    :right => (plot.right + distance, plot.top)
+    :bottom => (centered, plot.bottom + distance)
+  }
+
+  Rect {
+    left: try Coordinate.of(left),
+    top: try Coordinate.of(top),
+    right: try Coordinate.of(left + extent.width),
+    bottom: try Coordinate.of(top + extent.height),
+  }
+}

@@ -1,0 +1,38 @@
+import ./samples { rect }
+
+const plot: Rect = rect(0, 0, 400, 300)
+
+test "the legend goes beyond the axis, and uses the spare room first" {
+  (side, size, rest, box) = each(
+    (Side.left, 58, rect(58, 0, 400, 300), rect(-40, 0, 20, 80)),
+    (Side.top, 78, rect(0, 78, 400, 300), rect(170, -40, 230, 40)),
+    (Side.right, 58, rect(0, 0, 342, 300), rect(380, 0, 440, 80)),
+    (Side.bottom, 78, rect(0, 0, 400, 222), rect(170, 260, 230, 340)),
+  )
+
+  options = Options { outside: [Outside { side, axis: 30, spare: 10 }] }
+  placement = place(plot, [Extent(60, 80)], options) else panic("it fits")
+  expect placement.margin == Margin { side, size }
+  expect placement.plot == rest and placement.box == box
+}
+
+test "with enough spare room, the plot gives up nothing" {
+  options = Options { outside: [Outside { side: :top }, Outside { side: :right, spare: 100 }] }
+  expect place(plot, [Extent(60, 10)], options)?.margin == Margin { side: :right, size: 0 }
+}
+
+test "the side and shape that cost the least area win" {
+  expect place(plot, [Extent(60, 80), Extent(400, 20)], Options {})?.margin
+    == Margin { side: :top, size: 28 }
+  expect place(plot, [Extent(60, 80), Extent(401, 20)], Options {})?.margin
+    == Margin { side: :right, size: 68 }
+}
+
+test "a legend can't take the whole plot, or be longer than its side" {
+  expect place(plot, [each(Extent(392, 292), Extent(10, 301))], Options {}) is none
+}
+
+test "even with no gap, the legend doesn't touch the plot" {
+  placement = place(plot, [Extent(60, 80)], Options { gap: 0 }) else panic("it fits")
+  expect not placement.box.meets(placement.plot)
+}
