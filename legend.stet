@@ -1,10 +1,22 @@
-// Finds where a legend or an inset hides the least of a plot.
+// Finds where a legend or an inset hides the least of a plot. It tries several shapes, and moves
+// outside the plot when nothing inside is clear enough.
+//
+// Coordinates are whole numbers in any one unit, such as pixels, and y grows downward.
 
 pub module
 
+import ./src/candidates
 import ./src/geometry
+import ./src/inside
 import ./src/layout
 import ./src/mark
+import ./src/options
+import ./src/outside
+import ./src/placement
+
+pub type Steps = options.Steps
+
+pub type Share = options.Share
 
 pub type Coordinate = geometry.Coordinate
 pub type Length = geometry.Length
@@ -16,3 +28,53 @@ pub type Importance = mark.Importance
 pub type Mark = mark.Mark
 pub type Legend = layout.Legend
 pub type Contents = layout.Contents
+pub type Side = options.Side
+pub type Outside = options.Outside
+pub type Options = options.Options
+pub type Margin = placement.Margin
+pub type Placement = placement.Placement
+
+// Nothing inside the plot is clear enough, and no shape fits on any side that's allowed.
+pub data NoRoom {}
+
+NoRoom is Shown {
+  fn text(self) -> Text {
+    "there's no room for the legend, inside the plot or beside it"
+  }
+}
+
+// Places a legend, and says where its title and entries go. `plot` is the area that the marks are
+// drawn in, at its full size, before it gives up any margin.
+pub fn place(
+  plot: Rect,
+  marks: [Mark],
+  legend: Legend,
+  options: Options = Options {},
+) -> (Placement, Contents) fails NoRoom {
+  layouts = layout.layouts(legend)
+  chosen = place_inset(plot, marks, layouts.map(each => each.extent), options)
+  (chosen, layouts[chosen.shape].contents(legend, chosen.box))
+}
+
+// Places a box that may have any of these extents. If two do equally well, the earlier one wins.
+pub fn place_inset(
+  plot: Rect,
+  marks: [Mark],
+  extents: [Extent],
+  options: Options = Options {},
+) -> Placement fails NoRoom {
+  if inside.place(plot, marks, extents, options) is some(chosen) { return chosen }
+  outside.place(plot, extents, options) else fail NoRoom {}
+}
+
+// The extents that `place` tries for a legend, with the fewest columns first.
+pub fn shapes(legend: Legend) -> List<Extent> { layout.layouts(legend).map(each => each.extent) }
+
+// Every position inside the plot that a search tests, with the most preferred first.
+pub fn tested_positions(
+  plot: Rect,
+  extents: [Extent],
+  options: Options = Options {},
+) -> List<Rect> {
+  candidates.ranked(plot, extents, options).map(candidate => candidate.box)
+}

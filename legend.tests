@@ -1,0 +1,96 @@
+import random { Rng }
+import ./src/model
+import ./src/samples { random_marks, rect }
+
+const plot: Rect = rect(0, 0, 400, 300)
+
+fn four_entries() -> Legend { Legend { entries: List.filled(4, Extent(60, 12)) } }
+
+test "on an empty plot, the legend is one column at the top right" {
+  (placed, contents) = place(plot, [], four_entries())
+  expect placed == Placement {
+    box: rect(320, 8, 392, 80),
+    shape: 0,
+    hidden: [],
+    hidden_share: 0.0,
+    margin: none,
+    plot,
+  }
+
+  expect contents.columns == 1 and contents.entries[3] == rect(326, 62, 386, 74)
+}
+
+test "the legend takes more columns as the free strip gets thinner" {
+  (top, columns) = each((100, 1), (60, 2), (40, 4))
+  (placed, contents) = place(plot, [Mark.rect(rect(0, top, 400, 300), :weight(1))], four_entries())
+  expect contents.columns == columns and placed.hidden == [] and placed.margin is none
+}
+
+test "a full plot sends the legend outside" {
+  (placed, contents) = place(plot, [Mark.rect(plot, each(:weight(1), :essential))], four_entries())
+  expect placed.margin == Margin { side: :top, size: 32 } and placed.plot == rect(0, 32, 400, 300)
+  expect contents.columns == 4 and placed.hidden == []
+}
+
+test "it fails rather than cover an essential mark" {
+  options = Options { tolerance: 1.0, outside: [] }
+  expect place(plot, [Mark.rect(plot, :essential)], four_entries(), options) fails NoRoom {}
+}
+
+test "there's no room in a tiny plot, or for an inset with no shapes" {
+  expect place(rect(5, 5, 5, 5), [], four_entries()) fails NoRoom {}
+  expect place_inset(plot, [], []) fails NoRoom {}
+}
+
+fn random_options(edit rng: Rng) -> Options {
+  Options {
+    tolerance: [0.0, 0.02, 0.2, 1.0][rng.below(4)],
+    gap: rng.below(5),
+    steps: rng.between(1, 4),
+    outside: List.filled_by(rng.below(3), _ => {
+      Outside { side: Side.all[rng.below(4)], axis: rng.below(5), spare: rng.below(20) }
+    }),
+  }
+}
+
+test "random plots keep the rules, as the model judges them" (seed: u32) {
+  var rng = random.new(seed)
+  small = rect(0, 0, 40, 40)
+  marks = random_marks(edit rng, 25)
+  extents = List.filled_by(rng.between(1, 3), _ => Extent(rng.below(35), rng.below(35)))
+  options = random_options(edit rng)
+  has_clear = tested_positions(small, extents, options)
+    .any(box => not marks.any(mark => model.touches(mark, box)))
+
+  placed = place_inset(small, marks, extents, options) catch _ {
+    expect not has_clear
+    return
+  }
+
+  expect placed.box.extent() == extents[placed.shape]
+  if has_clear { expect placed.margin is none and placed.hidden == [] }
+  if placed.margin is not none {
+    expect small.contains(placed.plot) and not placed.box.meets(placed.plot) and placed.hidden == []
+    return
+  }
+
+  indexes = List.filled_by(marks.size, index => Int(index))
+  expect placed.hidden == indexes.filter(index => model.touches(marks[index], placed.box))
+  expect placed.hidden.all(index => marks[index].importance != :essential)
+  gap = options.gap
+  expect rect(gap, gap, 40 - gap, 40 - gap).contains(placed.box) and placed.plot == small
+  expect placed.hidden_share <= options.tolerance
+}
+
+test "nothing overflows, however large the numbers" (
+  area: Rect,
+  marks: [Mark; 2],
+  legend: Legend,
+  extent: Extent,
+  gap: Length,
+  side: Outside,
+) {
+  options = Options { gap, steps: 2, outside: [side] }
+  _ = place_inset(area, marks, [extent], options) catch NoRoom(_) {}
+  _ = place(area, [], legend, options) catch NoRoom(_) {}
+}
