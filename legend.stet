@@ -30,6 +30,7 @@ pub type Legend = layout.Legend
 pub type Contents = layout.Contents
 pub type Side = options.Side
 pub type Outside = options.Outside
+pub type Position = options.Position
 pub type Options = options.Options
 pub type Margin = placement.Margin
 pub type Placement = placement.Placement
@@ -63,8 +64,14 @@ pub fn place_inset(
   extents: [Extent],
   options: Options = Options {},
 ) -> Placement fails NoRoom {
-  if inside.place(plot, marks, extents, options) is some(chosen) { return chosen }
-  outside.place(plot, extents, options) else fail NoRoom {}
+  best_inside = inside.place(plot, marks, extents, options)
+  if best_inside is some(chosen) and not should_stay_outside(chosen, options) { return chosen }
+  outside.place(plot, extents, options) else best_inside else fail NoRoom {}
+}
+
+// Without this, data that hovers at the tolerance would send the legend in and out on each frame.
+fn should_stay_outside(best_inside: Placement, options: Options) -> Bool {
+  options.previous is some(:outside(_)) and 2.0 * best_inside.hidden_share > options.tolerance
 }
 
 // The extents that `place` tries for a legend, with the fewest columns first.

@@ -1,6 +1,6 @@
 import random { Rng }
 import ./src/model
-import ./src/samples { random_marks, rect }
+import ./src/samples { random_box, random_marks, rect }
 
 const plot: Rect = rect(0, 0, 400, 300)
 
@@ -42,6 +42,20 @@ test "there's no room in a tiny plot, or for an inset with no shapes" {
   expect place_inset(plot, [], []) fails NoRoom {}
 }
 
+test "a legend that's outside only comes back at half the tolerance, or if it has to" {
+  marks = [Mark.rect(plot, :weight(1))]  // A legend hides between 4% and 5% of this.
+  options = Options { tolerance: 0.06, previous: :outside(:top) }
+  expect place(plot, marks, four_entries(), options).0.margin is not none
+
+  changed = each(
+    Options { ..options, previous: none },
+    Options { ..options, tolerance: 0.1 },
+    Options { ..options, outside: [] },
+  )
+
+  expect place(plot, marks, four_entries(), changed).0.margin is none
+}
+
 fn random_options(edit rng: Rng) -> Options {
   Options {
     tolerance: [0.0, 0.02, 0.2, 1.0][rng.below(4)],
@@ -50,6 +64,11 @@ fn random_options(edit rng: Rng) -> Options {
     outside: List.filled_by(rng.below(3), _ => {
       Outside { side: Side.all[rng.below(4)], axis: rng.below(5), spare: rng.below(20) }
     }),
+    previous: match rng.below(3) {
+      0 => none
+      1 => :inside(random_box(edit rng))
+      else => :outside(Side.all[rng.below(4)])
+    },
   }
 }
 
@@ -80,6 +99,19 @@ test "random plots keep the rules, as the model judges them" (seed: u32) {
   gap = options.gap
   expect rect(gap, gap, 40 - gap, 40 - gap).contains(placed.box) and placed.plot == small
   expect placed.hidden_share <= options.tolerance
+}
+
+test "while the plot is unchanged, a clear legend doesn't move" (seed: u32) {
+  var rng = random.new(seed)
+  marks = random_marks(edit rng, 8)
+  extents = [Extent(5, 12), Extent(14, 4)]
+  first = place_inset(rect(0, 0, 40, 40), marks, extents, Options { steps: 5 })
+  again = place_inset(rect(0, 0, 40, 40), marks, extents, Options {
+    steps: 5,
+    previous: first.position(),
+  })
+
+  if first.hidden.is_empty() { expect again == first }
 }
 
 test "nothing overflows, however large the numbers" (

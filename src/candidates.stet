@@ -8,16 +8,23 @@ pub data Candidate { shape: Size, box: Rect }
 
 // What a position hides is multiplied by its factor, so a preferred one may hide a little more.
 pub table Standing | factor: F64 {
+  unmoved          | 0.7
+  resized          | 0.8
   corner           | 0.9
   elsewhere        | 1.0
 }
 
 // Every position of every shape that fits, with the most preferred first.
 pub fn ranked(plot: Rect, extents: [Extent], options: Options) -> List<Candidate> {
+  gap = options.gap
   var found = List<Candidate>()
   for shape, extent in extents {
-    lefts = stops(plot.left + options.gap, plot.right - options.gap - extent.width, options.steps)
-    tops = stops(plot.top + options.gap, plot.bottom - options.gap - extent.height, options.steps)
+    var lefts = stops(plot.left + gap, plot.right - gap - extent.width, options.steps)
+    var tops = stops(plot.top + gap, plot.bottom - gap - extent.height, options.steps)
+    if options.previous is some(:inside(previous)) {
+      add_stops(edit lefts, [previous.left, previous.right - extent.width])
+      add_stops(edit tops, [previous.top, previous.bottom - extent.height])
+    }
 
     // Ties keep this order: the earlier shape, then the higher box, then the one on the right.
     for top in tops {
@@ -28,7 +35,7 @@ pub fn ranked(plot: Rect, extents: [Extent], options: Options) -> List<Candidate
     }
   }
 
-  found.sort_by_int(candidate => distance_from_corner(candidate.box, plot))
+  found.sort_by_int(candidate => rank(candidate.box, plot, options))
   found
 }
 
@@ -40,6 +47,28 @@ fn stops(first: Int, last: Int, steps: Int) -> List<Int> {
 
   count = min(steps, last - first)
   List.filled_by(count, step => first + (last - first) * step / count) + [last]
+}
+
+// Adds those that are between the first stop and the last.
+fn add_stops(edit known: List<Int>, extra: [Int; 2]) {
+  for stop in extra {
+    at = known.partition_point(other => other < stop)
+    if 0 < at < known.size and known[at - 1] < stop < known[at] { known.insert(at, stop) }
+  }
+}
+
+// Lower is better. Moving an edge costs more than it can gain by nearing a corner, so the previous
+// box always comes first.
+fn rank(box: Rect, plot: Rect, options: Options) -> Int {
+  moved = if options.previous is some(:inside(previous)) { movement(previous, box) } else { 0 }
+  distance_from_corner(box, plot) + 3 * moved
+}
+
+// Each edge counts by itself, so that a change of shape is a movement too.
+fn movement(from: Rect, to: Rect) -> Int {
+  across = (to.left - from.left).abs() + (to.right - from.right).abs()
+  down = (to.top - from.top).abs() + (to.bottom - from.bottom).abs()
+  across + down
 }
 
 // The nearer edge counts twice, since a legend looks better against an edge than adrift.
@@ -56,6 +85,11 @@ fn distances_from_edges(box: Rect, plot: Rect) -> (Int, Int) {
 }
 
 pub fn standing(box: Rect, plot: Rect, options: Options) -> Standing {
+  if options.previous is some(:inside(previous)) {
+    if box == previous { return :unmoved }
+    if any i in 0..4 { box.corners()[i] == previous.corners()[i] } { return :resized }
+  }
+
   (across, down) = distances_from_edges(box, plot)
   if across == options.gap and down == options.gap { :corner } else { :elsewhere }
 }

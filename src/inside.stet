@@ -24,10 +24,12 @@ fn best_clear(ranked: [Candidate], marks: [Mark], options: Options) -> Weighed? 
   obstacles = Obstacles(marks, :all)
   first = try ranked.find_where(candidate => not obstacles.touches(candidate.box))
 
-  // A legend that only just misses a mark looks as if it touches it.
-  roomy = ranked[first..].first_where(
-    candidate => not obstacles.touches(candidate.box.grown(options.gap / 2))
-  )
+  // A legend that only just misses a mark looks as if it touches it, but that's no reason to move.
+  roomy = ranked[first..].first_where(candidate => {
+    options.previous == :inside(candidate.box)
+      or not obstacles.touches(candidate.box.grown(options.gap / 2))
+  })
+
   Weighed { candidate: roomy else ranked[first], share: 0.0 }
 }
 

@@ -58,3 +58,27 @@ test "over an even background, a corner wins" {
   placement = place(plot, marks, [tall], Options { tolerance: 1.0 }) else panic("it fits")
   expect candidates.standing(placement.box, plot, Options {}) == :corner
 }
+
+test "the previous box is kept while it's clear, even off the steps and close to a mark" {
+  previous = rect(101, 133, 301, 153)
+  marks = [Mark.point(Point(200, 130), 2, :weight(1))]
+  expect place(plot, marks, [tall, wide], Options { previous: :inside(previous) })?.box == previous
+}
+
+test "a legend that a mark runs into steps aside, and doesn't jump to another corner" {
+  marks = [Mark.point(Point(360, 8), 2, :weight(1))]
+  options = Options { previous: :inside(rect(332, 8, 392, 88)) }
+  expect place(plot, marks, [tall], options)?.box == rect(332, 17, 392, 97)
+}
+
+test "a legend only moves to hide much less, even if its size has changed" {
+  previous = each(rect(8, 8, 68, 88), rect(8, 8, 64, 88))
+  options = Options { steps: 1, tolerance: 1.0, previous: :inside(previous) }
+  expect place(plot, corner_dots([11, 10, 20, 20]), [tall], options)?.hidden == [0]
+  expect place(plot, corner_dots([13, 10, 20, 20]), [tall], options)?.hidden == [1]
+}
+
+test "a previous box that's off the plot draws the legend to the nearest corner" {
+  options = Options { previous: :inside(rect(-500, 900, -440, 980)) }
+  expect place(plot, [], [tall], options)?.box == rect(8, 212, 68, 292)
+}

@@ -1,6 +1,6 @@
 // What a caller can choose about the search.
 
-import ./geometry { Length, max_coordinate }
+import ./geometry { Length, Rect, max_coordinate }
 
 // There can't be more steps across a plot than it has units.
 pub type Steps = Int where 1 <= it <= 2 * max_coordinate
@@ -16,6 +16,9 @@ pub data Outside {
   spare: Length = 0,
 }
 
+// Where a legend is: at a box inside the plot, or out on one side of it.
+pub type Position = inside(Rect) | outside(Side)
+
 pub data Options {
   // The most of the plot's weight that the legend may hide.
   tolerance: Share = 0.02,
@@ -25,4 +28,6 @@ pub data Options {
   steps: Steps = 64,
   // Where the legend may go if nothing inside is clear enough. These sides seldom have an axis.
   outside: List<Outside> = [Outside { side: :right }, Outside { side: :top }],
+  // Where the legend was last time, or where someone dragged it. It tends to stay there.
+  previous: Position? = none,
 }

@@ -15,7 +15,13 @@ pub fn place(plot: Rect, extents: [Extent], options: Options) -> Placement? {
     }
   }
 
-  found.min_by(placement => plot.area() - placement.plot.area())
+  found.min_by(placement => cost(placement, plot, options))
+}
+
+// The area that the plot loses, which counts a quarter less on the side that the legend was on.
+fn cost(placement: Placement, plot: Rect, options: Options) -> Int {
+  lost = plot.area() - placement.plot.area()
+  if options.previous == placement.position() { 3 * lost } else { 4 * lost }
 }
 
 fn beside(plot: Rect, outside: Outside, shape: Size, extent: Extent, gap: Int) -> Placement? {

@@ -36,3 +36,10 @@ test "even with no gap, the legend doesn't touch the plot" {
   placement = place(plot, [Extent(60, 80)], Options { gap: 0 }) else panic("it fits")
   expect not placement.box.meets(placement.plot)
 }
+
+test "the previous side is kept if it costs only a little more" {
+  extents = [Extent(36, 80), Extent(400, 20)]
+  expect place(plot, extents, Options {})?.position() == :outside(:top)
+  expect place(plot, extents, Options { previous: :outside(:right) })?.position()
+    == :outside(:right)
+}

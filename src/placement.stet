@@ -1,7 +1,7 @@
 // The answer to a search.
 
 import ./geometry { Length, Rect }
-import ./options { Side }
+import ./options { Position, Side }
 
 // The side that a legend went out to, and how far that edge of the plot has to move in.
 pub data Margin { side: Side, size: Length }
@@ -19,4 +19,9 @@ pub data Placement {
   margin: Margin?,
   // Where to draw the plot, once it has given up the margin.
   plot: Rect,
+}
+
+// Pass this as `previous` in the next search.
+pub fn Placement.position(self) -> Position {
+  if @margin is some(margin) { :outside(margin.side) } else { :inside(@box) }
 }
