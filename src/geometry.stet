@@ -31,6 +31,15 @@ pub fn Rect.between(a: Point, b: Point) -> Rect {
   Rect { left: min(a.x, b.x), top: min(a.y, b.y), right: max(a.x, b.x), bottom: max(a.y, b.y) }
 }
 
+// The smallest rectangle that has all of the points.
+internal fn Rect.around(points: [Point]) -> Rect {
+  require not points.is_empty()
+
+  var bounds = Rect.between(points[0], points[0])
+  for point in points { bounds = bounds.joined(Rect.between(point, point)) }
+  bounds
+}
+
 pub fn Rect.width(self) -> Length { @right - @left }
 pub fn Rect.height(self) -> Length { @bottom - @top }
 pub fn Rect.area(self) -> Int { @width() * @height() }

@@ -91,7 +91,9 @@ pub fn Footprint.trace(edit self, shape: Shape) {
   @cells.clear()
 
   for index in 0..shape.stroke_count() { @add_stroke(shape.stroke(index)) }
-  if shape is :area(outline) and not outline.is_empty() { @add_interior(shape) }
+  if shape is :area(outline) and not outline.is_empty() {
+    @add_interior(shape, Rect.around(outline))
+  }
 }
 
 fn Footprint.add_stroke(edit self, stroke: Stroke) {
@@ -107,13 +109,8 @@ fn Footprint.add_stroke(edit self, stroke: Stroke) {
 }
 
 // Adds the cells whose top left corner the area winds around.
-fn Footprint.add_interior(edit self, area: Shape) {
-  var bounds = area.stroke(0).bounds()
-  for index in 0..area.stroke_count() {
-    edge = area.stroke(index)
-    bounds = bounds.joined(edge.bounds())
-    @add_winding_changes(edge)
-  }
+fn Footprint.add_interior(edit self, area: Shape, bounds: Rect) {
+  for index in 0..area.stroke_count() { @add_winding_changes(area.stroke(index)) }
 
   columns = @grid.columns_meeting(bounds.left, bounds.right)
   rows = @grid.rows_meeting(bounds.top, bounds.bottom + @grid.cell_height)

@@ -7,27 +7,42 @@ import ./stroke { Stroke }
 
 // `strokes` has those of every mark. Each of `areas` has one area's edges again, to find the boxes
 // that are wholly inside it.
-pub type Obstacles { strokes: Bundles, areas: List<Bundles> }
+pub type Obstacles { strokes: Bundles, areas: List<Area> }
+
+// `size` is the area of the rectangle around it.
+type Area { edges: Bundles, size: Int }
 
 pub type Selection = all | essential
 
 pub fn Obstacles.new(marks: [Mark], selection: Selection) -> Obstacles {
-  var strokes = List<Stroke>(), areas = List<Bundles>()
+  var strokes = List<Stroke>(), areas = List<Area>()
   for mark in marks {
     if selection is :essential and not mark.is_essential() { continue }
 
     own = List.filled_by(mark.shape.stroke_count(), index => mark.shape.stroke(index))
-    if mark.shape is :area(_) { areas.push(Bundles(own)) }
+    if mark.shape is :area(outline) and not outline.is_empty() {
+      areas.push(Area { edges: Bundles(own), size: Rect.around(outline).area() })
+    }
+
     strokes.extend(own)
   }
 
   strokes.sort_by_int(stroke => z_order(stroke.from))
+  areas.sort_by_int(area => -area.size)
   Obstacles { strokes: Bundles(strokes), areas }
 }
 
 pub fn Obstacles.touches(self, box: Rect) -> Bool {
-  @strokes.touches(box) or @areas.any(edges => edges.winding(box.top_left()) != 0)
+  // The order is only for speed. A background settles most questions at once, while an area that's
+  // smaller than the box can't hold it.
+  large = @areas.partition_point(area => area.size >= box.area())
+  corner = box.top_left()
+  @areas[..large].any(area => area.encloses(corner))
+    or @strokes.touches(box)
+    or @areas[large..].any(area => area.encloses(corner))
 }
+
+fn Area.encloses(self, point: Point) -> Bool { @edges.winding(point) != 0 }
 
 // Interleaves the bits of x and y, so that points which sort together are mostly close together.
 fn z_order(point: Point) -> Int {

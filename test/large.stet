@@ -1,0 +1,70 @@
+// Places a legend on some very large plots, checks each answer, and prints how long it took.
+
+import legend { Extent, Legend, Mark, Options, Point, Rect }
+import random { Rng }
+
+const plot: Rect = Rect { left: 0, top: 0, right: 1600, bottom: 1000 }
+
+type Outcome = clear | hides | outside
+
+fn main() {
+  var rng = random.new(1)
+  check("a cloud of 1,000 points", cloud(edit rng, 1000, 150.0), :clear)
+  check("a wide cloud of 10,000 points", cloud(edit rng, 10_000, 500.0), :hides)
+  check("a cloud of a million points", cloud(edit rng, 1_000_000, 100.0), :clear)
+  check("a wide cloud of a million points", cloud(edit rng, 1_000_000, 250.0), :hides)
+
+  var signal = List.filled_by(1_000_000, i => Point(i / 625, normal(edit rng, 500.0, 200.0)))
+  check("a noisy line of a million points", [Mark.line(signal, 1, :weight(1))], :hides)
+  check("the same line, if it's essential", [Mark.line(signal, 1, :essential)], :outside)
+
+  signal = List.filled_by(1_000_000, i => Point(i / 625, rng.below(5)))
+  signal.extend([Point(1600, 1000), Point(0, 1000)])
+  check("an essential area of a million edges", [Mark.area(signal, :essential)], :outside)
+
+  tiles = List.filled_by(100_000, i => square(i % 400 * 4, i / 400 * 4))
+  check("a heat map of 100,000 tiles", tiles, :hides)
+
+  background: List<Mark> = [Mark.rect(plot, :weight(0))]
+  cluster = List.filled_by(100_000, _ => square(rng.below(200), rng.below(200)))
+  check("100,000 squares on a background", cluster + background, :hides)
+
+  fits = List.filled_by(10_000, _ => {
+    Mark.line([Point(0, 900 + rng.below(100)), Point(1600, rng.below(100))], 1, :weight(1))
+  })
+
+  check("10,000 long diagonals on a background", fits + background, :hides)
+  check("10,000 long diagonals in a cloud", fits + cloud(edit rng, 10_000, 500.0), :hides)
+}
+
+fn check(name: Str, marks: [Mark], expected: Outcome) {
+  entries = List.filled(8, Extent(110, 14))
+  start = Clock.monotonic()
+  (placed, _) = legend.place(plot, marks, Legend { entries }, Options {})
+  Console.print("{name}: {(Clock.monotonic() - start).ms()} ms")
+
+  outcome: Outcome = if placed.margin is not none {
+    :outside
+  } else if placed.hidden.is_empty() {
+    :clear
+  } else {
+    :hides
+  }
+
+  if outcome != expected { panic("the outcome was {outcome}, and not {expected}") }
+}
+
+fn cloud(edit rng: Rng, count: Size, spread: F64) -> List<Mark> {
+  List.filled_by(count, _ => {
+    x = normal(edit rng, 800.0, 1.6 * spread)
+    Mark.point(Point(x, normal(edit rng, 500.0, spread)), 3, :weight(1))
+  })
+}
+
+fn square(x: Int, y: Int) -> Mark {
+  Mark.rect(Rect.between(Point(x, y), Point(x + 4, y + 4)), :weight(1))
+}
+
+fn normal(edit rng: Rng, mean: F64, spread: F64) -> Int {
+  (mean + spread * rng.normal()).round().to_int() else panic("a normal number is finite")
+}
