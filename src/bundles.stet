@@ -1,18 +1,27 @@
 // A long list of strokes, cut into bundles so that a question can skip those that are far away.
 
 import ./geometry { Point, Rect }
-import ./stroke { Stroke }
+import ./stroke { Stroke, any_touches, total_winding }
 
 type Bundle { bounds: Rect, strokes: List<Stroke> }
+  claim every stroke in @strokes { @bounds.contains(stroke.bounds()) }
 
 pub type Bundles { bundles: List<Bundle> }
 
+pub spec fn Bundles.strokes(self) -> [Stroke] { joined(@bundles) }
+
+spec fn joined(bundles: [Bundle]) -> [Stroke] { bundles.flat_map(bundle => bundle.strokes) }
+
 // Any order gives the right answers. They come quickly if neighbors in the list are close together.
 pub fn Bundles.new(strokes: [Stroke]) -> Bundles {
+  claim result.strokes() == strokes
+
   // A question looks at every bundle and opens a few, which this size balances.
   size = strokes.size.isqrt() + 4
   var bundles = List<Bundle>(), start = 0
   while start < strokes.size {
+    invariant 0 <= start <= strokes.size and joined(bundles) == strokes[..start]
+
     end = min(start + size, strokes.size)
     bundles.push(Bundle(strokes[start..end]))
     start = end
@@ -29,16 +38,28 @@ fn Bundle.new(strokes: [Stroke]) -> Bundle {
   Bundle { bounds, strokes }
 }
 
-pub fn Bundles.touches(self, box: Rect) -> Bool { @bundles.any(bundle => bundle.touches(box)) }
+pub fn Bundles.touches(self, box: Rect) -> Bool {
+  claim result == any_touches(@strokes(), box)
+
+  @bundles.any(bundle => bundle.touches(box))
+}
 
 fn Bundle.touches(self, box: Rect) -> Bool {
+  claim result == any_touches(@strokes, box)
+
   @bounds.meets(box) and @strokes.any(stroke => stroke.touches(box))
 }
 
 // How many times the strokes wind around the point.
-pub fn Bundles.winding(self, point: Point) -> Int { @bundles.sum(bundle => bundle.winding(point)) }
+pub fn Bundles.winding(self, point: Point) -> Int {
+  claim result == total_winding(@strokes(), point)
+
+  @bundles.sum(bundle => bundle.winding(point))
+}
 
 fn Bundle.winding(self, point: Point) -> Int {
+  claim result == total_winding(@strokes, point)
+
   if not @bounds.left <= point.x <= @bounds.right { return 0 }
   @strokes.sum(stroke => stroke.winding(point))
 }

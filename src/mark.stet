@@ -1,7 +1,7 @@
 // What's drawn in a plot, and what it means for a legend to touch it.
 
 import ./geometry { Length, Point, Rect }
-import ./stroke { Stroke }
+import ./stroke { Stroke, any_touches, total_winding }
 
 pub type Shape =
   // A disc. For a marker of another shape, give a disc that surrounds it.
@@ -39,21 +39,40 @@ pub fn Mark.is_essential(self) -> Bool { @importance is :essential }
 
 // Whether the mark and the box have any point in common, even if it's only on an edge.
 pub fn Mark.touches(self, box: Rect) -> Bool {
+  claim result == (any_touches(@shape.strokes(), box) or @shape.winds_around(box.top_left()))
+
   // A box that touches none of an area's edges is all inside or all outside, so one corner decides.
   @shape.has_stroke_touching(box) or @shape.encloses(box.top_left())
 }
 
 internal fn Shape.has_stroke_touching(self, box: Rect) -> Bool {
+  claim result == any_touches(@strokes(), box)
+
   any index in 0..@stroke_count() { @stroke(index).touches(box) }
 }
 
 // Whether this is an area that winds around the point. On an edge, it may give either answer.
 internal fn Shape.encloses(self, point: Point) -> Bool {
+  claim result == @winds_around(point)
+
   if self is not :area(_) { return false }
 
   var winding = 0
-  for index in 0..@stroke_count() { winding += @stroke(index).winding(point) }
+  for index in 0..@stroke_count() {
+    invariant winding == total_winding(@strokes()[..index], point)
+
+    winding += @stroke(index).winding(point)
+  }
+
   winding != 0
+}
+
+internal spec fn Shape.winds_around(self, point: Point) -> Bool {
+  self is :area(_) and total_winding(@strokes(), point) != 0
+}
+
+internal spec fn Shape.strokes(self) -> [Stroke] {
+  range_list(0, @stroke_count()).map(index => @stroke(index))
 }
 
 internal fn Shape.stroke_count(self) -> Size {
@@ -87,6 +106,8 @@ fn point_after(points: [Point], index: Size) -> Point {
 
 // The positions in `marks` of those that the box touches, in order.
 pub fn touched_by(marks: [Mark], box: Rect) -> List<Int> {
+  claim result == range_list(0, marks.size).filter(index => marks[index].touches(box))
+
   var touched = List<Int>()
   for index, mark in marks {
     if mark.touches(box) { touched.push(index) }

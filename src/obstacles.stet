@@ -3,7 +3,7 @@
 import ./bundles { Bundles }
 import ./geometry { Point, Rect, max_coordinate }
 import ./mark { Mark }
-import ./stroke { Stroke }
+import ./stroke { Stroke, any_touches, total_winding }
 
 // `strokes` has those of every mark. Each of `areas` has one area's edges again, to find the boxes
 // that are wholly inside it.
@@ -14,12 +14,41 @@ type Area { edges: Bundles, size: Int }
 
 pub type Selection = all | essential
 
+spec fn Selection.has(self, mark: Mark) -> Bool { self is :all or mark.importance is :essential }
+
+// What `touches` answers, with nothing skipped.
+pub spec fn Obstacles.blocks(self, box: Rect) -> Bool {
+  any_touches(@strokes.strokes(), box) or any_encloses(@areas, box.top_left())
+}
+
+spec fn any_encloses(areas: [Area], point: Point) -> Bool {
+  any area in areas { total_winding(area.edges.strokes(), point) != 0 }
+}
+
+pub spec fn has_touching(marks: [Mark], selection: Selection, box: Rect) -> Bool {
+  any mark in marks { selection.has(mark) and mark.touches(box) }
+}
+
 pub fn Obstacles.new(marks: [Mark], selection: Selection) -> Obstacles {
+  claim every box: Rect { result.blocks(box) == has_touching(marks, selection, box) }
+
   var strokes = List<Stroke>(), areas = List<Area>()
-  for mark in marks {
+  for at, mark in marks {
+    invariant every box: Rect {
+      any_touches(strokes, box) == any done in marks[..at] {
+        selection.has(done) and any_touches(done.shape.strokes(), box)
+      }
+    }
+
+    invariant every point: Point {
+      any_encloses(areas, point)
+        == any done in marks[..at] { selection.has(done) and done.shape.winds_around(point) }
+    }
+
     if selection is :essential and not mark.is_essential() { continue }
 
     own = List.filled_by(mark.shape.stroke_count(), index => mark.shape.stroke(index))
+    prove own == mark.shape.strokes()
     if mark.shape is :area(outline) and not outline.is_empty() {
       areas.push(Area { edges: Bundles(own), size: Rect.around(outline).area() })
     }
@@ -33,6 +62,8 @@ pub fn Obstacles.new(marks: [Mark], selection: Selection) -> Obstacles {
 }
 
 pub fn Obstacles.touches(self, box: Rect) -> Bool {
+  claim result == @blocks(box)
+
   // The order is only for speed. A background settles most questions at once, while an area that's
   // smaller than the box can't hold it.
   large = @areas.partition_point(area => area.size >= box.area())

@@ -33,6 +33,14 @@ pub fn Stroke.winding(self, point: Point) -> Int {
   0
 }
 
+pub spec fn any_touches(strokes: [Stroke], box: Rect) -> Bool {
+  any stroke in strokes { stroke.touches(box) }
+}
+
+pub spec fn total_winding(strokes: [Stroke], point: Point) -> Int {
+  strokes.sum(stroke => stroke.winding(point))
+}
+
 fn Stroke.end_reaches(self, end: Point, box: Rect) -> Bool {
   4 * squared_distance(end, box.closest_to(end)) <= @thickness * @thickness
 }
