@@ -13,6 +13,7 @@ import ./src/mark
 import ./src/options
 import ./src/outside
 import ./src/placement
+import ./src/rules
 
 pub type Steps = options.Steps
 
@@ -52,6 +53,13 @@ pub fn place(
   legend: Legend,
   options: Options = Options {},
 ) -> (Placement, Contents) fails NoRoom {
+  claim if succeeds { rules.are_kept(result.0, plot, marks, options) }
+  claim if any box in tested_positions(plot, shapes(legend), options) {
+    rules.is_clear(box, marks)
+  } {
+    succeeds and result.0.margin is none and result.0.hidden.is_empty()
+  }
+
   layouts = layout.layouts(legend)
   chosen = place_inset(plot, marks, layouts.map(each => each.extent), options)
   (chosen, layouts[chosen.shape].contents(legend, chosen.box))
@@ -64,6 +72,12 @@ pub fn place_inset(
   extents: [Extent],
   options: Options = Options {},
 ) -> Placement fails NoRoom {
+  claim if succeeds { rules.are_kept(result, plot, marks, options) }
+  claim if succeeds { extents.get(result.shape) == result.box.extent() }
+  claim if any box in tested_positions(plot, extents, options) { rules.is_clear(box, marks) } {
+    succeeds and result.margin is none and result.hidden.is_empty()
+  }
+
   best_inside = inside.place(plot, marks, extents, options)
   if best_inside is some(chosen) and not should_stay_outside(chosen, options) { return chosen }
   outside.place(plot, extents, options) else best_inside else fail NoRoom {}

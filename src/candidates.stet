@@ -16,6 +16,10 @@ pub table Standing | factor: F64 {
 
 // Every position of every shape that fits, with the most preferred first.
 pub fn ranked(plot: Rect, extents: [Extent], options: Options) -> List<Candidate> {
+  claim every candidate in result {
+    plot.contains(candidate.box) and extents.get(candidate.shape) == candidate.box.extent()
+  }
+
   gap = options.gap
   var found = List<Candidate>()
   for shape, extent in extents {
@@ -25,6 +29,9 @@ pub fn ranked(plot: Rect, extents: [Extent], options: Options) -> List<Candidate
       add_stops(edit lefts, [previous.left, previous.right - extent.width])
       add_stops(edit tops, [previous.top, previous.bottom - extent.height])
     }
+
+    prove every left in lefts { plot.left <= left <= plot.right - extent.width }
+    prove every top in tops { plot.top <= top <= plot.bottom - extent.height }
 
     // Ties keep this order: the earlier shape, then the higher box, then the one on the right.
     for top in tops {
@@ -42,6 +49,7 @@ pub fn ranked(plot: Rect, extents: [Extent], options: Options) -> List<Candidate
 // Evenly spaced numbers that include both ends. There are none if the ends are the wrong way round.
 fn stops(first: Int, last: Int, steps: Int) -> List<Int> {
   require steps >= 1
+  claim every stop in result { first <= stop <= last }
 
   if last < first { return [] }
 
@@ -51,6 +59,10 @@ fn stops(first: Int, last: Int, steps: Int) -> List<Int> {
 
 // Adds those that are between the first stop and the last.
 fn add_stops(edit known: List<Int>, extra: [Int; 2]) {
+  claim every stop in known {
+    (any low in old known { low <= stop }) and (any high in old known { stop <= high })
+  }
+
   for stop in extra {
     at = known.partition_point(other => other < stop)
     if 0 < at < known.size and known[at - 1] < stop < known[at] { known.insert(at, stop) }

@@ -8,11 +8,23 @@ import ./obstacles { Obstacles }
 import ./occupancy { Occupancy }
 import ./options { Options }
 import ./placement { Placement }
+import ./rules
 
 data Weighed { candidate: Candidate, share: F64 }
 
 // Returns none if every position touches an essential mark or hides too much.
 pub fn place(plot: Rect, marks: [Mark], extents: [Extent], options: Options) -> Placement? {
+  claim if result is some(placed) {
+    placed.margin is none and rules.hold_inside(placed, plot, marks, options)
+  }
+
+  claim if result is some(placed) { extents.get(placed.shape) == placed.box.extent() }
+  claim if any tested in candidates.ranked(plot, extents, options) {
+    rules.is_clear(tested.box, marks)
+  } {
+    result is some(placed) and placed.hidden.is_empty() and placed.hidden_share == 0.0
+  }
+
   ranked = candidates.ranked(plot, extents, options)
   chosen = try (best_clear(ranked, marks, options) else least_hiding(ranked, plot, marks, options))
   Candidate { shape, box } = chosen.candidate
@@ -21,19 +33,30 @@ pub fn place(plot: Rect, marks: [Mark], extents: [Extent], options: Options) -> 
 }
 
 fn best_clear(ranked: [Candidate], marks: [Mark], options: Options) -> Weighed? {
+  claim (result is not none) == any candidate in ranked { rules.is_clear(candidate.box, marks) }
+  claim if result is some(best) {
+    ranked.has(best.candidate) and rules.is_clear(best.candidate.box, marks) and best.share == 0.0
+  }
+
   obstacles = Obstacles(marks, :all)
   first = try ranked.find_where(candidate => not obstacles.touches(candidate.box))
 
   // A legend that only just misses a mark looks as if it touches it, but that's no reason to move.
   roomy = ranked[first..].first_where(candidate => {
-    options.previous == :inside(candidate.box)
-      or not obstacles.touches(candidate.box.grown(options.gap / 2))
+    room = if options.previous == :inside(candidate.box) { 0 } else { options.gap / 2 }
+    not obstacles.touches(candidate.box.grown(room)) and not obstacles.touches(candidate.box)
   })
 
   Weighed { candidate: roomy else ranked[first], share: 0.0 }
 }
 
 fn least_hiding(ranked: [Candidate], plot: Rect, marks: [Mark], options: Options) -> Weighed? {
+  claim if result is some(best) {
+    ranked.has(best.candidate)
+      and rules.spares_essentials(best.candidate.box, marks)
+      and best.share <= options.tolerance
+  }
+
   map = Occupancy(plot, marks)
   var tolerable =
     ranked.map(candidate => Weighed { candidate, share: map.share_under(candidate.box) })

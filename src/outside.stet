@@ -3,9 +3,14 @@
 import ./geometry { Coordinate, Extent, Rect }
 import ./options { Options, Outside, Side }
 import ./placement { Margin, Placement }
+import ./rules
 
 // Chooses the side and shape that leave the most of the plot. Returns none if no shape fits.
 pub fn place(plot: Rect, extents: [Extent], options: Options) -> Placement? {
+  claim if result is some(placed) {
+    rules.hold_outside(placed, plot) and extents.get(placed.shape) == placed.box.extent()
+  }
+
   // With no gap at all, the legend would touch the marks on the plot's edge.
   gap = max(options.gap, 1)
   var found = List<Placement>()
