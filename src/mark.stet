@@ -1,5 +1,7 @@
 // What's drawn in a plot, and what it means for a legend to touch it.
 
+part mark_laws
+
 import ./geometry { Length, Point, Rect }
 import ./stroke { Stroke, any_touches, total_winding }
 

@@ -15,6 +15,8 @@ pub fn Stroke.bounds(self) -> Rect { Rect.between(@from, @to).grown(@reach()) }
 
 // Whether the stroke and the box have any point in common. Nothing is rounded.
 pub fn Stroke.touches(self, box: Rect) -> Bool {
+  claim if box.has(@from) or box.has(@to) { result }
+
   if not @bounds().meets(box) { return false }
 
   // A segment and a box that don't cross are closest at an end of one or a corner of the other.
