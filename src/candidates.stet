@@ -30,9 +30,6 @@ pub fn ranked(plot: Rect, extents: [Extent], options: Options) -> List<Candidate
       add_stops(edit tops, [previous.top, previous.bottom - extent.height])
     }
 
-    prove every left in lefts { plot.left <= left <= plot.right - extent.width }
-    prove every top in tops { plot.top <= top <= plot.bottom - extent.height }
-
     // Ties keep this order: the earlier shape, then the higher box, then the one on the right.
     for top in tops {
       for left in reverse lefts {

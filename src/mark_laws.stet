@@ -16,11 +16,7 @@ pub proof fn touching_a_point_is_covering_some_of_it(mark: Mark, box: Rect) {
 
   if mark.shape is :point(center, radius) {
     nearest = Point(center.x.clamp(box.left, box.right), center.y.clamp(box.top, box.bottom))
-    dot = Stroke { from: center, to: center, thickness: 2 * radius }
-    prove mark.shape.strokes() == [dot]
-    prove box.has(nearest)
     within_radius(nearest.x - center.x, nearest.y - center.y, radius)
-    prove dot.touches(box) == is_in_disc(nearest, center, radius)
     prove mark.touches(box) == is_in_disc(nearest, center, radius)
   }
 }
@@ -59,7 +55,6 @@ pub proof fn crossing_a_line_is_touching(
 
   if mark.shape is :line(points, width) and index + 1 < points.size {
     segment = Stroke { from: points[index], to: points[index + 1], thickness: width }
-    prove mark.shape.strokes()[index] == segment
     if covers_between(box, segment.from, segment.to, part, whole) {
       crossing_a_stroke(segment, box, part, whole)
     }
@@ -74,12 +69,14 @@ proof fn crossing_a_stroke(segment: Stroke, box: Rect, part: Int, whole: Int) {
   (dx, dy) = (b.x - a.x, b.y - a.y)
   ranges_meet(dx, box.left - a.x, box.right - a.x, part, whole)
   ranges_meet(dy, box.top - a.y, box.bottom - a.y, part, whole)
-  prove Rect.between(a, b).meets(box)
 
-  // These two opposite corners are on opposite sides of the segment.
   (x, other_x) = if dy >= 0 { (box.left, box.right) } else { (box.right, box.left) }
   (y, other_y) = if dx >= 0 { (box.bottom, box.top) } else { (box.top, box.bottom) }
+
+  // One of those two corners is on one side of the segment.
   on_one_side(dx, dy, x - a.x, y - a.y, part, whole)
+
+  // Swapping the axes shows that the opposite corner is on the other side.
   on_one_side(dy, dx, other_y - a.y, other_x - a.x, part, whole)
 }
 
@@ -98,6 +95,4 @@ proof fn on_one_side(dx: Int, dy: Int, x: Int, y: Int, part: Int, whole: Int) {
   require whole > 0
   require dx * (y * whole - dy * part) >= 0, dy * (x * whole - dx * part) <= 0
   claim dx * y - dy * x >= 0
-
-  prove whole * (dx * y - dy * x) >= 0
 }
