@@ -1,5 +1,6 @@
+import random
 import ./geometry { Point }
-import ./samples { rect }
+import ./samples { random_box, random_marks, rect }
 
 const plot: Rect = rect(0, 0, 400, 300)
 const tall: Extent = Extent(60, 80)
@@ -81,4 +82,30 @@ test "a legend only moves to hide much less, even if its size has changed" {
 test "a previous box that's off the plot draws the legend to the nearest corner" {
   options = Options { previous: :inside(rect(-500, 900, -440, 980)) }
   expect place(plot, [], [tall], options)?.box == rect(8, 212, 68, 292)
+}
+
+test "no tested position that's allowed hides much less than the chosen one" (seed: u32) {
+  var rng = random.new(seed)
+  small = rect(0, 0, 40, 40)
+  marks = random_marks(edit rng, 12) + [Mark.rect(small, :weight(1))]
+  extents = [Extent(6, 14), Extent(18, 5)]
+  options = Options {
+    tolerance: 0.05 * rng.float(),
+    gap: 1,
+    steps: 5,
+    previous: :inside(random_box(edit rng)),
+  }
+
+  map = Occupancy(small, marks)
+  shares = candidates.ranked(small, extents, options)
+    .filter(tested => not marks.any(mark => mark.is_essential() and mark.touches(tested.box)))
+    .map(tested => map.share_under(tested.box))
+
+  match place(small, marks, extents, options) {
+    some(placed) => {
+      expect placed.hidden_share == map.share_under(placed.box)
+      expect shares.all(share => share >= 0.7 * placed.hidden_share)
+    }
+    none => { expect shares.all(share => share > options.tolerance) }
+  }
 }

@@ -4,6 +4,7 @@ import legend { Extent, Legend, Mark, Options, Point, Rect }
 import random { Rng }
 
 const plot: Rect = Rect { left: 0, top: 0, right: 1600, bottom: 1000 }
+const eight_entries: List<Extent> = List.filled(8, Extent(110, 14))
 
 type Outcome = clear | hides | outside
 
@@ -35,12 +36,24 @@ fn main() {
 
   check("10,000 long diagonals on a background", fits + background, :hides)
   check("10,000 long diagonals in a cloud", fits + cloud(edit rng, 10_000, 500.0), :hides)
+
+  marks = cloud(edit rng, 1000, 500.0)
+  check("a legend of 10,000 entries", marks, :hides, List.filled(10_000, Extent(1, 1)), Options {
+    tolerance: 1.0,
+  })
+
+  check("a search in 256 steps", marks, :clear, options: Options { steps: 256 })
 }
 
-fn check(name: Str, marks: [Mark], expected: Outcome) {
-  entries = List.filled(8, Extent(110, 14))
+fn check(
+  name: Str,
+  marks: [Mark],
+  expected: Outcome,
+  entries: List<Extent> = eight_entries,
+  options: Options = Options {},
+) {
   start = Clock.monotonic()
-  (placed, _) = legend.place(plot, marks, Legend { entries }, Options {})
+  (placed, _) = legend.place(plot, marks, Legend { entries }, options)
   Console.print("{name}: {(Clock.monotonic() - start).ms()} ms")
 
   outcome: Outcome = if placed.margin is not none {
