@@ -15,10 +15,6 @@ import ./src/outside
 import ./src/placement
 import ./src/rules
 
-pub type Steps = options.Steps
-
-pub type Share = options.Share
-
 pub type Coordinate = geometry.Coordinate
 pub type Length = geometry.Length
 pub type Point = geometry.Point
@@ -29,6 +25,8 @@ pub type Importance = mark.Importance
 pub type Mark = mark.Mark
 pub type Legend = layout.Legend
 pub type Contents = layout.Contents
+pub type Steps = options.Steps
+pub type Share = options.Share
 pub type Side = options.Side
 pub type Outside = options.Outside
 pub type Position = options.Position
