@@ -1,6 +1,6 @@
 // Puts the legend beside the plot, which shrinks to make room for it.
 
-import ./geometry { Coordinate, Extent, Rect }
+import ./geometry { Coordinate, Extent, Length, Rect, max_coordinate }
 import ./options { Options, Outside, Side }
 import ./placement { Margin, Placement }
 import ./rules
@@ -8,15 +8,15 @@ import ./rules
 // Chooses the side and shape that leave the most of the plot. Returns none if no shape fits.
 pub fn place(plot: Rect, extents: [Extent], options: Options) -> Placement? {
   claim if result is some(placed) {
-    rules.hold_outside(placed, plot) and extents.get(placed.shape) == placed.box.extent()
+    rules.hold_outside(placed, plot, options) and extents.get(placed.shape) == placed.box.extent()
   }
 
-  // With no gap at all, the legend would touch the marks on the plot's edge.
-  gap = max(options.gap, 1)
+  claim (result is not none) == rules.any_fits_outside(plot, extents, options)
+
   var found = List<Placement>()
   for outside in options.outside {
     for shape, extent in extents {
-      if beside(plot, outside, shape, extent, gap) is some(placement) { found.push(placement) }
+      if beside(plot, outside, shape, extent, options) is some(placement) { found.push(placement) }
     }
   }
 
@@ -29,7 +29,22 @@ fn cost(placement: Placement, plot: Rect, options: Options) -> Int {
   if options.previous == placement.position() { 3 * lost } else { 4 * lost }
 }
 
-fn beside(plot: Rect, outside: Outside, shape: Size, extent: Extent, gap: Int) -> Placement? {
+fn beside(
+  plot: Rect,
+  outside: Outside,
+  shape: Size,
+  extent: Extent,
+  options: Options,
+) -> Placement? {
+  claim (result is not none) == rules.fits_outside(plot, extent, outside, options.gap)
+  claim if result is some(placed) and options.outside.has(outside) {
+    rules.hold_outside(placed, plot, options)
+      and placed.shape == shape
+      and placed.box.extent() == extent
+  }
+
+  // With no gap at all, the legend would touch the marks on the plot's edge.
+  gap = max(options.gap, 1)
   side = outside.side
   (depth, length) = depth_and_length(extent, side)
   (plot_depth, plot_length) = depth_and_length(plot.extent(), side)
@@ -42,14 +57,16 @@ fn beside(plot: Rect, outside: Outside, shape: Size, extent: Extent, gap: Int) -
 }
 
 // An extent's size away from a side, and along it.
-fn depth_and_length(extent: Extent, side: Side) -> (Int, Int) {
+fn depth_and_length(extent: Extent, side: Side) -> (Length, Length) {
   match side {
     :left | :right => (extent.width, extent.height)
     :top | :bottom => (extent.height, extent.width)
   }
 }
 
-fn shrunk(plot: Rect, side: Side, size: Int) -> Rect {
+fn shrunk(plot: Rect, side: Side, size: Length) -> Rect {
+  require size <= depth_and_length(plot.extent(), side).0
+
   match side {
     :left => Rect { ..plot, left: plot.left + size }
     :top => Rect { ..plot, top: plot.top + size }
@@ -61,6 +78,8 @@ fn shrunk(plot: Rect, side: Side, size: Int) -> Rect {
 // The box lines up with the plot's top, or else is centered above or below it. Returns none if it
 // would be past the end of the coordinates.
 fn box_beside(plot: Rect, side: Side, distance: Int, extent: Extent) -> Rect? {
+  require 0 <= distance <= 4 * max_coordinate
+
   centered = plot.left + (plot.width() - extent.width) / 2
   (left, top): (Int, Int) = match side {
     :left => (plot.left - distance - extent.width, plot.top)

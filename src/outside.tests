@@ -43,3 +43,11 @@ test "the previous side is kept if it costs only a little more" {
   expect place(plot, extents, Options { previous: :outside(:right) })?.position()
     == :outside(:right)
 }
+
+test "a legend can't go past the end of the coordinates" {
+  far = rect(max_coordinate - 400, 0, max_coordinate, 300)
+  options = Options { outside: [Outside { side: :right }] }
+  expect place(far, [Extent(60, 80)], options)?.box.right == max_coordinate
+  expect place(far, [Extent(60, 80)], Options { outside: [Outside { side: :right, axis: 1 }] })
+    is none
+}

@@ -1,8 +1,8 @@
 // The promises that a placement keeps, as the claims on `place` and `place_inset` state them.
 
-import ./geometry { Rect }
+import ./geometry { Extent, Rect, max_coordinate }
 import ./mark { Mark }
-import ./options { Options }
+import ./options { Options, Outside, Side }
 import ./placement { Margin, Placement }
 
 pub spec fn is_clear(box: Rect, marks: [Mark]) -> Bool {
@@ -13,7 +13,7 @@ pub spec fn are_kept(placed: Placement, plot: Rect, marks: [Mark], options: Opti
   if placed.margin is none {
     hold_inside(placed, plot, marks, options)
   } else {
-    hold_outside(placed, plot)
+    hold_outside(placed, plot, options)
   }
 }
 
@@ -32,11 +32,16 @@ pub spec fn spares_essentials(box: Rect, marks: [Mark]) -> Bool {
 }
 
 // Marks are drawn within `placed.plot`, so a box that's clear of it hides none of them.
-pub spec fn hold_outside(placed: Placement, plot: Rect) -> Bool {
+pub spec fn hold_outside(placed: Placement, plot: Rect, options: Options) -> Bool {
   placed.margin is some(margin)
     and is_left_after(placed.plot, plot, margin)
     and not placed.box.meets(placed.plot)
     and placed.hidden.is_empty()
+    and placed.hidden_share == 0.0
+    and is_alongside(placed.box, placed.plot, margin.side)
+    and any outside in options.outside {
+      outside.side == margin.side and has_just_enough_room(placed, plot, outside, options.gap)
+    }
 }
 
 spec fn is_left_after(rest: Rect, plot: Rect, margin: Margin) -> Bool {
@@ -44,4 +49,59 @@ spec fn is_left_after(rest: Rect, plot: Rect, margin: Margin) -> Bool {
     and rest.top - plot.top == (if margin.side is :top { margin.size } else { 0 })
     and plot.right - rest.right == (if margin.side is :right { margin.size } else { 0 })
     and plot.bottom - rest.bottom == (if margin.side is :bottom { margin.size } else { 0 })
+}
+
+// The box doesn't stick out past either end of the side.
+spec fn is_alongside(box: Rect, plot: Rect, side: Side) -> Bool {
+  match side {
+    :left | :right => plot.top <= box.top and box.bottom <= plot.bottom
+    :top | :bottom => plot.left <= box.left and box.right <= plot.right
+  }
+}
+
+// The legend is past the axis and the gap, and ends within the room that the caller has. If the
+// plot gave anything up, the legend needs all of that room. Some of the plot is always left.
+spec fn has_just_enough_room(placed: Placement, plot: Rect, outside: Outside, gap: Int) -> Bool {
+  side = outside.side
+  end_of_room = outer_edge(plot, side) + outside.axis + outside.spare
+  inner_edge(placed.box, side) == outer_edge(placed.plot, side) + outside.axis + max(gap, 1)
+    and outer_edge(placed.box, side) <= end_of_room
+    and (placed.plot == plot or outer_edge(placed.box, side) == end_of_room)
+    and inner_edge(placed.plot, side) < outer_edge(placed.plot, side)
+}
+
+pub spec fn any_fits_outside(plot: Rect, extents: [Extent], options: Options) -> Bool {
+  any outside in options.outside {
+    any extent in extents { fits_outside(plot, extent, outside, options.gap) }
+  }
+}
+
+// It's no longer than the side, leaves some of the plot, and ends within the coordinates.
+pub spec fn fits_outside(plot: Rect, extent: Extent, outside: Outside, gap: Int) -> Bool {
+  side = outside.side
+  is_upright = side is :left | :right
+  needed = outside.axis + max(gap, 1) + (if is_upright { extent.width } else { extent.height })
+  end = outer_edge(plot, side) + min(needed, outside.axis + outside.spare)
+  (if is_upright { extent.height <= plot.height() } else { extent.width <= plot.width() })
+    and inner_edge(plot, side) < end - needed
+    and end <= max_coordinate
+}
+
+// Where a rectangle ends and begins, along an axis that points toward the side.
+spec fn outer_edge(rect: Rect, side: Side) -> Int {
+  match side {
+    :left => -rect.left
+    :top => -rect.top
+    :right => rect.right
+    :bottom => rect.bottom
+  }
+}
+
+spec fn inner_edge(rect: Rect, side: Side) -> Int {
+  match side {
+    :left => -rect.right
+    :top => -rect.bottom
+    :right => rect.left
+    :bottom => rect.top
+  }
 }
