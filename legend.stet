@@ -95,5 +95,13 @@ pub fn tested_positions(
   extents: [Extent],
   options: Options = Options {},
 ) -> List<Rect> {
+  claim every box in result {
+    rules.fits_inside(box, plot, options.gap) and extents.has(box.extent())
+  }
+
+  claim every box: Rect {
+    if rules.must_be_tested(box, plot, extents, options) { result.has(box) }
+  }
+
   candidates.ranked(plot, extents, options).map(candidate => candidate.box)
 }

@@ -1,7 +1,8 @@
 // The positions inside a plot that are tested, and which of them are preferred.
 
-import ./geometry { Extent, Rect }
-import ./options { Options }
+import ./geometry { Extent, Rect, max_coordinate }
+import ./options { Options, Steps }
+import ./rules
 
 // `shape` is a position in the list of extents.
 pub data Candidate { shape: Size, box: Rect }
@@ -17,36 +18,107 @@ pub table Standing | factor: F64 {
 // Every position of every shape that fits, with the most preferred first.
 pub fn ranked(plot: Rect, extents: [Extent], options: Options) -> List<Candidate> {
   claim every candidate in result {
-    plot.contains(candidate.box) and extents.get(candidate.shape) == candidate.box.extent()
+    rules.fits_inside(candidate.box, plot, options.gap)
+      and extents.get(candidate.shape) == candidate.box.extent()
   }
 
-  gap = options.gap
+  claim every box: Rect {
+    if rules.must_be_tested(box, plot, extents, options) {
+      any candidate in result { candidate.box == box }
+    }
+  }
+
   var found = List<Candidate>()
   for shape, extent in extents {
-    var lefts = stops(plot.left + gap, plot.right - gap - extent.width, options.steps)
-    var tops = stops(plot.top + gap, plot.bottom - gap - extent.height, options.steps)
-    if options.previous is some(:inside(previous)) {
-      add_stops(edit lefts, [previous.left, previous.right - extent.width])
-      add_stops(edit tops, [previous.top, previous.bottom - extent.height])
-    }
-
-    // Ties keep this order: the earlier shape, then the higher box, then the one on the right.
-    for top in tops {
-      for left in reverse lefts {
-        box = Rect { left, top, right: left + extent.width, bottom: top + extent.height }
-        found.push(Candidate { shape, box })
+    invariant every box: Rect {
+      if rules.must_be_tested(box, plot, extents[..shape], options) {
+        any candidate in found { candidate.box == box }
       }
     }
+
+    found.append(positions(plot, extent, options).map(box => Candidate { shape, box }))
   }
 
+  // Ties keep their order: the earlier shape, then the higher box, then the one on the right.
   found.sort_by_int(candidate => rank(candidate.box, plot, options))
   found
 }
 
-// Evenly spaced numbers that include both ends. There are none if the ends are the wrong way round.
-fn stops(first: Int, last: Int, steps: Int) -> List<Int> {
-  require steps >= 1
-  claim every stop in result { first <= stop <= last }
+// The positions of one shape, a row at a time from the top right.
+fn positions(plot: Rect, extent: Extent, options: Options) -> List<Rect> {
+  claim every box in result {
+    rules.fits_inside(box, plot, options.gap) and box.extent() == extent
+  }
+
+  claim every box: Rect {
+    if box.extent() == extent and rules.is_key_position(box, plot, options) { result.has(box) }
+  }
+
+  gap = options.gap
+  var lefts = stops(plot.left + gap, plot.right - gap - extent.width, options.steps)
+  var tops = stops(plot.top + gap, plot.bottom - gap - extent.height, options.steps)
+  if options.previous is some(:inside(previous)) {
+    add_stop(edit lefts, previous.left)
+    add_stop(edit lefts, previous.right - extent.width)
+    add_stop(edit tops, previous.top)
+    add_stop(edit tops, previous.bottom - extent.height)
+  }
+
+  boxes_at(lefts, tops, extent)
+}
+
+fn boxes_at(lefts: [Int], tops: [Int], extent: Extent) -> List<Rect> {
+  proved require every left in lefts { -max_coordinate <= left <= max_coordinate - extent.width }
+  proved require every top in tops { -max_coordinate <= top <= max_coordinate - extent.height }
+  claim every box in result {
+    box.extent() == extent and lefts.has(box.left) and tops.has(box.top)
+  }
+
+  claim every box: Rect {
+    if box.extent() == extent and lefts.has(box.left) and tops.has(box.top) { result.has(box) }
+  }
+
+  var boxes = List<Rect>()
+  for row, top in tops {
+    invariant every box: Rect {
+      if box.extent() == extent and lefts.has(box.left) and tops[..row].has(box.top) {
+        boxes.has(box)
+      }
+    }
+
+    spec above = boxes
+    for column, left in reverse lefts {
+      invariant every box in above { boxes.has(box) }
+      invariant every box: Rect {
+        if box.extent() == extent and lefts[column..].has(box.left) and box.top == top {
+          boxes.has(box)
+        }
+      }
+
+      boxes.push(Rect { left, top, right: left + extent.width, bottom: top + extent.height })
+    }
+  }
+
+  boxes
+}
+
+// The numbers rise from `first` to `last`. There are none if the ends are the wrong way round.
+spec fn runs_between(numbers: [Int], first: Int, last: Int) -> Bool {
+  is_rising(numbers)
+    and (every number in numbers { first <= number <= last })
+    and (last < first or (numbers.has(first) and numbers.has(last)))
+}
+
+spec fn is_rising(numbers: [Int]) -> Bool {
+  every later in 0..numbers.size {
+    every earlier in 0..later { numbers[earlier] <= numbers[later] }
+  }
+}
+
+// Evenly spaced numbers that include both ends.
+fn stops(first: Int, last: Int, steps: Steps) -> List<Int> {
+  require -max_coordinate <= first, last <= max_coordinate
+  claim runs_between(result, first, last)
 
   if last < first { return [] }
 
@@ -54,16 +126,18 @@ fn stops(first: Int, last: Int, steps: Int) -> List<Int> {
   List.filled_by(count, step => first + (last - first) * step / count) + [last]
 }
 
-// Adds those that are between the first stop and the last.
-fn add_stops(edit known: List<Int>, extra: [Int; 2]) {
-  claim every stop in known {
-    (any low in old known { low <= stop }) and (any high in old known { stop <= high })
-  }
+// Adds a stop, if it's between the first and the last.
+fn add_stop(edit known: List<Int>, extra: Int) {
+  proved require is_rising(known)
+  spec is_between =
+    (any low in old known { low <= extra }) and (any high in old known { extra <= high })
+  claim is_rising(known)
+  claim every stop in old known { known.has(stop) }
+  claim every stop in known { stop == extra or (old known).has(stop) }
+  claim known.has(extra) == is_between
 
-  for stop in extra {
-    at = known.partition_point(other => other < stop)
-    if 0 < at < known.size and known[at - 1] < stop < known[at] { known.insert(at, stop) }
-  }
+  at = known.partition_point(other => other < extra)
+  if 0 < at < known.size and known[at - 1] < extra < known[at] { known.insert(at, extra) }
 }
 
 // Lower is better. Moving an edge costs more than it can gain by nearing a corner, so the previous

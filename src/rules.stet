@@ -9,6 +9,32 @@ pub spec fn is_clear(box: Rect, marks: [Mark]) -> Bool {
   every mark in marks { not mark.touches(box) }
 }
 
+// The box is at least the gap away from each edge of the plot.
+pub spec fn fits_inside(box: Rect, plot: Rect, gap: Int) -> Bool {
+  plot.left + gap <= box.left
+    and plot.top + gap <= box.top
+    and box.right <= plot.right - gap
+    and box.bottom <= plot.bottom - gap
+}
+
+// However few steps a search takes, it tests each shape in each corner, and at each corner of the
+// previous box, wherever that fits. So it tests the previous box itself, if that's one of the
+// shapes.
+pub spec fn must_be_tested(box: Rect, plot: Rect, extents: [Extent], options: Options) -> Bool {
+  extents.has(box.extent()) and is_key_position(box, plot, options)
+}
+
+pub spec fn is_key_position(box: Rect, plot: Rect, options: Options) -> Bool {
+  fits_inside(box, plot, options.gap)
+    and (is_in_corner(box, plot, options.gap)
+      or (options.previous is some(:inside(previous)) and is_in_corner(box, previous, 0)))
+}
+
+spec fn is_in_corner(box: Rect, frame: Rect, gap: Int) -> Bool {
+  (box.left == frame.left + gap or box.right == frame.right - gap)
+    and (box.top == frame.top + gap or box.bottom == frame.bottom - gap)
+}
+
 pub spec fn are_kept(placed: Placement, plot: Rect, marks: [Mark], options: Options) -> Bool {
   if placed.margin is none {
     hold_inside(placed, plot, marks, options)
@@ -21,7 +47,7 @@ pub spec fn hold_inside(placed: Placement, plot: Rect, marks: [Mark], options: O
   spares_essentials(placed.box, marks)
     and placed.hidden == range_list(0, marks.size).filter(index => marks[index].touches(placed.box))
     and placed.hidden_share <= options.tolerance
-    and plot.contains(placed.box)
+    and fits_inside(placed.box, plot, options.gap)
     and placed.plot == plot
 }
 
