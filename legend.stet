@@ -52,6 +52,7 @@ pub fn place(
   options: Options = Options {},
 ) -> (Placement, Contents) fails NoRoom {
   claim if succeeds { rules.are_kept(result.0, plot, marks, options) }
+  claim if succeeds { rules.is_laid_out(result.1, legend, result.0.box) }
   claim if any box in tested_positions(plot, shapes(legend), options) {
     rules.is_clear(box, marks)
   } {

@@ -1,6 +1,7 @@
 // The shapes that a legend can take, from one tall column to one wide row.
 
-import ./geometry { Extent, Length, Point, Rect }
+import ./geometry { Extent, Length, Rect }
+import ./rules
 
 // An entry's extent covers both its key and its label, as the caller measured them.
 pub data Legend {
@@ -12,76 +13,128 @@ pub data Legend {
 }
 
 // A grid that entries fill one column at a time. Its offsets are from the legend's top left corner.
-pub type Layout { pub readonly extent: Extent, column_lefts: List<Int>, row_tops: List<Int> }
+pub type Layout { pub readonly extent: Extent, columns: Tracks, rows: Tracks }
+
+// The columns of a grid, or its rows.
+type Tracks { starts: List<Length>, sizes: List<Length>, end: Length }
 
 // Where to draw each part of a legend. The entries are in the order that they were given.
 pub data Contents { columns: Size, title: Rect?, entries: List<Rect> }
 
+// Each entry has a cell that's large enough for it, and the title has room above them all.
+pub spec fn Layout.has_room_for(self, legend: Legend) -> Bool {
+  heading = if legend.title is some(title) { title.height + legend.row_gap } else { 0 }
+  @columns.lie_between(legend.padding, @extent.width - legend.padding, legend.column_gap)
+    and @rows.lie_between(legend.padding + heading, @extent.height - legend.padding, legend.row_gap)
+    and cells_hold(@columns.sizes, @rows.sizes, legend.entries)
+    and if legend.title is some(title) {
+      title.width + 2 * legend.padding <= @extent.width
+        and title.height + 2 * legend.padding <= @extent.height
+    }
+}
+
+spec fn cells_hold(widths: [Length], heights: [Length], entries: [Extent]) -> Bool {
+  every index, entry in entries {
+    heights.size > 0
+      and index / heights.size < widths.size
+      and entry.width <= widths[index / heights.size]
+      and entry.height <= heights[index % heights.size]
+  }
+}
+
+// They're in order, and at least the gap apart.
+spec fn Tracks.lie_between(self, first: Int, last: Int, gap: Int) -> Bool {
+  @starts.size == @sizes.size
+    and (every at, start in @starts { first <= start and start + @sizes[at] <= last })
+    and every later in 0..@starts.size {
+      every earlier in 0..later { @starts[earlier] + @sizes[earlier] + gap <= @starts[later] }
+    }
+}
+
 // Every layout that's small enough to have coordinates, with the fewest columns first.
 pub fn layouts(legend: Legend) -> List<Layout> {
+  claim every layout in result { layout.has_room_for(legend) }
+
   row_counts(legend.entries.size).filter_map(rows => with_rows(legend, rows))
 }
 
 // Another column is only worth having if it saves a row.
-fn row_counts(entry_count: Size) -> List<Int> {
-  var counts: List<Int> = [entry_count]
+fn row_counts(entry_count: Size) -> List<Size> {
+  claim every rows in result { rows > 0 or entry_count == 0 }
+
+  var counts: List<Size> = [entry_count]
   for columns in 2..=entry_count { counts.push(entry_count.ceil_div(columns)) }
   counts.dedup()
   counts
 }
 
-fn with_rows(legend: Legend, rows: Size) -> Layout? {
-  var widths = List<Int>(), heights = List.filled(rows, 0)
-  for index, entry in legend.entries {
+fn with_rows(legend: Legend, row_count: Size) -> Layout? {
+  require row_count > 0 or legend.entries.is_empty()
+  claim if result is some(layout) { layout.has_room_for(legend) }
+
+  title = legend.title else Extent(0, 0)
+  below_title = if legend.title is not none and row_count > 0 { legend.row_gap } else { 0 }
+  first_top = try Length.of(legend.padding + title.height + below_title)
+
+  (widths, heights) = cell_sizes(legend.entries, row_count)
+  columns = try Tracks.of(widths, legend.padding, legend.column_gap)
+  rows = try Tracks.of(heights, first_top, legend.row_gap)
+  width = try Length.of(max(columns.end, legend.padding + title.width) + legend.padding)
+  height = try Length.of(rows.end + legend.padding)
+  Layout { extent: Extent(width, height), columns, rows }
+}
+
+// The width of each column, and the height of each row.
+fn cell_sizes(entries: [Extent], rows: Size) -> (List<Length>, List<Length>) {
+  require rows > 0 or entries.is_empty()
+  claim result.1.size == rows and cells_hold(result.0, result.1, entries)
+
+  var widths = List<Length>(), heights = List<Length>.filled(rows, 0)
+  for index, entry in entries {
+    invariant heights.size == rows and cells_hold(widths, heights, entries[..index])
+
     (column, row) = (index / rows, index % rows)
     if row == 0 { widths.push(0) }
     widths[column] = max(widths[column], entry.width)
     heights[row] = max(heights[row], entry.height)
   }
 
-  var width = span(widths, legend.column_gap), height = span(heights, legend.row_gap)
-  var first_top: Int = legend.padding
-  if legend.title is some(title) {
-    heading = title.height + (if rows > 0 { legend.row_gap } else { 0 })
-    width = max(width, title.width)
-    height += heading
-    first_top += heading
-  }
-
-  border = 2 * legend.padding
-  Layout {
-    extent: Extent(try Length.of(width + border), try Length.of(height + border)),
-    column_lefts: starts(widths, legend.column_gap, legend.padding),
-    row_tops: starts(heights, legend.row_gap, first_top),
-  }
+  (widths, heights)
 }
 
-fn span(sizes: [Int], gap: Length) -> Int { sizes.sum() + gap * max(sizes.size - 1, 0) }
+// Returns none if they'd end past the greatest Length.
+fn Tracks.of(take sizes: List<Length>, first: Length, gap: Length) -> Tracks? {
+  claim if result is some(tracks) {
+    tracks.sizes == old sizes and first <= tracks.end and tracks.lie_between(first, tracks.end, gap)
+  }
 
-fn starts(sizes: [Int], gap: Length, first: Int) -> List<Int> {
-  var offsets = List<Int>(), next = first
+  var starts = List<Length>(), end = first
   for size in sizes {
-    offsets.push(next)
-    next += size + gap
+    start = if starts.is_empty() { first } else { try Length.of(end + gap) }
+    starts.push(start)
+    end = try Length.of(start + size)
   }
 
-  offsets
+  Tracks { starts, sizes, end }
 }
 
-// `legend` has to be the one that this layout was made for.
 pub fn Layout.contents(self, legend: Legend, box: Rect) -> Contents {
   require box.extent() == @extent
+  proved require @has_room_for(legend)
+  claim rules.is_laid_out(result, legend, box)
 
-  rows = @row_tops.size
+  rows = @rows.sizes.size
   entries = List.filled_by(legend.entries.size, index => {
-    part_of(box, @column_lefts[index / rows], @row_tops[index % rows], legend.entries[index])
+    part_of(box, @columns.starts[index / rows], @rows.starts[index % rows], legend.entries[index])
   })
 
   title = legend.title.map(extent => part_of(box, legend.padding, legend.padding, extent))
-  Contents { columns: @column_lefts.size, title, entries }
+  Contents { columns: @columns.sizes.size, title, entries }
 }
 
-fn part_of(box: Rect, x: Int, y: Int, extent: Extent) -> Rect {
-  corner = Point(box.left + x, box.top + y)
-  Rect.between(corner, Point(corner.x + extent.width, corner.y + extent.height))
+fn part_of(box: Rect, x: Length, y: Length, extent: Extent) -> Rect {
+  require x + extent.width <= box.width(), y + extent.height <= box.height()
+
+  (left, top) = (box.left + x, box.top + y)
+  Rect { left, top, right: left + extent.width, bottom: top + extent.height }
 }

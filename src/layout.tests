@@ -55,7 +55,38 @@ test "every part has its own size, is within the padding and overlaps no other" 
       expect box.contains(one.grown(padding))
       expect parts[..index].all(other => are_apart(one, other))
     }
+
+    // The legend is no larger than its parts need.
+    corners = parts.flat_map(one => copy one.corners()[..])
+    if not corners.is_empty() { expect Rect.around(corners).grown(padding) == box }
   }
+}
+
+test "every number of columns that saves a row is tried" {
+  count = each(1..40)
+  legend = Legend {
+    entries: List.filled(count, Extent(1, 1)),
+    padding: 0,
+    column_gap: 0,
+    row_gap: 0,
+  }
+
+  var expected = List<Extent>()
+  for columns in 1..=count {
+    for rows in 1..=count {
+      if columns * rows - min(columns, rows) < count <= columns * rows {
+        expected.push(Extent(columns, rows))
+      }
+    }
+  }
+
+  expect layouts(legend).map(layout => layout.extent) == expected
+}
+
+test "a legend may be just as large as the coordinates" {
+  entry = Extent(999_999_988, 999_999_988)
+  expect layouts(Legend { entries: [entry] }).size == 1
+  expect layouts(Legend { entries: [entry], padding: 7 }).is_empty()
 }
 
 fn are_apart(a: Rect, b: Rect) -> Bool {
