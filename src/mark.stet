@@ -3,6 +3,7 @@
 part mark_laws
 
 import ./geometry { Length, Point, Rect }
+import ./spot { Progress, Spot, at, between, wrapped }
 import ./stroke { Stroke, any_touches, total_winding }
 
 pub type Shape =
@@ -34,6 +35,12 @@ pub fn Mark.area(take outline: List<Point>, importance: Importance) -> Mark {
 
 // A filled rectangle, such as a bar or the box around a label.
 pub fn Mark.rect(rect: Rect, importance: Importance) -> Mark {
+  claim every box: Rect { result.touches(box) == rect.meets(box) } by {
+    touching_a_bar_is_meeting_it(result, rect, box)
+  }
+
+  claim result.importance == importance
+
   Mark.area(rect.corners(), importance)
 }
 

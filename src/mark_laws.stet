@@ -3,6 +3,140 @@
 
 part of mark
 
+// Whether a spot is part of the drawing, with lines and areas as SVG draws them.
+spec fn Shape.has(self, inked: Spot) -> Bool {
+  match self {
+    :point(center, radius) => inked.is_in_disc(at(center, inked.scale), 2 * radius)
+    :line(points, width) => (points.size == 1 and inked.is_on_path(points[0], points[0], width))
+      or any index in 1..points.size { inked.is_on_path(points[index - 1], points[index], width) }
+    :area(outline) => inked.winding(outline) != 0 or any index in 0..outline.size {
+      inked.is_on_path(outline[index], wrapped(outline, index + 1), 0)
+    }
+  }
+}
+
+// A box touches a mark exactly when they have a spot in common, even between whole coordinates.
+pub proof fn touching_is_sharing_a_spot(mark: Mark, box: Rect) {
+  claim mark.touches(box) == any common: Spot { common.is_in(box) and mark.shape.has(common) }
+
+  strokes = mark.shape.strokes()
+  prove every piece in strokes { piece.touches(box) == piece.shares_a_spot(box) } by {
+    stroke.touching_is_sharing_a_spot(piece, box)
+  }
+
+  prove every common: Spot {
+    if common.is_in(box) {
+      mark.shape.has(common) == (is_on_any(common, strokes) or mark.shape.fills(common))
+    }
+  } by {
+    is_made_of_strokes(mark.shape, common)
+  }
+
+  if mark.shape is :area(outline) and not any_touches(strokes, box) {
+    prove every common: Spot {
+      if common.is_in(box) {
+        common.winding(outline) == total_winding(strokes, box.top_left())
+      }
+    } by {
+      stroke.one_corner_decides(strokes, outline, box, common)
+    }
+
+    prove at(box.top_left(), 1).is_in(box)
+    prove mark.touches(box) == mark.shape.has(at(box.top_left(), 1))
+  }
+}
+
+spec fn is_on_any(inked: Spot, strokes: [Stroke]) -> Bool {
+  any piece in strokes { inked.is_on_path(piece.from, piece.to, piece.thickness) }
+}
+
+spec fn Shape.fills(self, inked: Spot) -> Bool {
+  self is :area(outline) and inked.winding(outline) != 0
+}
+
+proof fn is_made_of_strokes(shape: Shape, inked: Spot) {
+  require inked.scale > 0
+  claim shape.has(inked) == (is_on_any(inked, shape.strokes()) or shape.fills(inked))
+
+  strokes = shape.strokes()
+  match shape {
+    :point(center, radius) => {
+      still_pen(inked, center, 2 * radius)
+      prove strokes[0] == shape.stroke(0)
+    }
+    :line(points, width) => {
+      prove every index in 1..points.size {
+        strokes[index - 1]
+          == Stroke { from: points[index - 1], to: points[index], thickness: width }
+      }
+
+      if points.size == 1 { prove strokes[0] == shape.stroke(0) }
+    }
+    :area(outline) => {
+      prove every index in 0..outline.size {
+        strokes[index]
+          == Stroke { from: outline[index], to: wrapped(outline, index + 1), thickness: 0 }
+      }
+    }
+  }
+}
+
+proof fn still_pen(inked: Spot, center: Point, width: Int) {
+  require inked.scale > 0
+  claim inked.is_on_path(center, center, width) == inked.is_in_disc(at(center, inked.scale), width)
+
+  start = Progress { part: 0 }
+  prove inked.is_under_pen(center, center, width, start.part)
+    == inked.is_in_disc(at(center, inked.scale), width)
+}
+
+// A box touches a bar exactly when the two rectangles meet.
+pub proof fn touching_a_bar_is_meeting_it(mark: Mark, bar: Rect, box: Rect) {
+  claim if mark.shape is :area(outline) and outline == bar.corners() {
+    mark.touches(box) == bar.meets(box)
+  }
+
+  if mark.shape is :area(outline) and outline == bar.corners() {
+    edges = mark.shape.strokes()
+    [a, b, c, d] = bar.corners()
+    (top, right, bottom, left) = (edge(a, b), edge(b, c), edge(c, d), edge(d, a))
+    prove edges == [top, right, bottom, left]
+    square_edge(top, box)
+    square_edge(right, box)
+    square_edge(bottom, box)
+    square_edge(left, box)
+    corner = box.top_left()
+    level_edge(top, corner)
+    level_edge(bottom, corner)
+    prove total_winding(edges, corner) == top.winding(corner) + bottom.winding(corner)
+    prove mark.shape.winds_around(corner)
+      == (bar.left <= corner.x < bar.right and bar.top < corner.y <= bar.bottom)
+    prove any_touches(edges, box)
+      == (top.touches(box) or right.touches(box) or bottom.touches(box) or left.touches(box))
+  }
+}
+
+spec fn edge(from: Point, to: Point) -> Stroke { Stroke { from, to, thickness: 0 } }
+
+proof fn level_edge(side: Stroke, point: Point) {
+  require side.from.y == side.to.y
+
+  spec passing = if side.from.x <= point.x < side.to.x {
+    1
+  } else if side.to.x <= point.x < side.from.x {
+    -1
+  } else {
+    0
+  }
+
+  claim side.winding(point) == if side.from.y < point.y { passing } else { 0 }
+}
+
+proof fn square_edge(side: Stroke, box: Rect) {
+  require side.thickness == 0, side.from.x == side.to.x or side.from.y == side.to.y
+  claim side.touches(box) == Rect.between(side.from, side.to).meets(box)
+}
+
 spec fn is_in_disc(spot: Point, center: Point, radius: Int) -> Bool {
   (spot.x - center.x) * (spot.x - center.x) + (spot.y - center.y) * (spot.y - center.y)
     <= radius * radius
@@ -65,34 +199,16 @@ proof fn crossing_a_stroke(segment: Stroke, box: Rect, part: Int, whole: Int) {
   require covers_between(box, segment.from, segment.to, part, whole)
   claim segment.touches(box)
 
-  (a, b) = (segment.from, segment.to)
-  (dx, dy) = (b.x - a.x, b.y - a.y)
-  ranges_meet(dx, box.left - a.x, box.right - a.x, part, whole)
-  ranges_meet(dy, box.top - a.y, box.bottom - a.y, part, whole)
-
-  (x, other_x) = if dy >= 0 { (box.left, box.right) } else { (box.right, box.left) }
-  (y, other_y) = if dx >= 0 { (box.bottom, box.top) } else { (box.top, box.bottom) }
-
-  // One of those two corners is on one side of the segment.
-  on_one_side(dx, dy, x - a.x, y - a.y, part, whole)
-
-  // Swapping the axes shows that the opposite corner is on the other side.
-  on_one_side(dy, dx, other_y - a.y, other_x - a.x, part, whole)
+  stroke.sharing_a_spot_is_touching(
+    segment,
+    box,
+    between(segment.from, segment.to, part, whole),
+    part,
+  )
 }
 
 proof fn within_radius(x: Int, y: Int, radius: Int) {
   claim if radius >= 0 and x * x + y * y <= radius * radius {
     -radius <= x <= radius and -radius <= y <= radius
   }
-}
-
-proof fn ranges_meet(end: Int, low: Int, high: Int, part: Int, whole: Int) {
-  require 0 < part < whole, low * whole <= end * part <= high * whole
-  claim low <= max(end, 0) and min(end, 0) <= high
-}
-
-proof fn on_one_side(dx: Int, dy: Int, x: Int, y: Int, part: Int, whole: Int) {
-  require whole > 0
-  require dx * (y * whole - dy * part) >= 0, dy * (x * whole - dx * part) <= 0
-  claim dx * y - dy * x >= 0
 }

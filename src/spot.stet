@@ -1,5 +1,5 @@
-// Says which spots of the plane a box or a pen covers, for claims to use. It shares no arithmetic
-// with the code that tests whether they touch.
+// Says which spots of the plane a box, a pen or an outline covers, for claims to use. It shares no
+// arithmetic with the code that tests whether they touch.
 
 import ./geometry { Point, Rect }
 
@@ -37,4 +37,36 @@ pub spec fn between(a: Point, b: Point, part: Int, scale: Int) -> Spot {
 
 pub spec fn at(point: Point, scale: Int) -> Spot {
   Spot { x: point.x * scale, y: point.y * scale, scale }
+}
+
+// How many times the outline goes clockwise around the spot, if the spot isn't on it.
+pub spec fn Spot.winding(self, outline: [Point]) -> Int { @first_crossings(outline, outline.size) }
+
+pub spec fn Spot.first_crossings(self, outline: [Point], count: Int) -> Int {
+  require 0 <= count <= outline.size
+  decreases count
+
+  if count == 0 { return 0 }
+  @first_crossings(outline, count - 1) + @crossing(outline[count - 1], wrapped(outline, count))
+}
+
+// 1 if the edge passes to the left of the spot going up, and -1 going down.
+pub spec fn Spot.crossing(self, a: Point, b: Point) -> Int {
+  opaque
+  if b.y * @scale <= @y < a.y * @scale and @side_of(a, b) > 0 { return 1 }
+  if a.y * @scale <= @y < b.y * @scale and @side_of(a, b) < 0 { return -1 }
+  0
+}
+
+// Positive if the spot is to the right of someone who walks from `a` to `b`, and negative to the
+// left.
+pub spec fn Spot.side_of(self, a: Point, b: Point) -> Int {
+  (b.x - a.x) * (@y - a.y * @scale) - (b.y - a.y) * (@x - a.x * @scale)
+}
+
+// After an outline's last point comes its first.
+pub spec fn wrapped(outline: [Point], index: Int) -> Point {
+  require 0 <= index <= outline.size, outline.size > 0
+
+  outline[if index == outline.size { 0 } else { index }]
 }

@@ -1,10 +1,10 @@
 // The one piece that every mark is built from: a dot, a segment of a line or an edge of an area.
 
-part stroke_laws
+part stroke_laws, winding_laws
 
 import ./algebra { Fraction, Ledge, slide }
 import ./geometry { Length, Point, Rect, max_coordinate }
-import ./spot { Progress, Spot, at, between }
+import ./spot { Progress, Spot, at, between, wrapped }
 
 // A dot's thickness is twice its radius, so this goes up to two Lengths.
 pub type Thickness = Int where 0 <= it <= 4 * max_coordinate
