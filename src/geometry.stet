@@ -86,3 +86,15 @@ internal fn Rect.joined(self, other: Rect) -> Rect {
     bottom: max(@bottom, other.bottom),
   }
 }
+
+// What the two have in common.
+internal fn Rect.overlap(self, other: Rect) -> Rect? {
+  if not @meets(other) { return none }
+
+  Rect {
+    left: max(@left, other.left),
+    top: max(@top, other.top),
+    right: min(@right, other.right),
+    bottom: min(@bottom, other.bottom),
+  }
+}

@@ -1,5 +1,5 @@
-// A slow, plain account of what touches what, which shares no arithmetic with the package. It uses
-// floats, and is only exact for coordinates of up to a few hundred.
+// A slow, plain account of what touches what and by how much, which shares no arithmetic with the
+// package. It uses floats, and is only exact for coordinates of up to a few hundred.
 
 import math { pi }
 import ./geometry { Point, Rect }
@@ -55,4 +55,53 @@ fn squared_gap(from: Point, to: Point, part: F64, box: Rect) -> F64 {
   gap_x = max(0.0, max(F64(box.left) - x, x - F64(box.right)))
   gap_y = max(0.0, max(F64(box.top) - y, y - F64(box.bottom)))
   gap_x * gap_x + gap_y * gap_y
+}
+
+// How much of the box an outline fills. Between the heights at which any two lines meet, the filled
+// width changes evenly, so its value halfway is its mean.
+pub fn area_in(outline: [Point], box: Rect) -> F64 {
+  lines = sides(outline) + sides(box.corners())
+  var heights = lines.map(line => F64(line.0.y))
+  for (a, b) in lines {
+    for (c, d) in lines {
+      turn = (b.x - a.x) * (d.y - c.y) - (b.y - a.y) * (d.x - c.x)
+      reach = (c.x - a.x) * (d.y - c.y) - (c.y - a.y) * (d.x - c.x)
+      if turn != 0 {
+        heights.push(F64(a.y) + F64((b.y - a.y) * reach) / F64(turn))
+      }
+    }
+  }
+
+  heights.retain(y => F64(box.top) <= y <= F64(box.bottom))
+  heights.sort_by(y => y)
+  var area = 0.0
+  for i in 1..heights.size {
+    area += (heights[i] - heights[i - 1])
+      * filled_width(outline, box, (heights[i] + heights[i - 1]) / 2.0)
+  }
+
+  area
+}
+
+fn sides(outline: [Point]) -> List<(Point, Point)> {
+  List.filled_by(outline.size, i => (outline[i], outline[(i + 1) % outline.size]))
+}
+
+fn filled_width(outline: [Point], box: Rect, y: F64) -> F64 {
+  var crossings = List<(F64, Int)>()
+  for (a, b) in sides(outline) {
+    if (F64(a.y) < y) == (F64(b.y) < y) { continue }
+    x = F64(a.x) + F64(b.x - a.x) * (y - F64(a.y)) / F64(b.y - a.y)
+    crossings.push((x.clamp(F64(box.left), F64(box.right)), (b.y - a.y).sign()))
+  }
+
+  crossings.sort_by(crossing => crossing.0)
+  var width = 0.0
+  for i in 1..crossings.size {
+    if crossings[..i].sum(crossing => crossing.1) != 0 {
+      width += crossings[i].0 - crossings[i - 1].0
+    }
+  }
+
+  width
 }
