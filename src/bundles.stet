@@ -50,6 +50,19 @@ fn Bundle.touches(self, box: Rect) -> Bool {
   @bounds.meets(box) and @strokes.any(stroke => stroke.touches(box))
 }
 
+// Adds up an amount for each stroke whose bounds meet the box.
+pub fn Bundles.sum_near(self, box: Rect, amount: fn(Stroke) -> F64) -> F64 {
+  var total = 0.0
+  for bundle in @bundles {
+    if not bundle.bounds.meets(box) { continue }
+    for stroke in bundle.strokes {
+      if stroke.bounds().meets(box) { total += amount(stroke) }
+    }
+  }
+
+  total
+}
+
 // How many times the strokes wind around the point.
 pub fn Bundles.winding(self, point: Point) -> Int {
   claim result == total_winding(@strokes(), point)

@@ -57,6 +57,62 @@ fn squared_gap(from: Point, to: Point, part: F64, box: Rect) -> F64 {
   gap_x * gap_x + gap_y * gap_y
 }
 
+// The least and the most that the hidden portion of a mark can be, given how finely it's sampled.
+pub fn portion_hidden(mark: Mark, plot: Rect, box: Rect) -> (F64, F64) {
+  if not touches(mark, box) { return (0.0, 0.0) }
+
+  (hidden, shown, error) = match mark.shape {
+    :point(center, radius) => (
+      disc_in(center, radius, box),
+      disc_in(center, radius, plot),
+      4.0 * F64(radius) / F64(samples),
+    )
+    :line(points, width) => (
+      length_in(points, box, F64(width) / 2.0),
+      length_in(points, plot, 0.0),
+      F64(points.size) / F64(samples),
+    )
+    :area(outline) => (area_in(outline, box), area_in(outline, plot), 1e-9)
+  }
+
+  if shown <= error { return (0.0, 1.0) }
+  (min((hidden - error) / (shown + error), 1.0), min((hidden + error) / (shown - error), 1.0))
+}
+
+// For each unit of length.
+const samples = 100
+
+fn disc_in(center: Point, radius: Int, box: Rect) -> F64 {
+  var area = 0.0
+  for step in max(box.left - center.x, -radius) * samples
+      ..min(box.right - center.x, radius) * samples {
+    x = (F64(step) + 0.5) / F64(samples)
+    half = (F64(radius * radius) - x * x).sqrt()
+    area += max(min(half, F64(box.bottom - center.y)) - max(-half, F64(box.top - center.y)), 0.0)
+  }
+
+  area / F64(samples)
+}
+
+fn length_in(points: [Point], box: Rect, reach: F64) -> F64 {
+  var total = 0.0
+  for i in 1..points.size {
+    (a, b) = (points[i - 1], points[i])
+    length = F64(b.x - a.x).hypot(F64(b.y - a.y))
+    count = ((b.x - a.x).abs() + (b.y - a.y).abs()) * samples
+    for step in 0..count {
+      part = (F64(step) + 0.5) / F64(count)
+      (x, y) = (F64(a.x) + part * F64(b.x - a.x), F64(a.y) + part * F64(b.y - a.y))
+      if F64(box.left) - reach <= x <= F64(box.right) + reach
+          and F64(box.top) - reach <= y <= F64(box.bottom) + reach {
+        total += length / F64(count)
+      }
+    }
+  }
+
+  total
+}
+
 // How much of the box an outline fills. Between the heights at which any two lines meet, the filled
 // width changes evenly, so its value halfway is its mean.
 pub fn area_in(outline: [Point], box: Rect) -> F64 {
