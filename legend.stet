@@ -26,6 +26,7 @@ pub type Mark = mark.Mark
 pub type Legend = layout.Legend
 pub type Contents = layout.Contents
 pub type Steps = options.Steps
+pub type Weighings = options.Weighings
 pub type Share = options.Share
 pub type Side = options.Side
 pub type Outside = options.Outside

@@ -56,6 +56,18 @@ test "a legend that's outside only comes back at half the tolerance, or if it ha
   expect place(plot, marks, four_entries(), changed).0.margin is none
 }
 
+test "a mark that's barely in some of the map's cells isn't hidden beyond the tolerance" {
+  large = rect(0, 0, 2560, 2560)
+  marks = [Mark.rect(rect(9, 9, 19, 19), :weight(1)), Mark.point(Point(0, 2560), 0, :weight(1))]
+  insets = [Extent(2536, 2536)]
+  options = Options { gap: 12, tolerance: 0.2 }
+  expect place_inset(large, marks, insets, options).margin is not none
+  expect place_inset(large, marks, insets, Options { ..options, outside: [] }) fails NoRoom {}
+
+  placed = place_inset(large, marks, insets, Options { ..options, tolerance: 0.25 })
+  expect placed.hidden == [0] and placed.hidden_share.is_near(0.245, 1e-9)
+}
+
 fn random_options(edit rng: Rng) -> Options {
   Options {
     tolerance: [0.0, 0.02, 0.2, 1.0][rng.below(4)],
@@ -99,6 +111,23 @@ test "random plots keep the rules, as the model judges them" (seed: u32) {
   gap = options.gap
   expect rect(gap, gap, 40 - gap, 40 - gap).contains(placed.box) and placed.plot == small
   expect placed.hidden_share <= options.tolerance
+  expect model.share_hidden(marks, small, placed.box).0 <= options.tolerance
+}
+
+test "the hidden share is what the model finds, however coarse the map is" (seed: u32) {
+  var rng = random.new(seed)
+  size = each(40, 2560, 500_000)
+  area = rect(0, 0, size, size)
+  marks = random_marks(edit rng, 8).filter(mark => not mark.is_essential())
+  gap = rng.between(1, 19)
+  inset = Extent(size - 2 * gap, size - 2 * gap)
+  placed = place_inset(area, marks, [inset], Options { gap, tolerance: 1.0 })
+
+  // Where an outline crosses itself, a little of it is in doubt, and counts as hidden.
+  (least, most) = model.share_hidden(marks, area, placed.box)
+  may_cross = marks.any(mark => mark.shape is :area(outline) and outline.size > 3)
+  expect placed.hidden_share >= least - 1e-9
+  expect may_cross or placed.hidden_share <= most + 1e-9
 }
 
 test "while the plot is unchanged, a clear legend doesn't move" (seed: u32) {

@@ -1,5 +1,6 @@
 // Chooses a position inside the plot. The occupancy map only says which positions hide less than
-// others. Whether one is clear, or touches an essential mark, is always decided exactly.
+// others. Whether one is clear, or touches an essential mark, is always decided exactly, and
+// what it hides is weighed again before it's chosen.
 
 import ./candidates { Candidate }
 import ./geometry { Extent, Rect }
@@ -9,6 +10,8 @@ import ./occupancy { Occupancy }
 import ./options { Options }
 import ./placement { Placement }
 import ./rules
+import ./scales { Scales }
+import ./weight_rules
 
 data Weighed { candidate: Candidate, share: F64 }
 
@@ -28,6 +31,7 @@ pub fn place(plot: Rect, marks: [Mark], extents: [Extent], options: Options) -> 
   ranked = candidates.ranked(plot, extents, options)
   chosen = try (best_clear(ranked, marks, options) else least_hiding(ranked, plot, marks, options))
   Candidate { shape, box } = chosen.candidate
+  proof weight_rules.clear_box_hides_nothing(box, plot, marks)
   hidden = touched_by(marks, box)
   Placement { box, shape, hidden, hidden_share: chosen.share, margin: none, plot }
 }
@@ -51,13 +55,39 @@ fn best_clear(ranked: [Candidate], marks: [Mark], options: Options) -> Weighed? 
 }
 
 fn least_hiding(ranked: [Candidate], plot: Rect, marks: [Mark], options: Options) -> Weighed? {
+  proved require every candidate in ranked { plot.contains(candidate.box) }
   claim if result is some(best) {
     ranked.has(best.candidate)
+      and weight_rules.is_share_under(best.share, best.candidate.box, plot, marks)
       and rules.spares_essentials(best.candidate.box, marks)
       and best.share <= options.tolerance
   }
 
-  map = Occupancy(plot, marks)
+  proposed = proposals(ranked, plot, Occupancy(plot, marks), options)
+  essentials = Obstacles(marks, :essential)
+  first = try proposed.find_where(candidate => not essentials.touches(candidate.box))
+
+  // The map can be low, since it spreads a mark evenly over cells that it may barely touch.
+  var scales = Scales(plot, marks), refused = 0
+  for candidate in proposed[first..] {
+    invariant scales.plot == plot and scales.marks == marks
+
+    if essentials.touches(candidate.box) { continue }
+
+    share = scales.share_under(candidate.box)
+    if share <= options.tolerance { return Weighed { candidate, share } }
+
+    refused += 1
+    if refused == options.weighings { break }
+  }
+
+  none
+}
+
+// The positions that are within the tolerance on the map, starting with the best.
+fn proposals(ranked: [Candidate], plot: Rect, map: Occupancy, options: Options) -> List<Candidate> {
+  claim every candidate in result { ranked.has(candidate) }
+
   var tolerable =
     ranked.map(candidate => Weighed { candidate, share: map.share_under(candidate.box) })
   tolerable.retain(weighed => weighed.share <= options.tolerance)
@@ -65,6 +95,5 @@ fn least_hiding(ranked: [Candidate], plot: Rect, marks: [Mark], options: Options
     weighed => weighed.share * candidates.standing(weighed.candidate.box, plot, options).factor
   )
 
-  essentials = Obstacles(marks, :essential)
-  tolerable.first_where(weighed => not essentials.touches(weighed.candidate.box))
+  tolerable.map(weighed => weighed.candidate)
 }

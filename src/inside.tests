@@ -48,6 +48,26 @@ test "nothing over the tolerance is hidden" {
   expect place(plot, marks, [tall], Options { steps: 1, tolerance: 0.09 }) is none
 }
 
+test "hiding just what's tolerated is allowed" {
+  expect place(plot, corner_dots([1, 16, 16, 17]), [tall], Options { steps: 1 })?.hidden_share
+    == 0.02
+}
+
+test "if the map's best position hides too much, the next one is taken" {
+  // At the top left, the map puts a quarter of the square under the box, where 49% of it is.
+  marks = [
+    Mark.rect(rect(9, 9, 19, 19), :weight(10)),
+    Mark.point(Point(2545, 1000), 0, :weight(3)),
+    Mark.point(Point(0, 2560), 0, :weight(7)),
+  ]
+
+  options = Options { gap: 12, steps: 1, tolerance: 0.2 }
+  large = rect(0, 0, 2560, 2560)
+  placed = place(large, marks, [Extent(100, 2536)], options)
+  expect placed?.hidden == [1] and placed?.hidden_share == 0.15
+  expect place(large, marks, [Extent(100, 2536)], Options { ..options, weighings: 1 }) is none
+}
+
 test "any weight is hidden rather than an essential mark" {
   var marks = corner_dots([0, 0, 0, u32.max_value()])
   marks.push(Mark.line([Point(0, 20), Point(380, 20), Point(380, 300)], 0, :essential))
@@ -97,14 +117,16 @@ test "no tested position that's allowed hides much less than the chosen one" (se
   }
 
   map = Occupancy(small, marks)
+  var scales = Scales(small, marks)
   shares = candidates.ranked(small, extents, options)
     .filter(tested => not marks.any(mark => mark.is_essential() and mark.touches(tested.box)))
+    .filter(tested => scales.share_under(tested.box) <= options.tolerance)
     .map(tested => map.share_under(tested.box))
 
   match place(small, marks, extents, options) {
     some(placed) => {
-      expect placed.hidden_share == map.share_under(placed.box)
-      expect shares.all(share => share >= 0.7 * placed.hidden_share)
+      expect placed.hidden_share == scales.share_under(placed.box)
+      expect shares.all(share => share >= 0.7 * map.share_under(placed.box))
     }
     none => { expect shares.all(share => share > options.tolerance) }
   }

@@ -48,10 +48,14 @@ pub fn Mark.is_essential(self) -> Bool { @importance is :essential }
 
 // Whether the mark and the box have any point in common, even if it's only on an edge.
 pub fn Mark.touches(self, box: Rect) -> Bool {
-  claim result == (any_touches(@shape.strokes(), box) or @shape.winds_around(box.top_left()))
+  claim result == @shape.meets(box)
 
   // A box that touches none of an area's edges is all inside or all outside, so one corner decides.
   @shape.has_stroke_touching(box) or @shape.encloses(box.top_left())
+}
+
+internal spec fn Shape.meets(self, box: Rect) -> Bool {
+  any_touches(@strokes(), box) or @winds_around(box.top_left())
 }
 
 internal fn Shape.has_stroke_touching(self, box: Rect) -> Bool {
@@ -111,6 +115,46 @@ fn point_after(points: [Point], index: Size) -> Point {
   require index < points.size
 
   if index + 1 < points.size { points[index + 1] } else { points[0] }
+}
+
+// The smallest rectangle that the shape is within. Returns none if it has no points.
+internal fn Shape.bounds(self) -> Rect? {
+  claim if result is some(bounds) { @has_bounds(bounds) } else { @stroke_count() == 0 }
+
+  if @stroke_count() == 0 { return none }
+
+  var bounds = @stroke(0).bounds()
+  for index in 1..@stroke_count() {
+    invariant every box: Rect {
+      box.contains(bounds) == every done in 0..index { box.contains(@stroke(done).bounds()) }
+    }
+
+    bounds = bounds.joined(@stroke(index).bounds())
+  }
+
+  bounds
+}
+
+internal spec fn Shape.has_bounds(self, bounds: Rect) -> Bool {
+  @stroke_count() > 0
+    and @is_within(bounds)
+    and every box: Rect { @is_within(box) == box.contains(bounds) }
+}
+
+internal spec fn Shape.is_within(self, box: Rect) -> Bool {
+  every index in 0..@stroke_count() { box.contains(@stroke(index).bounds()) }
+}
+
+// The rectangle, if this is what `Mark.rect` makes.
+internal fn Shape.as_bar(self) -> Rect? {
+  claim every bar: Rect {
+    (result == bar) == (self is :area(outline) and outline == bar.corners())
+  }
+
+  :area(outline) = self else return none
+  [a, b, c, d] = outline else return none
+  bar = Rect.between(a, c)
+  if [a, b, c, d] == bar.corners() { bar } else { none }
 }
 
 // The positions in `marks` of those that the box touches, in order.

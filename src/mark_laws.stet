@@ -212,3 +212,12 @@ proof fn within_radius(x: Int, y: Int, radius: Int) {
     -radius <= x <= radius and -radius <= y <= radius
   }
 }
+
+pub proof fn nothing_is_outside_the_bounds(shape: Shape, bounds: Rect, box: Rect) {
+  require shape.is_within(bounds)
+  claim if shape.meets(box) { bounds.meets(box) }
+
+  if shape is :area(outline) and outline.size > 0 and not bounds.meets(box) {
+    stroke.winding_from_outside(shape.strokes(), outline, bounds, box.top_left(), outline.size)
+  }
+}

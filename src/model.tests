@@ -57,6 +57,19 @@ fn squared_gap(from: Point, to: Point, part: F64, box: Rect) -> F64 {
   gap_x * gap_x + gap_y * gap_y
 }
 
+pub fn share_hidden(marks: [Mark], plot: Rect, box: Rect) -> (F64, F64) {
+  var total = 0.0, least = 0.0, most = 0.0
+  for mark in marks {
+    :weight(weight) = mark.importance else continue
+    (low, high) = portion_hidden(mark, plot, box)
+    if touches(mark, plot) { total += F64(weight) }
+    least += low * F64(weight)
+    most += high * F64(weight)
+  }
+
+  if total == 0.0 { (0.0, 0.0) } else { (least / total, most / total) }
+}
+
 // The least and the most that the hidden portion of a mark can be, given how finely it's sampled.
 pub fn portion_hidden(mark: Mark, plot: Rect, box: Rect) -> (F64, F64) {
   if not touches(mark, box) { return (0.0, 0.0) }

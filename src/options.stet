@@ -4,6 +4,7 @@ import ./geometry { Length, Rect, max_coordinate }
 
 // There can't be more steps across a plot than it has units.
 pub type Steps = Int where 1 <= it <= 2 * max_coordinate
+pub type Weighings = Int where it >= 1
 pub type Share = F64 where 0.0 <= it <= 1.0
 pub type Side = left | top | right | bottom
 
@@ -30,4 +31,7 @@ pub data Options {
   outside: List<Outside> = [Outside { side: :right }, Outside { side: :top }],
   // Where the legend was last time, or where someone dragged it. It tends to stay there.
   previous: Position? = none,
+  // If nothing is clear, the map's best positions are weighed until one is within the tolerance.
+  // That's nearly always the first. Each takes a pass over the marks, so it stops after this many.
+  weighings: Weighings = 100,
 }

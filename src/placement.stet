@@ -13,7 +13,7 @@ pub data Placement {
   shape: Size,
   // The marks that the box touches, as positions in the list of marks, in order.
   hidden: List<Int>,
-  // An estimate of the share of the plot's weight that's hidden, from 0 to 1.
+  // The share of the plot's weight that's hidden, from 0 to 1. If in doubt, it's on the high side.
   hidden_share: F64,
   // This is none if the box is inside the plot.
   margin: Margin?,

@@ -5,6 +5,7 @@ import ./layout { Contents, Legend }
 import ./mark { Mark }
 import ./options { Options, Outside, Side }
 import ./placement { Margin, Placement }
+import ./weight_rules
 
 pub spec fn is_clear(box: Rect, marks: [Mark]) -> Bool {
   every mark in marks { not mark.touches(box) }
@@ -47,6 +48,7 @@ pub spec fn are_kept(placed: Placement, plot: Rect, marks: [Mark], options: Opti
 pub spec fn hold_inside(placed: Placement, plot: Rect, marks: [Mark], options: Options) -> Bool {
   spares_essentials(placed.box, marks)
     and placed.hidden == range_list(0, marks.size).filter(index => marks[index].touches(placed.box))
+    and weight_rules.is_share_under(placed.hidden_share, placed.box, plot, marks)
     and placed.hidden_share <= options.tolerance
     and fits_inside(placed.box, plot, options.gap)
     and placed.plot == plot

@@ -145,3 +145,34 @@ proof fn scaling_keeps_places(point: Point, box: Rect, scale: Int) {
   claim (point.x > box.right) == (point.x * scale > box.right * scale)
   claim (point.y > box.bottom) == (point.y * scale > box.bottom * scale)
 }
+
+// Seen from below its bounds, an outline goes right as often as left. From elsewhere it's not seen.
+pub proof fn winding_from_outside(
+  edges: [Stroke],
+  outline: [Point],
+  bounds: Rect,
+  point: Point,
+  count: Int,
+) {
+  require joins(edges, outline), every edge in edges { bounds.contains(edge.bounds()) }
+  require not bounds.has(point), 0 <= count <= edges.size, edges.size > 0
+  decreases count
+  claim total_winding(edges[..count], point)
+    == passed(wrapped(outline, count), bounds, point) - passed(outline[0], bounds, point)
+
+  if count > 0 {
+    winding_from_outside(edges, outline, bounds, point, count - 1)
+    edge_from_outside(edges[count - 1], bounds, point)
+  }
+}
+
+spec fn passed(corner: Point, bounds: Rect, point: Point) -> Int {
+  if point.y > bounds.bottom and corner.x > point.x { 1 } else { 0 }
+}
+
+proof fn edge_from_outside(edge: Stroke, bounds: Rect, point: Point) {
+  require bounds.has(edge.from), bounds.has(edge.to), not bounds.has(point)
+  claim edge.winding(point) == passed(edge.to, bounds, point) - passed(edge.from, bounds, point)
+
+  side_is_plain(edge.from, edge.to, at(point, 1))
+}

@@ -22,6 +22,7 @@ fn main() {
   signal = List.filled_by(1_000_000, i => Point(i / 625, rng.below(5)))
   signal.extend([Point(1600, 1000), Point(0, 1000)])
   check("an essential area of a million edges", [Mark.area(signal, :essential)], :outside)
+  check("the same area, with a weight", [Mark.area(signal, :weight(1))], :hides)
 
   tiles = List.filled_by(100_000, i => square(i % 400 * 4, i / 400 * 4))
   check("a heat map of 100,000 tiles", tiles, :hides)
@@ -43,6 +44,18 @@ fn main() {
   })
 
   check("a search in 256 steps", marks, :clear, options: Options { steps: 256 })
+
+  scribble = List.filled_by(100_000, _ => Point(rng.below(1600), rng.below(1000)))
+  check("an area of 100,000 crossing edges", [Mark.area(scribble, :weight(1))], :outside)
+
+  // It has no area, so it counts in full. The map finds every position tolerable, and none is.
+  signal = List.filled_by(100_000, i => Point(i / 62, i % 2 * 1000))
+  flat: List<Mark> = [Mark.area(signal + signal.reversed(), :weight(1_000_000))]
+  check(
+    "a million points that the map misjudges",
+    cloud(edit rng, 1_000_000, 500.0) + flat,
+    :outside,
+  )
 }
 
 fn check(
