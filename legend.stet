@@ -5,6 +5,8 @@
 
 pub module
 
+must not panic
+
 import ./src/candidates
 import ./src/geometry
 import ./src/inside
@@ -52,6 +54,7 @@ pub fn place(
   legend: Legend,
   options: Options = Options {},
 ) -> (Placement, Contents) fails NoRoom {
+  claim terminates
   claim if succeeds { rules.are_kept(result.0, plot, marks, options) }
   claim if succeeds { rules.is_laid_out(result.1, legend, result.0.box) }
   claim if any box in tested_positions(plot, shapes(legend), options) {
@@ -72,6 +75,7 @@ pub fn place_inset(
   extents: [Extent],
   options: Options = Options {},
 ) -> Placement fails NoRoom {
+  claim terminates
   claim if succeeds { rules.are_kept(result, plot, marks, options) }
   claim if succeeds { extents.get(result.shape) == result.box.extent() }
   claim if any box in tested_positions(plot, extents, options) { rules.is_clear(box, marks) } {

@@ -64,10 +64,10 @@ pub fn Bundles.sum_near(self, box: Rect, amount: fn(Stroke) -> F64) -> F64 {
 }
 
 // How many times the strokes wind around the point.
-pub fn Bundles.winding(self, point: Point) -> Int {
+pub fn Bundles.winding(self, point: Point) -> i128 {
   claim result == total_winding(@strokes(), point)
 
-  @bundles.sum(bundle => bundle.winding(point))
+  @bundles.sum(bundle => i128(bundle.winding(point)))
 }
 
 fn Bundle.winding(self, point: Point) -> Int {

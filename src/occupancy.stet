@@ -1,7 +1,7 @@
 // A map of where a plot's weight lies, which weighs any box in constant time.
 
 import ./geometry { Rect }
-import ./grid { Footprint, Grid }
+import ./grid { Boundary, Footprint, Grid }
 import ./mark { Mark }
 
 // The cells along each side. On a plot that fills a screen, a cell is about the size of a marker.
@@ -10,9 +10,23 @@ const resolution = 256
 // A weight is counted in this many parts, so that sharing it among all the cells loses little.
 const parts_per_weight = 1 << 30
 
+// What one mark can weigh, and all the marks that a list can hold.
+const heaviest_mark = Int(u32.max_value()) * parts_per_weight
+const heaviest_cell = i128(heaviest_mark) << 48
+
 // `sums` is a summed-area table. For each corner of a cell, it has all the weight that's above the
 // corner and to its left.
 pub type Occupancy { grid: Grid, sums: List<i128> }
+  claim is_table_for(@sums, @grid)
+
+spec fn is_table_for(sums: [i128], grid: Grid) -> Bool {
+  sums.size == (grid.columns + 1) * (grid.rows + 1)
+    and are_at_most(sums, resolution * resolution * heaviest_cell)
+}
+
+spec fn are_at_most(weights: [i128], limit: Int) -> Bool {
+  every weight in weights { 0 <= weight <= limit }
+}
 
 // Spreads each mark's weight evenly over the cells that it touches. Essential marks aren't on the
 // map, since they're never traded against anything.
@@ -20,24 +34,40 @@ pub fn Occupancy.new(plot: Rect, marks: [Mark]) -> Occupancy {
   grid = Grid(plot, resolution)
   var weights = List.filled(grid.columns * grid.rows, i128(0))
   var footprint = Footprint(grid)
-  for mark in marks {
+  for done, mark in marks {
+    invariant footprint.grid == grid and are_at_most(weights, done * heaviest_mark)
+
     :weight(weight) = mark.importance else continue
     footprint.trace(mark.shape)
     if footprint.cells.is_empty() { continue }
 
     per_cell = Int(weight) * parts_per_weight / footprint.cells.size
-    for cell in footprint.cells { weights[cell] += per_cell }
+    for filled, cell in footprint.cells {
+      invariant are_at_most(weights, done * heaviest_mark + filled * per_cell)
+
+      weights[cell] += per_cell
+    }
   }
 
   Occupancy { grid, sums: summed(weights, grid) }
 }
 
 fn summed(weights: [i128], grid: Grid) -> List<i128> {
+  require weights.size == grid.columns * grid.rows
+  proved require are_at_most(weights, heaviest_cell)
+  claim is_table_for(result, grid)
+
   stride = grid.rows + 1
   var sums = List.filled((grid.columns + 1) * stride, i128(0))
   for column in 0..grid.columns {
+    invariant are_at_most(sums, column * resolution * heaviest_cell)
+
     var above: i128 = 0
     for row in 0..grid.rows {
+      invariant 0 <= above <= row * heaviest_cell
+      invariant are_at_most(sums, (column + 1) * resolution * heaviest_cell)
+      invariant are_at_most(sums[..(column + 1) * stride], column * resolution * heaviest_cell)
+
       above += weights[column * grid.rows + row]
       sums[(column + 1) * stride + row + 1] = sums[column * stride + row + 1] + above
     }
@@ -58,6 +88,8 @@ pub fn Occupancy.share_under(self, box: Rect) -> F64 {
   if weight == 0 { 0.0 } else { F64(weight) / F64(@sum_before(@grid.columns, @grid.rows)) }
 }
 
-fn Occupancy.sum_before(self, column: Int, row: Int) -> i128 {
+fn Occupancy.sum_before(self, column: Boundary, row: Boundary) -> i128 {
+  require column <= @grid.columns, row <= @grid.rows
+
   @sums[column * (@grid.rows + 1) + row]
 }
