@@ -12,6 +12,7 @@ import ./src/geometry
 import ./src/inside
 import ./src/layout
 import ./src/mark
+import ./src/occupancy { Occupancy }
 import ./src/options
 import ./src/outside
 import ./src/placement
@@ -63,6 +64,13 @@ pub fn place(
     succeeds and result.0.margin is none and result.0.hidden.is_empty()
   }
 
+  // It only gives up on the inside when it has to, and only fails if nothing fits outside either.
+  claim if fails { not rules.any_fits_outside(plot, shapes(legend), options) }
+  claim if fails or (result.0.margin is not none and options.previous is not some(:outside(_))) {
+    tested = tested_positions(plot, shapes(legend), options)
+    rules.has_no_room_inside(tested, Occupancy(plot, marks), plot, marks, options)
+  }
+
   layouts = layout.layouts(legend)
   chosen = place_inset(plot, marks, layouts.map(each => each.extent), options)
   (chosen, layouts[chosen.shape].contents(legend, chosen.box))
@@ -80,6 +88,13 @@ pub fn place_inset(
   claim if succeeds { extents.get(result.shape) == result.box.extent() }
   claim if any box in tested_positions(plot, extents, options) { rules.is_clear(box, marks) } {
     succeeds and result.margin is none and result.hidden.is_empty()
+  }
+
+  // It only gives up on the inside when it has to, and only fails if nothing fits outside either.
+  claim if fails { not rules.any_fits_outside(plot, extents, options) }
+  claim if fails or (result.margin is not none and options.previous is not some(:outside(_))) {
+    tested = tested_positions(plot, extents, options)
+    rules.has_no_room_inside(tested, Occupancy(plot, marks), plot, marks, options)
   }
 
   best_inside = inside.place(plot, marks, extents, options)

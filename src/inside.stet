@@ -2,6 +2,8 @@
 // others. Whether one is clear, or touches an essential mark, is always decided exactly, and
 // what it hides is weighed again before it's chosen.
 
+part inside_laws
+
 import ./candidates { Candidate }
 import ./geometry { Extent, Rect }
 import ./mark { Mark, touched_by }
@@ -15,7 +17,7 @@ import ./weight_rules
 
 data Weighed { candidate: Candidate, share: F64 }
 
-// Returns none if every position touches an essential mark or hides too much.
+// Returns none if it finds no position that spares the essential marks and is within the tolerance.
 pub fn place(plot: Rect, marks: [Mark], extents: [Extent], options: Options) -> Placement? {
   claim if result is some(placed) {
     placed.margin is none and rules.hold_inside(placed, plot, marks, options)
@@ -26,6 +28,11 @@ pub fn place(plot: Rect, marks: [Mark], extents: [Extent], options: Options) -> 
     rules.is_clear(tested.box, marks)
   } {
     result is some(placed) and placed.hidden.is_empty() and placed.hidden_share == 0.0
+  }
+
+  claim if result is none {
+    tested = candidates.ranked(plot, extents, options).map(candidate => candidate.box)
+    rules.has_no_room_inside(tested, Occupancy(plot, marks), plot, marks, options)
   }
 
   ranked = candidates.ranked(plot, extents, options)
@@ -57,21 +64,40 @@ fn best_clear(ranked: [Candidate], marks: [Mark], options: Options) -> Weighed? 
 fn least_hiding(ranked: [Candidate], plot: Rect, marks: [Mark], options: Options) -> Weighed? {
   proved require every candidate in ranked { plot.contains(candidate.box) }
   claim if result is some(best) {
-    ranked.has(best.candidate)
-      and weight_rules.is_share_under(best.share, best.candidate.box, plot, marks)
-      and rules.spares_essentials(best.candidate.box, marks)
-      and best.share <= options.tolerance
+    ranked.has(best.candidate) and best.is_tolerable(plot, marks, options)
   }
 
-  proposed = proposals(ranked, plot, Occupancy(plot, marks), options)
+  claim if result is none {
+    tested = ranked.map(candidate => candidate.box)
+    rules.has_no_room_inside(tested, Occupancy(plot, marks), plot, marks, options)
+  }
+
+  map = Occupancy(plot, marks)
+  proposed = proposals(ranked, plot, map, options)
+  proof only_proposals_are_promising(ranked, proposed, map, plot, marks, options)
+  first_tolerable(proposed, plot, marks, options)
+}
+
+fn first_tolerable(proposed: [Candidate], plot: Rect, marks: [Mark], options: Options) -> Weighed? {
+  proved require every candidate in proposed { plot.contains(candidate.box) }
+  claim if result is some(best) {
+    proposed.has(best.candidate) and best.is_tolerable(plot, marks, options)
+  } else {
+    refusals(proposed, plot, marks, options) >= min(sparing(proposed, marks), options.weighings)
+  }
+
   essentials = Obstacles(marks, :essential)
   first = try proposed.find_where(candidate => not essentials.touches(candidate.box))
 
   // The map can be low, since it spreads a mark evenly over cells that it may barely touch.
   var scales = Scales(plot, marks), refused = 0
-  for candidate in proposed[first..] {
+  for at in first..proposed.size {
     invariant scales.plot == plot and scales.marks == marks
+    invariant sparing(proposed[..at], marks)
+      <= refused
+      <= refusals(proposed[..at], plot, marks, options)
 
+    candidate = proposed[at]
     if essentials.touches(candidate.box) { continue }
 
     share = scales.share_under(candidate.box)
@@ -87,13 +113,18 @@ fn least_hiding(ranked: [Candidate], plot: Rect, marks: [Mark], options: Options
 // The positions that are within the tolerance on the map, starting with the best.
 fn proposals(ranked: [Candidate], plot: Rect, map: Occupancy, options: Options) -> List<Candidate> {
   claim every candidate in result { ranked.has(candidate) }
+  claim are_proposals(result, ranked, map, options)
 
   var tolerable =
     ranked.map(candidate => Weighed { candidate, share: map.share_under(candidate.box) })
   tolerable.retain(weighed => weighed.share <= options.tolerance)
+  spec unsorted = tolerable
+  prove unsorted.map(weighed => weighed.candidate)
+    == ranked.filter(each => map.share_under(each.box) <= options.tolerance)
   tolerable.sort_by(
     weighed => weighed.share * candidates.standing(weighed.candidate.box, plot, options).factor
   )
 
+  proof permutation_map(tolerable, unsorted, weighed => weighed.candidate)
   tolerable.map(weighed => weighed.candidate)
 }

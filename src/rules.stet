@@ -3,6 +3,7 @@
 import ./geometry { Extent, Rect, max_coordinate }
 import ./layout { Contents, Legend }
 import ./mark { Mark }
+import ./occupancy { Occupancy }
 import ./options { Options, Outside, Side }
 import ./placement { Margin, Placement }
 import ./weight_rules
@@ -57,6 +58,29 @@ pub spec fn hold_inside(placed: Placement, plot: Rect, marks: [Mark], options: O
 pub spec fn spares_essentials(box: Rect, marks: [Mark]) -> Bool {
   every mark in marks {
     if mark.importance is :essential { not mark.touches(box) }
+  }
+}
+
+// Each promising position hides too much once it's weighed, or as many do as may be weighed.
+pub spec fn has_no_room_inside(
+  tested: [Rect],
+  map: Occupancy,
+  plot: Rect,
+  marks: [Mark],
+  options: Options,
+) -> Bool {
+  promising = tested.filter(box => is_promising(box, map, marks, options))
+  refused = promising.count(box => may_hide_too_much(box, plot, marks, options))
+  refused >= min(promising.size, options.weighings)
+}
+
+pub spec fn is_promising(box: Rect, map: Occupancy, marks: [Mark], options: Options) -> Bool {
+  spares_essentials(box, marks) and map.share_under(box) <= options.tolerance
+}
+
+pub spec fn may_hide_too_much(box: Rect, plot: Rect, marks: [Mark], options: Options) -> Bool {
+  any share: F64 {
+    weight_rules.is_share_under(share, box, plot, marks) and not share <= options.tolerance
   }
 }
 

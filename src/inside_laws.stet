@@ -1,0 +1,46 @@
+// Terms and lemmas for the claims about weighing the positions that the map proposes.
+
+part of inside
+
+spec fn Weighed.is_tolerable(self, plot: Rect, marks: [Mark], options: Options) -> Bool {
+  rules.spares_essentials(@candidate.box, marks)
+    and weight_rules.is_share_under(@share, @candidate.box, plot, marks)
+    and @share <= options.tolerance
+}
+
+spec fn are_proposals(
+  proposed: [Candidate],
+  ranked: [Candidate],
+  map: Occupancy,
+  options: Options,
+) -> Bool {
+  is_permutation(proposed, ranked.filter(each => map.share_under(each.box) <= options.tolerance))
+}
+
+spec fn sparing(proposed: [Candidate], marks: [Mark]) -> Int {
+  proposed.count(each => rules.spares_essentials(each.box, marks))
+}
+
+spec fn refusals(proposed: [Candidate], plot: Rect, marks: [Mark], options: Options) -> Int {
+  proposed.count(each => {
+    rules.spares_essentials(each.box, marks)
+      and rules.may_hide_too_much(each.box, plot, marks, options)
+  })
+}
+
+proof fn only_proposals_are_promising(
+  ranked: [Candidate],
+  proposed: [Candidate],
+  map: Occupancy,
+  plot: Rect,
+  marks: [Mark],
+  options: Options,
+) {
+  require are_proposals(proposed, ranked, map, options)
+
+  spec promising =
+    ranked.map(each => each.box).filter(box => rules.is_promising(box, map, marks, options))
+  claim promising.size == sparing(proposed, marks)
+  claim promising.count(box => rules.may_hide_too_much(box, plot, marks, options))
+    == refusals(proposed, plot, marks, options)
+}
