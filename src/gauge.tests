@@ -29,9 +29,10 @@ test "a mark with no size counts in full" {
     Shape.line([Point(11, 5)], 4),
     Shape.line([Point(0, -1), Point(40, -1)], 4),
     Shape.area([Point(0, 5), Point(40, 5)]),
+    Shape.area([Point(-8, -2), Point(4, 3)]),
   )
 
-  expect share(shape, rect(0, 0, 10, 10)) == 1.0
+  expect share(shape, rect(each(0, 4), 0, 10, 10)) == 1.0
 }
 
 test "a portion is never less than the model's, and for a disc or a line it's the same" (
@@ -48,4 +49,26 @@ test "a portion is never less than the model's, and for a disc or a line it's th
     expect share(mark.shape, box) >= least
     if mark.shape is not :area(_) { expect share(mark.shape, box) <= most }
   }
+}
+
+test "rounding hardly changes a portion at the end of the coordinates" (seed: u32) {
+  var rng = random.new(seed)
+  shape = random_mark(edit rng).shape
+  box = random_box(edit rng).overlap(plot) else plot
+  far_shape: Shape = match shape {
+    :point(center, radius) => :point(far_off(center), radius)
+    :line(points, width) => :line(points.map(far_off), width)
+    :area(outline) => :area(outline.map(far_off))
+  }
+
+  portion = Gauge(far_shape, far_rect(plot)).portion_under(far_rect(box))
+  expect (F64(portion) / F64(whole) - share(shape, box)).abs() < 1e-4
+}
+
+fn far_off(point: Point) -> Point {
+  Point(point.x + max_coordinate - 99, point.y - max_coordinate + 99)
+}
+
+fn far_rect(box: Rect) -> Rect {
+  Rect.between(far_off(box.corners()[0]), far_off(box.corners()[2]))
 }

@@ -43,7 +43,13 @@ internal fn Rect.around(points: [Point]) -> Rect {
 pub fn Rect.width(self) -> Length { @right - @left }
 pub fn Rect.height(self) -> Length { @bottom - @top }
 pub fn Rect.area(self) -> Int { @width() * @height() }
-pub fn Rect.extent(self) -> Extent { Extent(@width(), @height()) }
+
+pub fn Rect.extent(self) -> Extent {
+  claim result.width == @right - @left and result.height == @bottom - @top
+
+  Extent(@width(), @height())
+}
+
 pub fn Rect.top_left(self) -> Point { Point(@left, @top) }
 
 pub fn Rect.corners(self) -> [Point; 4] {

@@ -32,13 +32,14 @@ test "an empty plot has no weight anywhere" { expect Occupancy(plot, []).share_u
 test "a box weighs at least the marks that it holds, and at most those next to it" (seed: u32) {
   var rng = random.new(seed)
   marks = random_marks(edit rng, 10).filter(mark => mark.shape.stroke_count() > 0)
-  map = Occupancy(rect(-50, -50, 90, 90), marks)  // Each cell is one unit wide.
+  (far, cell) = each((90, 1), (2510, 10), (9000, 36))
+  map = Occupancy(rect(-50, -50, far, far), marks)
   total = weight_of(marks)
   for _ in 0..20 {
     box = random_box(edit rng).grown(rng.below(20))
     weight = map.share_under(box) * total
     expect weight >= weight_of(marks.filter(mark => is_within(mark, box))) - 1e-3
-    expect weight <= weight_of(marks.filter(mark => mark.touches(box.grown(1)))) + 1e-3
+    expect weight <= weight_of(marks.filter(mark => mark.touches(box.grown(cell)))) + 1e-3
     if weight_of(marks.filter(mark => mark.touches(box))) > 0.0 { expect weight > 0.0 }
   }
 }

@@ -9,6 +9,9 @@ import ./stroke { Stroke }
 // An area has at least this many strips, so that little is in doubt where two edges cross.
 const least_strips = 64
 
+// Rounding can put two edges that lie on one line nearly this far apart.
+const least_depth = 2e-6
+
 // `gaps` are the parts of the strips that are surely empty, from left to right.
 pub type Region { frame: Rect, gaps: List<Trapezoid>, pub readonly least_area: F64 }
 
@@ -149,7 +152,12 @@ fn Region.add_trapezoid(edit self, trapezoid: Trapezoid, winding: Int) {
     return
   }
 
-  if winding == 0 { @gaps.push(trapezoid) } else { @least_area += trapezoid.least_under(@frame) }
+  if winding == 0 {
+    @gaps.push(trapezoid)
+  } else {
+    area = trapezoid.least_under(@frame)
+    if area > least_depth * (trapezoid.strip.right - trapezoid.strip.left) { @least_area += area }
+  }
 }
 
 fn level(y: F64) -> Slant { Slant { left: y, right: y } }

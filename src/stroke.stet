@@ -15,7 +15,19 @@ pub data Stroke { from: Point, to: Point, thickness: Thickness }
 // Half of the thickness, rounded up.
 pub fn Stroke.reach(self) -> Length { (@thickness + 1) / 2 }
 
-pub fn Stroke.bounds(self) -> Rect { Rect.between(@from, @to).grown(@reach()) }
+pub fn Stroke.bounds(self) -> Rect {
+  // They're no larger than they have to be.
+  claim every box: Rect {
+    if @end_is_within(@from, box) and @end_is_within(@to, box) { box.contains(result) }
+  }
+
+  Rect.between(@from, @to).grown(@reach())
+}
+
+spec fn Stroke.end_is_within(self, end: Point, box: Rect) -> Bool {
+  @thickness <= 2 * min(end.x - box.left, box.right - end.x)
+    and @thickness <= 2 * min(end.y - box.top, box.bottom - end.y)
+}
 
 // Whether the stroke and the box have any point in common. Nothing is rounded.
 pub fn Stroke.touches(self, box: Rect) -> Bool {
