@@ -38,7 +38,7 @@ pub type Options = options.Options
 pub type Margin = placement.Margin
 pub type Placement = placement.Placement
 
-// Nothing inside the plot is clear enough, and no shape fits on any side that's allowed.
+// Nothing clear enough was found inside the plot, and no shape fits on any side that's allowed.
 pub data NoRoom {}
 
 NoRoom is Shown {

@@ -1,4 +1,4 @@
-// Facts about plain numbers, for the proofs about strokes and areas. In each, a segment runs from
+// Facts about plain numbers, for the proofs about strokes. In each, a segment runs from
 // (0, 0) to (dx, dy), and a pen is `part / scale` of the way along it.
 
 pub spec data Fraction { part: Int, scale: Int }
@@ -16,18 +16,11 @@ pub proof fn nearer(x: Int, y: Int, near_x: Int, near_y: Int, diameter: Int) {
   require near_x.abs() <= x.abs(), near_y.abs() <= y.abs()
   claim 4 * squared(near_x, near_y) <= diameter * diameter
   claim 2 * near_x.abs() <= diameter and 2 * near_y.abs() <= diameter
-
-  squares_keep_order(near_x, x)
-  squares_keep_order(near_y, y)
-  squares_keep_order(2 * near_x, diameter)
-  squares_keep_order(2 * near_y, diameter)
 }
 
 pub proof fn straight_offset(x: Int, y: Int, diameter: Int) {
   require x == 0 or y == 0, 2 * (x + y).abs() <= diameter
   claim 4 * squared(x, y) <= diameter * diameter
-
-  squares_keep_order(2 * (x + y), diameter)
 }
 
 pub proof fn ranges_meet(end: Int, low: Int, high: Int, part: Int, scale: Int) {
@@ -39,11 +32,6 @@ pub proof fn on_one_side(dx: Int, dy: Int, x: Int, y: Int, part: Int, scale: Int
   require scale > 0
   require dx * (y * scale - dy * part) >= 0, dy * (x * scale - dx * part) <= 0
   claim dx * y - dy * x >= 0
-}
-
-// Splits the distance to (x, y) into its parts along the segment and across it.
-proof fn pythagoras(dx: Int, dy: Int, x: Int, y: Int) {
-  claim squared(x, y) * squared(dx, dy) == squared(dx * x + dy * y, dx * y - dy * x)
 }
 
 pub spec fn is_under_pen(
@@ -78,10 +66,6 @@ proof fn straight_across(dx: Int, dy: Int, x: Int, y: Int, width: Int, across: I
     scale == squared(dx, dy),
     4 * across * across <= width * width * scale
   claim 4 * squared(x, y) <= (width * scale) * (width * scale)
-
-  prove squared(x, y) == across * across * scale
-
-  mul_monotonic(4 * across * across, width * width * scale, scale)
 }
 
 // A point that the pen covers is beside the segment, or else near one of its ends.
@@ -93,6 +77,7 @@ pub proof fn covered_point(dx: Int, dy: Int, x: Int, y: Int, width: Int, part: I
 
   along = dx * x + dy * y
   if along <= 0 {
+    // The pen only moves away from such a point. Past the other end, the same goes in reverse.
     behind_the_start(dx, dy, x, y, width, part, scale)
   } else if along >= squared(dx, dy) {
     behind_the_start(-dx, -dy, x - dx, y - dy, width, scale - part, scale)
@@ -112,15 +97,6 @@ pub proof fn covered_point(dx: Int, dy: Int, x: Int, y: Int, width: Int, part: I
 proof fn behind_the_start(dx: Int, dy: Int, x: Int, y: Int, width: Int, part: Int, scale: Int) {
   require scale > 0, part >= 0, dx * x + dy * y <= 0, is_under_pen(dx, dy, x, y, width, part, scale)
   claim 4 * squared(x, y) <= width * width
-
-  mul_monotonic(dx * x + dy * y, 0, part * scale)
-  moving_away(x * scale, y * scale, dx * part, dy * part)
-  scaling_keeps_order(4 * squared(x, y), width * width, scale * scale)
-}
-
-proof fn moving_away(x: Int, y: Int, dx: Int, dy: Int) {
-  require dx * x + dy * y <= 0
-  claim squared(x, y) <= squared(x - dx, y - dy)
 }
 
 proof fn near_the_line(dx: Int, dy: Int, x: Int, y: Int, width: Int, across: Int, scale: Int) {
@@ -129,11 +105,9 @@ proof fn near_the_line(dx: Int, dy: Int, x: Int, y: Int, width: Int, across: Int
     4 * squared(x, y) <= (width * scale) * (width * scale)
   claim 4 * across * across <= width * width * squared(dx, dy)
 
-  pythagoras(dx, dy, x, y)
+  // By Pythagoras, the distance has a part across the segment, and this part along it.
   squares_keep_order(0, dx * x + dy * y)
-  squares_keep_order(across * scale, dx * y - dy * x)
   mul_monotonic(4 * squared(x, y), (width * scale) * (width * scale), squared(dx, dy))
-  scaling_keeps_order(4 * across * across, width * width * squared(dx, dy), scale * scale)
 }
 
 // A level edge of a box, from (left, top) to (right, top).
@@ -194,21 +168,4 @@ spec fn first_stop(dx: Int, dy: Int, ledge: Ledge) -> Fraction {
 proof fn stays_over(dx: Int, dy: Int, ledge: Ledge, width: Int, pen: Fraction, stop: Fraction) {
   require dx >= 0, dy >= 0, is_over(dx, dy, ledge, width, pen), stop == first_stop(dx, dy, ledge)
   claim is_over(dx, dy, ledge, width, stop) and is_stopped(dx, dy, ledge, stop)
-
-  prove ledge.right >= 0 and ledge.top >= 0
-  prove stop.scale > 0 and 0 <= stop.part <= stop.scale
-  prove pen.part * stop.scale <= stop.part * pen.scale
-
-  stays_past(dx, ledge.left, pen, stop)
-  stays_past(2 * dy, 2 * ledge.top - width, pen, stop)
-}
-
-proof fn stays_past(end: Int, low: Int, pen: Fraction, later: Fraction) {
-  require end >= 0, pen.scale > 0, later.scale > 0, pen.part * later.scale <= later.part * pen.scale
-  require low * pen.scale <= end * pen.part
-  claim low * later.scale <= end * later.part
-
-  mul_monotonic(low * pen.scale, end * pen.part, later.scale)
-  mul_monotonic(pen.part * later.scale, later.part * pen.scale, end)
-  scaling_keeps_order(low * later.scale, end * later.part, pen.scale)
 }

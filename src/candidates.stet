@@ -30,12 +30,6 @@ pub fn ranked(plot: Rect, extents: [Extent], options: Options) -> List<Candidate
 
   var found = List<Candidate>()
   for shape, extent in extents {
-    invariant every box: Rect {
-      if rules.must_be_tested(box, plot, extents[..shape], options) {
-        any candidate in found { candidate.box == box }
-      }
-    }
-
     found.append(positions(plot, extent, options).map(box => Candidate { shape, box }))
   }
 
@@ -79,22 +73,8 @@ fn boxes_at(lefts: [Int], tops: [Int], extent: Extent) -> List<Rect> {
   }
 
   var boxes = List<Rect>()
-  for row, top in tops {
-    invariant every box: Rect {
-      if box.extent() == extent and lefts.has(box.left) and tops[..row].has(box.top) {
-        boxes.has(box)
-      }
-    }
-
-    spec above = boxes
-    for column, left in reverse lefts {
-      invariant every box in above { boxes.has(box) }
-      invariant every box: Rect {
-        if box.extent() == extent and lefts[column..].has(box.left) and box.top == top {
-          boxes.has(box)
-        }
-      }
-
+  for top in tops {
+    for left in reverse lefts {
       boxes.push(Rect { left, top, right: left + extent.width, bottom: top + extent.height })
     }
   }

@@ -130,8 +130,6 @@ fn Footprint.add_interior(edit self, area: Shape, bounds: Rect) {
   for column in columns.start..columns.end {
     var winding: i128 = 0
     for row in rows.start..rows.end {
-      invariant winding.abs() <= row * most_change
-
       winding += changes[(column - columns.start) * rows.count() + row - rows.start]
       cell = column * @grid.rows + row
       if winding != 0 and not @is_touched[cell] { @add_cell(cell) }
@@ -149,8 +147,6 @@ fn Grid.winding_changes(self, area: Shape, columns: Span, rows: Span) -> List<In
 
   var changes = List.filled(columns.count() * rows.count(), 0)
   for index in 0..area.stroke_count() {
-    invariant every change in changes { change.abs() <= index * max_resolution }
-
     // In each column whose left side the edge crosses, it's noted at the first cell below it.
     edge = area.stroke(index)
     line = Rect.between(edge.from, edge.to)

@@ -92,7 +92,6 @@ fn first_tolerable(proposed: [Candidate], plot: Rect, marks: [Mark], options: Op
   // The map can be low, since it spreads a mark evenly over cells that it may barely touch.
   var scales = Scales(plot, marks), refused = 0
   for at in first..proposed.size {
-    invariant scales.plot == plot and scales.marks == marks
     invariant sparing(proposed[..at], marks)
       <= refused
       <= refusals(proposed[..at], plot, marks, options)

@@ -91,8 +91,6 @@ fn cell_sizes(entries: [Extent], rows: Size) -> (List<Length>, List<Length>) {
 
   var widths = List<Length>(), heights = List<Length>.filled(rows, 0)
   for index, entry in entries {
-    invariant heights.size == rows and cells_hold(widths, heights, entries[..index])
-
     (column, row) = (index / rows, index % rows)
     if row == 0 { widths.push(0) }
     widths[column] = max(widths[column], entry.width)

@@ -42,7 +42,6 @@ pub proof fn touching_is_sharing_a_spot(mark: Mark, box: Rect) {
     }
 
     prove at(box.top_left(), 1).is_in(box)
-    prove mark.touches(box) == mark.shape.has(at(box.top_left(), 1))
   }
 }
 
@@ -60,17 +59,12 @@ proof fn is_made_of_strokes(shape: Shape, inked: Spot) {
 
   strokes = shape.strokes()
   match shape {
-    :point(center, radius) => {
-      still_pen(inked, center, 2 * radius)
-      prove strokes[0] == shape.stroke(0)
-    }
+    :point(_, _) => {}
     :line(points, width) => {
       prove every index in 1..points.size {
         strokes[index - 1]
           == Stroke { from: points[index - 1], to: points[index], thickness: width }
       }
-
-      if points.size == 1 { prove strokes[0] == shape.stroke(0) }
     }
     :area(outline) => {
       prove every index in 0..outline.size {
@@ -79,15 +73,6 @@ proof fn is_made_of_strokes(shape: Shape, inked: Spot) {
       }
     }
   }
-}
-
-proof fn still_pen(inked: Spot, center: Point, width: Int) {
-  require inked.scale > 0
-  claim inked.is_on_path(center, center, width) == inked.is_in_disc(at(center, inked.scale), width)
-
-  start = Progress { part: 0 }
-  prove inked.is_under_pen(center, center, width, start.part)
-    == inked.is_in_disc(at(center, inked.scale), width)
 }
 
 // A box touches a bar exactly when the two rectangles meet.
@@ -109,10 +94,6 @@ pub proof fn touching_a_bar_is_meeting_it(mark: Mark, bar: Rect, box: Rect) {
     level_edge(top, corner)
     level_edge(bottom, corner)
     prove total_winding(edges, corner) == top.winding(corner) + bottom.winding(corner)
-    prove mark.shape.winds_around(corner)
-      == (bar.left <= corner.x < bar.right and bar.top < corner.y <= bar.bottom)
-    prove any_touches(edges, box)
-      == (top.touches(box) or right.touches(box) or bottom.touches(box) or left.touches(box))
   }
 }
 

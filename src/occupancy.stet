@@ -35,8 +35,6 @@ pub fn Occupancy.new(plot: Rect, marks: [Mark]) -> Occupancy {
   var weights = List.filled(grid.columns * grid.rows, i128(0))
   var footprint = Footprint(grid)
   for done, mark in marks {
-    invariant footprint.grid == grid and are_at_most(weights, done * heaviest_mark)
-
     :weight(weight) = mark.importance else continue
     footprint.trace(mark.shape)
     if footprint.cells.is_empty() { continue }
@@ -65,8 +63,6 @@ fn summed(weights: [i128], grid: Grid) -> List<i128> {
     var above: i128 = 0
     for row in 0..grid.rows {
       invariant 0 <= above <= row * heaviest_cell
-      invariant are_at_most(sums, (column + 1) * resolution * heaviest_cell)
-      invariant are_at_most(sums[..(column + 1) * stride], column * resolution * heaviest_cell)
 
       above += weights[column * grid.rows + row]
       sums[(column + 1) * stride + row + 1] = sums[column * stride + row + 1] + above

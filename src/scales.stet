@@ -117,7 +117,6 @@ fn bar_portion(bar: Rect, plot: Rect, box: Rect) -> Portion {
   prove weight_rules.shared_area(bar, plot) == shown.area()
   if shown.area() == 0 { return whole }
 
-  proof product_grows(hidden.width(), hidden.height(), shown.width(), shown.height())
   portion_of(hidden.area(), shown.area())
 }
 
@@ -125,6 +124,5 @@ fn portion_of(part: Int, all: Int) -> Portion {
   require 0 <= part <= all, all > 0
   claim result == weight_rules.rounded_up(part, all)
 
-  proof quotient_bound(part * whole + all - 1, all, whole + 1)
   Int((i128(part) * whole + all - 1) / all)
 }

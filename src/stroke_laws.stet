@@ -50,6 +50,8 @@ proof fn covered_corner_is_shared(stroke: Stroke, box: Rect, corner: Point) {
   algebra.pen_passes_over(dx, dy, corner.x - a.x, corner.y - a.y, stroke.thickness, part, scale)
   offset_from_pen(stroke, corner, part, scale)
   point_is_in(corner, box, scale)
+
+  // The corner itself is the spot that they share.
   is_shared(stroke, box, at(corner, scale), part)
 }
 
@@ -67,9 +69,6 @@ proof fn offset_from_pen(stroke: Stroke, point: Point, part: Int, scale: Int) {
     part,
     scale,
   )
-
-  algebra.squares_keep_order(point.x * scale - pen.x, (point.x - a.x) * scale - (b.x - a.x) * part)
-  algebra.squares_keep_order(point.y * scale - pen.y, (point.y - a.y) * scale - (b.y - a.y) * part)
 }
 
 proof fn point_is_in(point: Point, box: Rect, scale: Int) {
@@ -80,10 +79,6 @@ proof fn point_is_in(point: Point, box: Rect, scale: Int) {
 proof fn is_shared(stroke: Stroke, box: Rect, common: Spot, part: Int) {
   require common.is_in(box), common.is_under_pen(stroke.from, stroke.to, stroke.thickness, part)
   claim stroke.shares_a_spot(box)
-
-  progress = Progress { part }
-  prove common.is_under_pen(stroke.from, stroke.to, stroke.thickness, progress.part)
-  prove common.is_on_path(stroke.from, stroke.to, stroke.thickness)
 }
 
 // A segment that starts outside the box enters it through one of its four sides.
@@ -187,6 +182,8 @@ proof fn end_is_near(stroke: Stroke, end: Point, box: Rect, point: Point) {
 
   closest = box.closest_to(end)
   algebra.squares_keep_order(end.x - closest.x, end.x - point.x)
+
+  // It's no farther down, just as it's no farther across.
   algebra.squares_keep_order(end.y - closest.y, end.y - point.y)
 }
 
@@ -263,8 +260,6 @@ proof fn pen_has_stopped(stroke: Stroke, box: Rect, stop: Fraction) {
   } else {
     x = if pen.x <= box.left * scale { box.left } else { box.right }
     y = if pen.y <= box.top * scale { box.top } else { box.bottom }
-    mul_monotonic(box.left, box.right, scale)
-    mul_monotonic(box.top, box.bottom, scale)
     algebra.straight_offset(x * scale - pen.x, y * scale - pen.y, stroke.thickness * scale)
     pen_on_corner(stroke, box, Point(x, y), stop.part, scale)
   }

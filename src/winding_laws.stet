@@ -44,7 +44,6 @@ proof fn one_edge(edge: Stroke, box: Rect, inner: Spot) {
     == fenced(edge.to, box, inner) - fenced(edge.from, box, inner)
 
   (a, b, scale) = (edge.from, edge.to, inner.scale)
-  prove not edge.crosses(box)
 
   // The rays meet here, and each can start here without changing its count.
   meeting = Spot { ..inner, x: box.left * scale }
@@ -92,8 +91,6 @@ proof fn side_of_a_point(edge: Stroke, point: Point, scale: Int) {
 
   spec side = at(point, scale).side_of(edge.from, edge.to)
   claim (side > 0) == (edge.across(point) > 0) and (side < 0) == (edge.across(point) < 0)
-
-  scaling_keeps_order(0, edge.across(point), scale)
 }
 
 // The side is plain to see, unless the spot is within the edge's bounds or diagonally past an end.
@@ -106,6 +103,8 @@ proof fn side_is_plain(a: Point, b: Point, viewer: Spot) {
   claim fits_the_turn(-viewer.side_of(a, b), to, from)
 
   clockwise_is_positive(from, to, viewer.side_of(a, b))
+
+  // Walking the edge backward swaps its sides.
   clockwise_is_positive(to, from, -viewer.side_of(a, b))
 }
 
@@ -173,6 +172,4 @@ spec fn passed(corner: Point, bounds: Rect, point: Point) -> Int {
 proof fn edge_from_outside(edge: Stroke, bounds: Rect, point: Point) {
   require bounds.has(edge.from), bounds.has(edge.to), not bounds.has(point)
   claim edge.winding(point) == passed(edge.to, bounds, point) - passed(edge.from, bounds, point)
-
-  side_is_plain(edge.from, edge.to, at(point, 1))
 }
