@@ -7,20 +7,27 @@ import ./rules
 
 // Chooses the side and shape that leave the most of the plot. Returns none if no shape fits.
 pub fn place(plot: Rect, extents: [Extent], options: Options) -> Placement? {
-  claim if result is some(placed) {
-    rules.hold_outside(placed, plot, options) and extents.get(placed.shape) == placed.box.extent()
-  }
-
+  claim if result is some(placed) { is_allowed(placed, plot, extents, options) }
   claim (result is not none) == rules.any_fits_outside(plot, extents, options)
 
   var found = List<Placement>()
   for outside in options.outside {
+    // These invariants keep the proof quick.
+    invariant every placed in found { is_allowed(placed, plot, extents, options) }
+
     for shape, extent in extents {
+      invariant every placed in found { is_allowed(placed, plot, extents, options) }
+
       if beside(plot, outside, shape, extent, options) is some(placement) { found.push(placement) }
     }
   }
 
   found.min_by(placement => cost(placement, plot, options))
+}
+
+spec fn is_allowed(placed: Placement, plot: Rect, extents: [Extent], options: Options) -> Bool {
+  opaque
+  rules.hold_outside(placed, plot, options) and extents.get(placed.shape) == placed.box.extent()
 }
 
 // The area that the plot loses, which counts a quarter less on the side that the legend was on.

@@ -86,7 +86,6 @@ pub spec fn may_hide_too_much(box: Rect, plot: Rect, marks: [Mark], options: Opt
 
 // Marks are drawn within `placed.plot`, so a box that's clear of it hides none of them.
 pub spec fn hold_outside(placed: Placement, plot: Rect, options: Options) -> Bool {
-  opaque
   placed.margin is some(margin)
     and is_left_after(placed.plot, plot, margin)
     and not placed.box.meets(placed.plot)
