@@ -37,6 +37,22 @@ test "it fails rather than cover an essential mark" {
   expect place(plot, [Mark.rect(plot, :essential)], four_entries(), options) fails NoRoom {}
 }
 
+test "a legend outside spares an essential mark that's past the frame, and lists any other" {
+  // One is in the spare room, and the other overhangs an edge that has to move in.
+  (center, radius, spare) = each((Point(430, 20), 4, 100), (Point(400, 20), 12, 0))
+  right = Options { outside: [Outside { side: :right, spare }] }
+  either = Options { outside: [Outside { side: :right, spare }, Outside { side: :top }] }
+  (full, insets) = (Mark.rect(plot, :weight(1)), [Extent(72, 72)])
+
+  essential = [full, Mark.point(center, radius, :essential)]
+  expect place_inset(plot, essential, insets, either).position() == :outside(:top)
+  expect place_inset(plot, essential, insets, right) fails NoRoom {}
+
+  weighted = [full, Mark.point(center, radius, :weight(1))]
+  expect place_inset(plot, weighted, insets, either).position() == :outside(:top)
+  expect place_inset(plot, weighted, insets, right).hidden == [1]
+}
+
 test "there's no room in a tiny plot, or for an inset with no shapes" {
   expect place(rect(5, 5, 5, 5), [], four_entries()) fails NoRoom {}
   expect place_inset(plot, [], []) fails NoRoom {}
