@@ -116,14 +116,16 @@ test "random plots keep the rules, as the model judges them" (seed: u32) {
 
   expect placed.box.extent() == extents[placed.shape]
   if has_clear { expect placed.margin is none and placed.hidden == [] }
+
+  drawn = marks.map(mark => model.squeezed(mark, small, placed.plot))
+  indexes = List.filled_by(marks.size, index => Int(index))
+  expect placed.hidden == indexes.filter(index => model.touches(drawn[index], placed.box))
+  expect placed.hidden.all(index => marks[index].importance != :essential)
   if placed.margin is not none {
-    expect small.contains(placed.plot) and not placed.box.meets(placed.plot) and placed.hidden == []
+    expect small.contains(placed.plot) and not placed.box.meets(placed.plot)
     return
   }
 
-  indexes = List.filled_by(marks.size, index => Int(index))
-  expect placed.hidden == indexes.filter(index => model.touches(marks[index], placed.box))
-  expect placed.hidden.all(index => marks[index].importance != :essential)
   gap = options.gap
   expect rect(gap, gap, 40 - gap, 40 - gap).contains(placed.box) and placed.plot == small
   expect placed.hidden_share <= options.tolerance

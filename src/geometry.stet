@@ -24,6 +24,26 @@ pub fn Point.nearest(x: F64, y: F64) -> Point? {
   }
 }
 
+// Where the point is drawn, to the nearest unit, once the plot has shrunk to `rest`.
+internal fn Point.redrawn(self, plot: Rect, rest: Rect) -> Point {
+  require plot.contains(rest)
+  claim if rest == plot { result == self }
+  claim if plot.has(self) { rest.has(result) }
+
+  Point {
+    x: rest.left + scaled(@x - plot.left, plot.width(), rest.width()),
+    y: rest.top + scaled(@y - plot.top, plot.height(), rest.height()),
+  }
+}
+
+fn scaled(offset: Int, from: Length, to: Length) -> Int {
+  require -2 * max_coordinate <= offset <= 2 * max_coordinate, to <= from
+  claim 2 * (result * from - offset * to).abs() <= from
+  claim min(offset, 0) <= result <= to + max(offset - from, 0)
+
+  if to == from { offset } else { (2 * offset * to + from).floor_div(2 * from) }
+}
+
 pub fn Extent.new(width: Length, height: Length) -> Extent { Extent { width, height } }
 
 // The rectangle that has these two opposite corners.

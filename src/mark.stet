@@ -46,6 +46,19 @@ pub fn Mark.rect(rect: Rect, importance: Importance) -> Mark {
 
 pub fn Mark.is_essential(self) -> Bool { @importance is :essential }
 
+// The mark as it's drawn once the plot has shrunk to `rest`. It keeps its radius or its width.
+internal fn Mark.redrawn(self, plot: Rect, rest: Rect) -> Mark {
+  require plot.contains(rest)
+
+  shape: Shape = match @shape {
+    :point(center, radius) => :point(center.redrawn(plot, rest), radius)
+    :line(points, width) => :line(points.map(point => point.redrawn(plot, rest)), width)
+    :area(outline) => :area(outline.map(point => point.redrawn(plot, rest)))
+  }
+
+  Mark { shape, importance: @importance }
+}
+
 // Whether the mark and the box have any point in common, even if it's only on an edge.
 pub fn Mark.touches(self, box: Rect) -> Bool {
   claim result == @shape.meets(box)

@@ -17,6 +17,22 @@ pub fn touches(mark: Mark, box: Rect) -> Bool {
   }
 }
 
+// The mark after the plot is squeezed into `rest`.
+pub fn squeezed(mark: Mark, plot: Rect, rest: Rect) -> Mark {
+  match mark.shape {
+    :point(center, radius) => Mark.point(moved(center, plot, rest), radius, mark.importance)
+    :line(points, width) =>
+      Mark.line(points.map(point => moved(point, plot, rest)), width, mark.importance)
+    :area(outline) => Mark.area(outline.map(point => moved(point, plot, rest)), mark.importance)
+  }
+}
+
+fn moved(point: Point, plot: Rect, rest: Rect) -> Point {
+  x = F64(rest.right) - F64((plot.right - point.x) * rest.width()) / F64(plot.width())
+  y = F64(rest.bottom) - F64((plot.bottom - point.y) * rest.height()) / F64(plot.height())
+  Point.nearest((x + 0.5).floor(), (y + 0.5).floor()) else panic("the coordinates are small")
+}
+
 // How far someone at the center of the box would turn while watching the outline being drawn.
 fn turn_around_center(outline: [Point], box: Rect) -> F64 {
   offsets = outline.map(point => {

@@ -27,7 +27,9 @@ pub fn place(plot: Rect, extents: [Extent], options: Options) -> Placement? {
 
 spec fn is_allowed(placed: Placement, plot: Rect, extents: [Extent], options: Options) -> Bool {
   opaque
-  rules.hold_outside(placed, plot, options) and extents.get(placed.shape) == placed.box.extent()
+  (any outside in options.outside { rules.is_beside(placed, plot, outside, options.gap) })
+    and placed.hidden_share == 0.0
+    and extents.get(placed.shape) == placed.box.extent()
 }
 
 // The area that the plot loses, which counts a quarter less on the side that the legend was on.
@@ -44,8 +46,9 @@ fn beside(
   options: Options,
 ) -> Placement? {
   claim (result is not none) == rules.fits_outside(plot, extent, outside, options.gap)
-  claim if result is some(placed) and options.outside.has(outside) {
-    rules.hold_outside(placed, plot, options)
+  claim if result is some(placed) {
+    rules.is_beside(placed, plot, outside, options.gap)
+      and placed.hidden_share == 0.0
       and placed.shape == shape
       and placed.box.extent() == extent
   }

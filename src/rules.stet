@@ -42,7 +42,7 @@ pub spec fn are_kept(placed: Placement, plot: Rect, marks: [Mark], options: Opti
   if placed.margin is none {
     hold_inside(placed, plot, marks, options)
   } else {
-    hold_outside(placed, plot, options)
+    hold_outside(placed, plot, marks, options)
   }
 }
 
@@ -84,17 +84,33 @@ pub spec fn may_hide_too_much(box: Rect, plot: Rect, marks: [Mark], options: Opt
   }
 }
 
-// Marks are drawn within `placed.plot`, so a box that's clear of it hides none of them.
-pub spec fn hold_outside(placed: Placement, plot: Rect, options: Options) -> Bool {
+pub spec fn hold_outside(placed: Placement, plot: Rect, marks: [Mark], options: Options) -> Bool {
+  (box, rest) = (placed.box, placed.plot)
+  (any outside in options.outside { is_beside(placed, plot, outside, options.gap) })
+    and not covers_an_essential(box, marks, plot, rest)
+    and placed.hidden
+      == range_list(0, marks.size).filter(index => covers(box, marks[index], plot, rest))
+    and placed.hidden_share == 0.0
+}
+
+// Whether the box touches the mark, once the plot has shrunk to `rest`.
+pub spec fn covers(box: Rect, mark: Mark, plot: Rect, rest: Rect) -> Bool {
+  plot.contains(rest) and mark.redrawn(plot, rest).touches(box)
+}
+
+pub spec fn covers_an_essential(box: Rect, marks: [Mark], plot: Rect, rest: Rect) -> Bool {
+  any mark in marks {
+    mark.importance is :essential and covers(box, mark, plot, rest)
+  }
+}
+
+pub spec fn is_beside(placed: Placement, plot: Rect, outside: Outside, gap: Int) -> Bool {
   placed.margin is some(margin)
+    and margin.side == outside.side
     and is_left_after(placed.plot, plot, margin)
     and not placed.box.meets(placed.plot)
-    and placed.hidden.is_empty()
-    and placed.hidden_share == 0.0
     and is_alongside(placed.box, placed.plot, margin.side)
-    and any outside in options.outside {
-      outside.side == margin.side and has_just_enough_room(placed, plot, outside, options.gap)
-    }
+    and has_just_enough_room(placed, plot, outside, gap)
 }
 
 spec fn is_left_after(rest: Rect, plot: Rect, margin: Margin) -> Bool {
