@@ -1,7 +1,6 @@
 # Notes
 
 ## Open questions
-- **Are marks clipped to the plot?** We assume so. A legend that goes outside takes room that the plot gives up, and the caller redraws the marks in what's left, so it reports no hidden marks. A caller whose markers overhang the frame has to count the overhang in `Outside.axis`.
 - **How clear is "clear enough"?** SPEC.md gives no number. The default is 2% of the plot's weight.
 - **How much of a partly covered mark is hidden?** SPEC.md doesn't say. A disc or an area goes by its area within the plot. A line goes by its length within the plot, and a stretch is hidden if its center is within half the line's width of the legend, both across and down. Where the amount is in doubt, we count more, so the legend may go outside when it needn't.
 - **May the search give up?** We assume so. It stops looking inside once `weighings` positions that looked tolerable on the map have turned out not to be. Without that limit, one plot of a million points took three minutes.
@@ -26,5 +25,5 @@
 - A clear position that's more than half of `gap` from every mark beats one that only just misses. The previous box is kept for as long as it's clear and fits.
 - When nothing is clear, what a position hides on the map counts 30% less at the previous box, 20% less if it keeps a corner of that box, and 10% less in a corner of the plot.
 - A legend that was outside comes back only when it would hide at most half the tolerance, or no longer fits outside.
-- Outside, the side and shape that cost the plot the least area win, and the previous side's cost counts a quarter less. The legend is no longer than its side, and is at least one unit from the plot even if `gap` is 0. It lines up with the plot's top, or is centered above or below it.
+- Outside, a position that touches no mark beats one that does. Then the side and shape that cost the plot the least area win, and the previous side's cost counts a quarter less. The legend is no longer than its side, and is at least one unit from the plot even if `gap` is 0. It lines up with the plot's top, or is centered above or below it.
 - Entries fill each column before the next, and sit at the top left of their cells. A number of columns that saves no row isn't tried.

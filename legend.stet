@@ -38,7 +38,8 @@ pub type Options = options.Options
 pub type Margin = placement.Margin
 pub type Placement = placement.Placement
 
-// Nothing clear enough was found inside the plot, and no shape fits on any side that's allowed.
+// Nothing clear enough was found inside the plot. On each side that's allowed, each shape either
+// doesn't fit or would cover an essential mark.
 pub data NoRoom {}
 
 NoRoom is Shown {
@@ -65,7 +66,10 @@ pub fn place(
   }
 
   // It only gives up on the inside when it has to, and only fails if nothing fits outside either.
-  claim if fails { not rules.any_fits_outside(plot, shapes(legend), options) }
+  claim if fails {
+    rules.has_no_room_outside(plot, marks, shapes(legend), options)
+  }
+
   claim if fails or (result.0.margin is not none and options.previous is not some(:outside(_))) {
     tested = tested_positions(plot, shapes(legend), options)
     rules.has_no_room_inside(tested, Occupancy(plot, marks), plot, marks, options)
@@ -91,7 +95,7 @@ pub fn place_inset(
   }
 
   // It only gives up on the inside when it has to, and only fails if nothing fits outside either.
-  claim if fails { not rules.any_fits_outside(plot, extents, options) }
+  claim if fails { rules.has_no_room_outside(plot, marks, extents, options) }
   claim if fails or (result.margin is not none and options.previous is not some(:outside(_))) {
     tested = tested_positions(plot, extents, options)
     rules.has_no_room_inside(tested, Occupancy(plot, marks), plot, marks, options)
@@ -99,7 +103,7 @@ pub fn place_inset(
 
   best_inside = inside.place(plot, marks, extents, options)
   if best_inside is some(chosen) and not should_stay_outside(chosen, options) { return chosen }
-  outside.place(plot, extents, options) else best_inside else fail NoRoom {}
+  outside.place(plot, marks, extents, options) else best_inside else fail NoRoom {}
 }
 
 // Without this, data that hovers at the tolerance would send the legend in and out on each frame.

@@ -1,14 +1,63 @@
 // Puts the legend beside the plot, which shrinks to make room for it.
 
 import ./geometry { Coordinate, Extent, Length, Rect, max_coordinate }
+import ./mark { Mark }
 import ./options { Options, Outside, Side }
 import ./placement { Margin, Placement }
 import ./rules
 
-// Chooses the side and shape that leave the most of the plot. Returns none if no shape fits.
-pub fn place(plot: Rect, extents: [Extent], options: Options) -> Placement? {
-  claim if result is some(placed) { is_allowed(placed, plot, extents, options) }
-  claim (result is not none) == rules.any_fits_outside(plot, extents, options)
+// Chooses the side and shape that leave the most of the plot, out of those that touch no mark, or
+// else out of those that spare the essential ones.
+pub fn place(plot: Rect, marks: [Mark], extents: [Extent], options: Options) -> Placement? {
+  claim if result is some(placed) {
+    rules.hold_outside(placed, plot, marks, options)
+      and extents.get(placed.shape) == placed.box.extent()
+  }
+
+  claim if result is none { rules.has_no_room_outside(plot, marks, extents, options) }
+
+  offered = offers(plot, extents, options)
+  var cheapest: Placement? = none
+  for at, offer in offered {
+    invariant if cheapest is none {
+      every tried in offered[..at] {
+        rules.covers_an_essential(tried.box, marks, plot, tried.plot)
+      }
+    }
+
+    hidden = covered(offer.box, marks, plot, offer.plot)
+    if hidden.is_empty() { return Placement { ..offer, hidden } }
+    if cheapest is none and not hidden.any(index => marks[index].is_essential()) {
+      cheapest = Placement { ..offer, hidden }
+    }
+  }
+
+  cheapest
+}
+
+fn covered(box: Rect, marks: [Mark], plot: Rect, rest: Rect) -> List<Int> {
+  require plot.contains(rest)
+  claim result
+    == range_list(0, marks.size).filter(index => rules.covers(box, marks[index], plot, rest))
+
+  var found = List<Int>()
+  for index, mark in marks {
+    if mark.redrawn(plot, rest).touches(box) { found.push(index) }
+  }
+
+  found
+}
+
+// Each shape on each side where it fits, starting with the one that costs the plot least.
+fn offers(plot: Rect, extents: [Extent], options: Options) -> List<Placement> {
+  claim every placed in result { is_allowed(placed, plot, extents, options) }
+  claim every outside in options.outside {
+    every extent in extents {
+      if rules.fits_outside(plot, extent, outside, options.gap) {
+        any placed in result { rules.is_offer(placed, plot, extent, outside, options.gap) }
+      }
+    }
+  }
 
   var found = List<Placement>()
   for outside in options.outside {
@@ -22,7 +71,8 @@ pub fn place(plot: Rect, extents: [Extent], options: Options) -> Placement? {
     }
   }
 
-  found.min_by(placement => cost(placement, plot, options))
+  found.sort_by_int(placement => cost(placement, plot, options))
+  found
 }
 
 spec fn is_allowed(placed: Placement, plot: Rect, extents: [Extent], options: Options) -> Bool {

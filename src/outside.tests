@@ -11,43 +11,52 @@ test "the legend goes beyond the axis, and uses the spare room first" {
   )
 
   options = Options { outside: [Outside { side, axis: 30, spare: 10 }] }
-  placement = place(plot, [Extent(60, 80)], options) else panic("it fits")
+  placement = place(plot, [], [Extent(60, 80)], options) else panic("it fits")
   expect placement.margin == Margin { side, size }
   expect placement.plot == rest and placement.box == box
 }
 
 test "with enough spare room, the plot gives up nothing" {
   options = Options { outside: [Outside { side: :top }, Outside { side: :right, spare: 100 }] }
-  expect place(plot, [Extent(60, 10)], options)?.margin == Margin { side: :right, size: 0 }
+  expect place(plot, [], [Extent(60, 10)], options)?.margin == Margin { side: :right, size: 0 }
 }
 
 test "the side and shape that cost the least area win" {
-  expect place(plot, [Extent(60, 80), Extent(400, 20)], Options {})?.margin
+  expect place(plot, [], [Extent(60, 80), Extent(400, 20)], Options {})?.margin
     == Margin { side: :top, size: 28 }
-  expect place(plot, [Extent(60, 80), Extent(401, 20)], Options {})?.margin
+  expect place(plot, [], [Extent(60, 80), Extent(401, 20)], Options {})?.margin
     == Margin { side: :right, size: 68 }
 }
 
 test "a legend can't take the whole plot, or be longer than its side" {
-  expect place(plot, [each(Extent(392, 292), Extent(10, 301))], Options {}) is none
+  expect place(plot, [], [each(Extent(392, 292), Extent(10, 301))], Options {}) is none
 }
 
 test "even with no gap, the legend doesn't touch the plot" {
-  placement = place(plot, [Extent(60, 80)], Options { gap: 0 }) else panic("it fits")
+  placement = place(plot, [], [Extent(60, 80)], Options { gap: 0 }) else panic("it fits")
   expect not placement.box.meets(placement.plot)
 }
 
 test "the previous side is kept if it costs only a little more" {
   extents = [Extent(36, 80), Extent(400, 20)]
-  expect place(plot, extents, Options {})?.position() == :outside(:top)
-  expect place(plot, extents, Options { previous: :outside(:right) })?.position()
+  expect place(plot, [], extents, Options {})?.position() == :outside(:top)
+  expect place(plot, [], extents, Options { previous: :outside(:right) })?.position()
     == :outside(:right)
 }
 
 test "a legend can't go past the end of the coordinates" {
   far = rect(max_coordinate - 400, 0, max_coordinate, 300)
   options = Options { outside: [Outside { side: :right }] }
-  expect place(far, [Extent(60, 80)], options)?.box.right == max_coordinate
-  expect place(far, [Extent(60, 80)], Options { outside: [Outside { side: :right, axis: 1 }] })
+  expect place(far, [], [Extent(60, 80)], options)?.box.right == max_coordinate
+  expect place(far, [], [Extent(60, 80)], Options { outside: [Outside { side: :right, axis: 1 }] })
     is none
+}
+
+test "if every side touches a mark, the cheapest that spares the essential ones wins" {
+  (around, above) = (Mark.rect(plot.grown(50), :weight(1)), rect(190, -20, 210, -15))
+  extents = [Extent(60, 80), Extent(400, 20)]
+  expect place(plot, [around], extents, Options {})?.margin == Margin { side: :top, size: 28 }
+
+  placed = place(plot, [around, Mark.rect(above, :essential)], extents, Options {})
+  expect placed?.margin == Margin { side: :right, size: 68 } and placed?.hidden == [0]
 }

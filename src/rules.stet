@@ -139,10 +139,34 @@ spec fn has_just_enough_room(placed: Placement, plot: Rect, outside: Outside, ga
     and inner_edge(placed.plot, side) < outer_edge(placed.plot, side)
 }
 
-pub spec fn any_fits_outside(plot: Rect, extents: [Extent], options: Options) -> Bool {
-  any outside in options.outside {
-    any extent in extents { fits_outside(plot, extent, outside, options.gap) }
+// Wherever a shape fits on an allowed side, it was tried there, and covered an essential mark.
+pub spec fn has_no_room_outside(
+  plot: Rect,
+  marks: [Mark],
+  extents: [Extent],
+  options: Options,
+) -> Bool {
+  every outside in options.outside {
+    every extent in extents {
+      if fits_outside(plot, extent, outside, options.gap) {
+        any tried: Placement {
+          is_offer(tried, plot, extent, outside, options.gap)
+            and covers_an_essential(tried.box, marks, plot, tried.plot)
+        }
+      }
+    }
   }
+}
+
+pub spec fn is_offer(
+  placed: Placement,
+  plot: Rect,
+  extent: Extent,
+  outside: Outside,
+  gap: Int,
+) -> Bool {
+  opaque
+  is_beside(placed, plot, outside, gap) and placed.box.extent() == extent
 }
 
 // It's no longer than the side, leaves some of the plot, and ends within the coordinates.
