@@ -1,6 +1,8 @@
 # Notes
 
 ## Open questions
+- **Are marks clipped to the plot?** We assume not, since that's what keeps an essential mark safe. A caller who clips has to set `is_clipped`, or an essential line that runs far off the plot can cause `NoRoom`.
+- **Should a legend outside slide along its side?** It has one position there for each shape. If an essential mark is in the way on every side, the call fails, though there may be room further along.
 - **How clear is "clear enough"?** SPEC.md gives no number. The default is 2% of the plot's weight.
 - **How much of a partly covered mark is hidden?** SPEC.md doesn't say. A disc or an area goes by its area within the plot. A line goes by its length within the plot, and a stretch is hidden if its center is within half the line's width of the legend, both across and down. Where the amount is in doubt, we count more, so the legend may go outside when it needn't.
 - **May the search give up?** We assume so. It stops looking inside once `weighings` positions that looked tolerable on the map have turned out not to be. Without that limit, one plot of a million points took three minutes.

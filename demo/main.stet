@@ -1,6 +1,6 @@
 // Prints an SVG of six plots, each with the same legend placed by the package.
 
-import legend { Extent, Legend, Rect }
+import legend { Extent, Legend, Options, Rect }
 import markup
 import ./plots
 import ./svg
@@ -19,7 +19,7 @@ fn measured() -> Legend {
 fn main() {
   var parts = List<Html>()
   for index, marks in plots.all() {
-    (placed, contents) = legend.place(plots.frame, marks, measured())
+    (placed, contents) = legend.place(plots.frame, marks, measured(), Options { is_clipped: true })
     Log.line("plot {index + 1} hides the marks {placed.hidden}")
 
     // If the legend went outside, `placed.plot` is smaller than the frame, and the marks are

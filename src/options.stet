@@ -34,4 +34,6 @@ pub data Options {
   // If nothing is clear, the map's best positions are weighed until one is within the tolerance.
   // That's nearly always the first. Each takes a pass over the marks, so it stops after this many.
   weighings: Weighings = 100,
+  // Whether the caller cuts every mark off at the plot's frame, so that none shows beside it.
+  is_clipped: Bool = false,
 }

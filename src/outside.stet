@@ -20,12 +20,10 @@ pub fn place(plot: Rect, marks: [Mark], extents: [Extent], options: Options) -> 
   var cheapest: Placement? = none
   for at, offer in offered {
     invariant if cheapest is none {
-      every tried in offered[..at] {
-        rules.covers_an_essential(tried.box, marks, plot, tried.plot)
-      }
+      every tried in offered[..at] { rules.covers_an_essential(tried, marks, plot, options) }
     }
 
-    hidden = covered(offer.box, marks, plot, offer.plot)
+    hidden = covered(offer, marks, plot, options)
     if hidden.is_empty() { return Placement { ..offer, hidden } }
     if cheapest is none and not hidden.any(index => marks[index].is_essential()) {
       cheapest = Placement { ..offer, hidden }
@@ -35,14 +33,16 @@ pub fn place(plot: Rect, marks: [Mark], extents: [Extent], options: Options) -> 
   cheapest
 }
 
-fn covered(box: Rect, marks: [Mark], plot: Rect, rest: Rect) -> List<Int> {
-  require plot.contains(rest)
+fn covered(placed: Placement, marks: [Mark], plot: Rect, options: Options) -> List<Int> {
+  require plot.contains(placed.plot)
   claim result
-    == range_list(0, marks.size).filter(index => rules.covers(box, marks[index], plot, rest))
+    == range_list(0, marks.size).filter(index => rules.covers(placed, marks[index], plot, options))
+
+  if options.is_clipped { return [] }
 
   var found = List<Int>()
   for index, mark in marks {
-    if mark.redrawn(plot, rest).touches(box) { found.push(index) }
+    if mark.redrawn(plot, placed.plot).touches(placed.box) { found.push(index) }
   }
 
   found

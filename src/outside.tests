@@ -60,3 +60,9 @@ test "if every side touches a mark, the cheapest that spares the essential ones 
   placed = place(plot, [around, Mark.rect(above, :essential)], extents, Options {})
   expect placed?.margin == Margin { side: :right, size: 68 } and placed?.hidden == [0]
 }
+
+test "what's cut off at the frame isn't in the way" {
+  marks = [Mark.rect(plot.grown(50), :essential)]
+  expect place(plot, marks, [Extent(60, 80)], Options {}) is none
+  expect place(plot, marks, [Extent(60, 80)], Options { is_clipped: true })?.hidden == []
+}

@@ -85,22 +85,28 @@ pub spec fn may_hide_too_much(box: Rect, plot: Rect, marks: [Mark], options: Opt
 }
 
 pub spec fn hold_outside(placed: Placement, plot: Rect, marks: [Mark], options: Options) -> Bool {
-  (box, rest) = (placed.box, placed.plot)
   (any outside in options.outside { is_beside(placed, plot, outside, options.gap) })
-    and not covers_an_essential(box, marks, plot, rest)
+    and not covers_an_essential(placed, marks, plot, options)
     and placed.hidden
-      == range_list(0, marks.size).filter(index => covers(box, marks[index], plot, rest))
+      == range_list(0, marks.size).filter(index => covers(placed, marks[index], plot, options))
     and placed.hidden_share == 0.0
 }
 
-// Whether the box touches the mark, once the plot has shrunk to `rest`.
-pub spec fn covers(box: Rect, mark: Mark, plot: Rect, rest: Rect) -> Bool {
-  plot.contains(rest) and mark.redrawn(plot, rest).touches(box)
+// Whether a legend outside touches the mark, once the plot has given up the margin.
+pub spec fn covers(placed: Placement, mark: Mark, plot: Rect, options: Options) -> Bool {
+  not options.is_clipped
+    and plot.contains(placed.plot)
+    and mark.redrawn(plot, placed.plot).touches(placed.box)
 }
 
-pub spec fn covers_an_essential(box: Rect, marks: [Mark], plot: Rect, rest: Rect) -> Bool {
+pub spec fn covers_an_essential(
+  placed: Placement,
+  marks: [Mark],
+  plot: Rect,
+  options: Options,
+) -> Bool {
   any mark in marks {
-    mark.importance is :essential and covers(box, mark, plot, rest)
+    mark.importance is :essential and covers(placed, mark, plot, options)
   }
 }
 
@@ -151,7 +157,7 @@ pub spec fn has_no_room_outside(
       if fits_outside(plot, extent, outside, options.gap) {
         any tried: Placement {
           is_offer(tried, plot, extent, outside, options.gap)
-            and covers_an_essential(tried.box, marks, plot, tried.plot)
+            and covers_an_essential(tried, marks, plot, options)
         }
       }
     }
