@@ -84,6 +84,13 @@ test "a mark that's barely in some of the map's cells isn't hidden beyond the to
   expect placed.hidden == [0] and placed.hidden_share.is_near(0.245, 1e-9)
 }
 
+test "a legend that's just within the tolerance stays inside" {
+  // It hides 1.92% wherever it is.
+  options = each(Options {}, Options { outside: [] })
+  placed = place_inset(plot, [Mark.rect(plot, :weight(1))], [Extent(96, 24)], options)
+  expect placed.margin is none and placed.hidden_share.is_near(0.0192, 1e-9)
+}
+
 fn random_options(edit rng: Rng) -> Options {
   Options {
     tolerance: [0.0, 0.02, 0.2, 1.0][rng.below(4)],
