@@ -12,7 +12,6 @@ import ./src/geometry
 import ./src/inside
 import ./src/layout
 import ./src/mark
-import ./src/occupancy { Occupancy }
 import ./src/options
 import ./src/outside
 import ./src/placement
@@ -72,7 +71,7 @@ pub fn place(
 
   claim if fails or (result.0.margin is not none and options.previous is not some(:outside(_))) {
     tested = tested_positions(plot, shapes(legend), options)
-    rules.has_no_room_inside(tested, Occupancy(plot, marks), plot, marks, options)
+    rules.has_no_room_inside(tested, plot, marks, options)
   }
 
   layouts = layout.layouts(legend)
@@ -98,7 +97,7 @@ pub fn place_inset(
   claim if fails { rules.has_no_room_outside(plot, marks, extents, options) }
   claim if fails or (result.margin is not none and options.previous is not some(:outside(_))) {
     tested = tested_positions(plot, extents, options)
-    rules.has_no_room_inside(tested, Occupancy(plot, marks), plot, marks, options)
+    rules.has_no_room_inside(tested, plot, marks, options)
   }
 
   best_inside = inside.place(plot, marks, extents, options)

@@ -1,6 +1,7 @@
 import random { Rng }
 import ./src/model
 import ./src/samples { random_box, random_marks, rect }
+import ./src/scales { Scales }
 
 const plot: Rect = rect(0, 0, 400, 300)
 
@@ -137,6 +138,22 @@ test "random plots keep the rules, as the model judges them" (seed: u32) {
   expect rect(gap, gap, 40 - gap, 40 - gap).contains(placed.box) and placed.plot == small
   expect placed.hidden_share <= options.tolerance
   expect model.share_hidden(marks, small, placed.box).0 <= options.tolerance
+}
+
+test "with enough weighings, it stays inside if any tested position is tolerable" (seed: u32) {
+  var rng = random.new(seed)
+  small = rect(0, 0, 40, 40)
+  marks = random_marks(edit rng, 6) + [Mark.rect(small, :weight(1))]
+  extents = [Extent(rng.below(20), rng.below(20))]
+  options = Options { ..random_options(edit rng), previous: none, weighings: 25 }
+
+  var scales = Scales(small, marks)
+  for box in tested_positions(small, extents, options) {
+    if marks.any(mark => mark.is_essential() and mark.touches(box)) { continue }
+
+    just_enough = Options { ..options, tolerance: scales.share_under(box) }
+    expect place_inset(small, marks, extents, just_enough).margin is none
+  }
 }
 
 test "the hidden share is what the model finds, however coarse the map is" (seed: u32) {

@@ -32,7 +32,7 @@ pub fn place(plot: Rect, marks: [Mark], extents: [Extent], options: Options) -> 
 
   claim if result is none {
     tested = candidates.ranked(plot, extents, options).map(candidate => candidate.box)
-    rules.has_no_room_inside(tested, Occupancy(plot, marks), plot, marks, options)
+    rules.has_no_room_inside(tested, plot, marks, options)
   }
 
   ranked = candidates.ranked(plot, extents, options)
@@ -69,7 +69,7 @@ fn least_hiding(ranked: [Candidate], plot: Rect, marks: [Mark], options: Options
 
   claim if result is none {
     tested = ranked.map(candidate => candidate.box)
-    rules.has_no_room_inside(tested, Occupancy(plot, marks), plot, marks, options)
+    rules.has_no_room_inside(tested, plot, marks, options)
   }
 
   map = Occupancy(plot, marks)

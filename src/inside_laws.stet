@@ -38,8 +38,7 @@ proof fn only_proposals_are_promising(
 ) {
   require are_proposals(proposed, ranked, map, options)
 
-  spec promising =
-    ranked.map(each => each.box).filter(box => rules.is_promising(box, map, marks, options))
+  spec promising = ranked.map(each => each.box).filter(box => rules.spares_essentials(box, marks))
   claim promising.size == sparing(proposed, marks)
   claim promising.count(box => rules.may_hide_too_much(box, plot, marks, options))
     == refusals(proposed, plot, marks, options)

@@ -3,7 +3,6 @@
 import ./geometry { Extent, Rect, max_coordinate }
 import ./layout { Contents, Legend }
 import ./mark { Mark }
-import ./occupancy { Occupancy }
 import ./options { Options, Outside, Side }
 import ./placement { Margin, Placement }
 import ./weight_rules
@@ -61,21 +60,16 @@ pub spec fn spares_essentials(box: Rect, marks: [Mark]) -> Bool {
   }
 }
 
-// Each promising position hides too much once it's weighed, or as many do as may be weighed.
+// Each position that spares the essential marks hides too much, or as many do as may be weighed.
 pub spec fn has_no_room_inside(
   tested: [Rect],
-  map: Occupancy,
   plot: Rect,
   marks: [Mark],
   options: Options,
 ) -> Bool {
-  promising = tested.filter(box => is_promising(box, map, marks, options))
-  refused = promising.count(box => may_hide_too_much(box, plot, marks, options))
-  refused >= min(promising.size, options.weighings)
-}
-
-pub spec fn is_promising(box: Rect, map: Occupancy, marks: [Mark], options: Options) -> Bool {
-  spares_essentials(box, marks) and map.share_under(box) <= options.tolerance
+  sparing = tested.filter(box => spares_essentials(box, marks))
+  refused = sparing.count(box => may_hide_too_much(box, plot, marks, options))
+  refused >= min(sparing.size, options.weighings)
 }
 
 pub spec fn may_hide_too_much(box: Rect, plot: Rect, marks: [Mark], options: Options) -> Bool {
