@@ -72,9 +72,8 @@ fn least_hiding(ranked: [Candidate], plot: Rect, marks: [Mark], options: Options
     rules.has_no_room_inside(tested, plot, marks, options)
   }
 
-  map = Occupancy(plot, marks)
-  proposed = proposals(ranked, plot, map, options)
-  proof only_proposals_are_promising(ranked, proposed, map, plot, marks, options)
+  proposed = proposals(ranked, plot, Occupancy(plot, marks), options)
+  proof order_changes_no_count(ranked, proposed, plot, marks, options)
   first_tolerable(proposed, plot, marks, options)
 }
 
@@ -109,21 +108,20 @@ fn first_tolerable(proposed: [Candidate], plot: Rect, marks: [Mark], options: Op
   none
 }
 
-// The positions that are within the tolerance on the map, starting with the best.
+// Every position, starting with the best of those that the map puts within the tolerance.
 fn proposals(ranked: [Candidate], plot: Rect, map: Occupancy, options: Options) -> List<Candidate> {
-  claim every candidate in result { ranked.has(candidate) }
-  claim are_proposals(result, ranked, map, options)
+  claim is_permutation(result, ranked)
 
-  var tolerable =
+  var estimates =
     ranked.map(candidate => Weighed { candidate, share: map.share_under(candidate.box) })
-  tolerable.retain(weighed => weighed.share <= options.tolerance)
-  spec unsorted = tolerable
-  prove unsorted.map(weighed => weighed.candidate)
-    == ranked.filter(each => map.share_under(each.box) <= options.tolerance)
-  tolerable.sort_by(
-    weighed => weighed.share * candidates.standing(weighed.candidate.box, plot, options).factor
-  )
+  spec unsorted = estimates
+  prove unsorted.map(weighed => weighed.candidate) == ranked
+  estimates.sort_by(weighed => (weighed.share > options.tolerance, weighed.cost(plot, options)))
 
-  proof permutation_map(tolerable, unsorted, weighed => weighed.candidate)
-  tolerable.map(weighed => weighed.candidate)
+  proof permutation_map(estimates, unsorted, weighed => weighed.candidate)
+  estimates.map(weighed => weighed.candidate)
+}
+
+fn Weighed.cost(self, plot: Rect, options: Options) -> F64 {
+  @share * candidates.standing(@candidate.box, plot, options).factor
 }

@@ -8,15 +8,6 @@ spec fn Weighed.is_tolerable(self, plot: Rect, marks: [Mark], options: Options) 
     and @share <= options.tolerance
 }
 
-spec fn are_proposals(
-  proposed: [Candidate],
-  ranked: [Candidate],
-  map: Occupancy,
-  options: Options,
-) -> Bool {
-  is_permutation(proposed, ranked.filter(each => map.share_under(each.box) <= options.tolerance))
-}
-
 spec fn sparing(proposed: [Candidate], marks: [Mark]) -> Int {
   proposed.count(each => rules.spares_essentials(each.box, marks))
 }
@@ -28,18 +19,17 @@ spec fn refusals(proposed: [Candidate], plot: Rect, marks: [Mark], options: Opti
   })
 }
 
-proof fn only_proposals_are_promising(
+proof fn order_changes_no_count(
   ranked: [Candidate],
   proposed: [Candidate],
-  map: Occupancy,
   plot: Rect,
   marks: [Mark],
   options: Options,
 ) {
-  require are_proposals(proposed, ranked, map, options)
+  require is_permutation(proposed, ranked)
 
-  spec promising = ranked.map(each => each.box).filter(box => rules.spares_essentials(box, marks))
-  claim promising.size == sparing(proposed, marks)
-  claim promising.count(box => rules.may_hide_too_much(box, plot, marks, options))
+  spec allowed = ranked.map(each => each.box).filter(box => rules.spares_essentials(box, marks))
+  claim allowed.size == sparing(proposed, marks)
+  claim allowed.count(box => rules.may_hide_too_much(box, plot, marks, options))
     == refusals(proposed, plot, marks, options)
 }
