@@ -92,6 +92,16 @@ test "a legend that's just within the tolerance stays inside" {
   expect placed.margin is none and placed.hidden_share.is_near(0.0192, 1e-9)
 }
 
+test "the search doesn't give up while a corner is tolerable" {
+  // The map likes the top, but the flat bar counts in full. A bottom corner hides 1.6%.
+  marks = [
+    Mark.rect(rect(0, 40, 400, 300), :weight(20)),
+    Mark.rect(rect(0, 25, 400, 25), :weight(1)),
+  ]
+  placed = place_inset(plot, marks, [Extent(60, 30)], Options { outside: [] })
+  expect placed.box.bottom == 292 and placed.hidden == [0]
+}
+
 fn random_options(edit rng: Rng) -> Options {
   Options {
     tolerance: [0.0, 0.02, 0.2, 1.0][rng.below(4)],
