@@ -61,6 +61,7 @@ pub spec fn spares_essentials(box: Rect, marks: [Mark]) -> Bool {
 }
 
 // Each position that spares the essential marks hides too much, or as many do as may be weighed.
+// Those in a corner of the plot, or of the previous box, always do.
 pub spec fn has_no_room_inside(
   tested: [Rect],
   plot: Rect,
@@ -69,7 +70,11 @@ pub spec fn has_no_room_inside(
 ) -> Bool {
   sparing = tested.filter(box => spares_essentials(box, marks))
   refused = sparing.count(box => may_hide_too_much(box, plot, marks, options))
-  refused >= min(sparing.size, options.weighings)
+  refused >= min(sparing.size, options.weighings) and every box in tested {
+    if is_key_position(box, plot, options) and spares_essentials(box, marks) {
+      may_hide_too_much(box, plot, marks, options)
+    }
+  }
 }
 
 pub spec fn may_hide_too_much(box: Rect, plot: Rect, marks: [Mark], options: Options) -> Bool {
