@@ -5,7 +5,7 @@
 - **Should a legend outside slide along its side?** It has one position there for each shape. If an essential mark is in the way on every side, the call fails, though there may be room further along.
 - **How clear is "clear enough"?** SPEC.md gives no number. The default is 2% of the plot's weight.
 - **How much of a partly covered mark is hidden?** SPEC.md doesn't say. A disc or an area goes by its area within the plot. A line goes by its length within the plot, and a stretch is hidden if its center is within half the line's width of the legend, both across and down. Where the amount is in doubt, we count more, so the legend may go outside when it needn't.
-- **May the search give up?** We assume so. It stops looking inside once the map's best `weighings` positions have turned out to hide too much. Without that limit, one plot of a million points took three minutes.
+- **May the search give up?** We assume so. It stops looking inside once the map's best `weighings` positions, the corners and the previous box have turned out to hide too much. Without that limit, one plot of a million points took three minutes.
 - **What if nothing inside is clear enough and nothing fits outside?** The call fails with `NoRoom`, and doesn't quietly go over the tolerance.
 
 ## Rules that must always hold

@@ -81,8 +81,11 @@ fn first_tolerable(proposed: [Candidate], plot: Rect, marks: [Mark], options: Op
   proved require every candidate in proposed { plot.contains(candidate.box) }
   claim if result is some(best) {
     proposed.has(best.candidate) and best.is_tolerable(plot, marks, options)
-  } else {
+  }
+
+  claim if result is none {
     refusals(proposed, plot, marks, options) >= min(sparing(proposed, marks), options.weighings)
+      and corners_are_refused(proposed, plot, marks, options)
   }
 
   essentials = Obstacles(marks, :essential)
@@ -91,18 +94,20 @@ fn first_tolerable(proposed: [Candidate], plot: Rect, marks: [Mark], options: Op
   // The map can be low, since it spreads a mark evenly over cells that it may barely touch.
   var scales = Scales(plot, marks), refused = 0
   for at in first..proposed.size {
-    invariant sparing(proposed[..at], marks)
+    invariant corners_are_refused(proposed[..at], plot, marks, options)
+    invariant min(sparing(proposed[..at], marks), options.weighings)
       <= refused
       <= refusals(proposed[..at], plot, marks, options)
 
     candidate = proposed[at]
+    is_preferred = candidates.standing(candidate.box, plot, options) is not :elsewhere
+    if refused >= options.weighings and not is_preferred { continue }
     if essentials.touches(candidate.box) { continue }
 
     share = scales.share_under(candidate.box)
     if share <= options.tolerance { return Weighed { candidate, share } }
 
     refused += 1
-    if refused == options.weighings { break }
   }
 
   none

@@ -65,6 +65,20 @@ test "if the map's best position hides too much, the next one is taken" {
   large = rect(0, 0, 2560, 2560)
   placed = place(large, marks, [Extent(100, 2536)], options)
   expect placed?.hidden == [1] and placed?.hidden_share == 0.15
+  expect place(large, marks, [Extent(100, 2536)], Options { ..options, weighings: 1 }) == placed
+}
+
+test "between the corners, the search gives up once its weighings are used" {
+  // The map's best is the left corner, which hides too much. The middle is next.
+  marks = [
+    Mark.rect(rect(9, 9, 19, 19), :weight(10)),
+    Mark.point(Point(1280, 1000), 0, :weight(3)),
+    Mark.point(Point(2545, 1000), 0, :weight(7)),
+  ]
+
+  options = Options { gap: 12, steps: 2, tolerance: 0.2, weighings: 2 }
+  large = rect(0, 0, 2560, 2560)
+  expect place(large, marks, [Extent(100, 2536)], options)?.hidden == [1]
   expect place(large, marks, [Extent(100, 2536)], Options { ..options, weighings: 1 }) is none
 }
 

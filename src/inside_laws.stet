@@ -19,6 +19,19 @@ spec fn refusals(proposed: [Candidate], plot: Rect, marks: [Mark], options: Opti
   })
 }
 
+spec fn corners_are_refused(
+  proposed: [Candidate],
+  plot: Rect,
+  marks: [Mark],
+  options: Options,
+) -> Bool {
+  every each in proposed {
+    if rules.is_key_position(each.box, plot, options) and rules.spares_essentials(each.box, marks) {
+      rules.may_hide_too_much(each.box, plot, marks, options)
+    }
+  }
+}
+
 proof fn order_changes_no_count(
   ranked: [Candidate],
   proposed: [Candidate],

@@ -33,6 +33,7 @@ pub data Options {
   previous: Position? = none,
   // If nothing is clear, the map's best positions are weighed until one is within the tolerance.
   // That's nearly always the first. Each takes a pass over the marks, so it stops after this many.
+  // Those in a corner of the plot, or of the previous box, are still weighed after that.
   weighings: Weighings = 100,
   // Whether the caller cuts every mark off at the plot's frame, so that none shows beside it.
   is_clipped: Bool = false,
