@@ -94,6 +94,26 @@ test "over an even background, a corner wins" {
   expect candidates.standing(placement.box, plot, Options {}) == :corner
 }
 
+test "where the map's cells fall doesn't draw a small legend from a corner, or from where it was" {
+  large = rect(0, 0, 1600, 1000)
+  (background, small) = (Mark.rect(large, :weight(1)), Extent(122, 26))
+  expect place(large, [background], [small], Options {})?.box == rect(1470, 8, 1592, 34)
+
+  previous = rect(650, 501, 772, 527)
+  marks = [background, Mark.point(Point(700, 497), 3, :weight(1))]
+  expect place(large, marks, [small], Options { previous: :inside(previous) })?.box == previous
+}
+
+test "a heavy mark that's only near a position doesn't make the legend hide another" {
+  marks = [
+    Mark.rect(plot, :weight(0)),
+    Mark.point(Point(69, 150), 0, :weight(99)),
+    Mark.point(Point(360, 150), 3, :weight(1)),
+  ]
+
+  expect place(plot, marks, [Extent(60, 284)], Options { steps: 1 })?.hidden == [0]
+}
+
 test "the previous box is kept while it's clear, even off the steps and close to a mark" {
   previous = rect(101, 133, 301, 153)
   marks = [Mark.point(Point(200, 130), 2, :weight(1))]
