@@ -138,30 +138,35 @@ test "a previous box that's off the plot draws the legend to the nearest corner"
   expect place(plot, [], [tall], options)?.box == rect(8, 212, 68, 292)
 }
 
-test "no tested position that's allowed hides much less than the chosen one" (seed: u32) {
+test "no position that has to be weighed beats the chosen one" (seed: u32) {
   var rng = random.new(seed)
   small = rect(0, 0, 40, 40)
-  marks = random_marks(edit rng, 12) + [Mark.rect(small, :weight(1))]
+  marks = random_marks(edit rng, 12) + [Mark.rect(small, :weight(each(0, 1)))]
   extents = [Extent(6, 14), Extent(18, 5)]
   options = Options {
-    tolerance: 0.05 * rng.float(),
+    tolerance: each(0.05, 1.0) * rng.float(),
     gap: 1,
     steps: 5,
     previous: :inside(random_box(edit rng)),
+    weighings: each(1, 200),
   }
 
-  map = Occupancy(small, marks)
+  ranked = candidates.ranked(small, extents, options).map(tested => tested.box)
+  placed = place(small, marks, extents, options)
   var scales = Scales(small, marks)
-  shares = candidates.ranked(small, extents, options)
-    .filter(tested => not marks.any(mark => mark.is_essential() and mark.touches(tested.box)))
-    .filter(tested => scales.share_under(tested.box) <= options.tolerance)
-    .map(tested => map.share_under(tested.box))
+  for at, box in ranked {
+    standing = candidates.standing(box, small, options)
+    if standing is :elsewhere and options.weighings < ranked.size { continue }
+    if marks.any(mark => mark.is_essential() and mark.touches(box)) { continue }
 
-  match place(small, marks, extents, options) {
-    some(placed) => {
-      expect placed.hidden_share == scales.share_under(placed.box)
-      expect shares.all(share => share >= 0.7 * map.share_under(placed.box))
-    }
-    none => { expect shares.all(share => share > options.tolerance) }
+    share = scales.share_under(box)
+    if share > options.tolerance { continue }
+
+    chosen = placed else panic("a position is tolerable")
+    expect chosen.hidden_share == scales.share_under(chosen.box)
+
+    cost = chosen.hidden_share * candidates.standing(chosen.box, small, options).factor
+    expect cost <= share * standing.factor
+    if cost == share * standing.factor { expect ranked[..at + 1].has(chosen.box) }
   }
 }
