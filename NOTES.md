@@ -25,7 +25,7 @@
 - An area has one outline. To give it a hole, run a slit to the hole and go round it the other way. The slit counts as part of the area.
 - Among equally good positions, the earlier shape wins, and then top right, top left, bottom right and bottom left.
 - A clear position that's more than half of `gap` from every mark beats one that only just misses. The previous box is kept for as long as it's clear and fits.
-- When nothing is clear, what a position hides on the map counts 30% less at the previous box, 20% less if it keeps a corner of that box, and 10% less in a corner of the plot.
+- When nothing is clear, what a position hides counts 30% less at the previous box, 20% less if it keeps a corner of that box, and 10% less in a corner of the plot.
 - A legend that was outside comes back only when it would hide at most half the tolerance, or no longer fits outside.
 - Outside, a position that touches no mark beats one that does. Then the side and shape that cost the plot the least area win, and the previous side's cost counts a quarter less. The legend is no longer than its side, and is at least one unit from the plot even if `gap` is 0. It lines up with the plot's top, or is centered above or below it.
 - Entries fill each column before the next, and sit at the top left of their cells. A number of columns that saves no row isn't tried.

@@ -38,6 +38,11 @@ pub fn ranked(plot: Rect, extents: [Extent], options: Options) -> List<Candidate
   found
 }
 
+// This sorts any candidates back into the order that `ranked` gives them.
+pub fn Candidate.precedence(self, plot: Rect, options: Options) -> (Int, Int, Int, Int) {
+  (rank(@box, plot, options), @shape, @box.top, -@box.left)
+}
+
 // The positions of one shape, a row at a time from the top right.
 fn positions(plot: Rect, extent: Extent, options: Options) -> List<Rect> {
   claim every box in result {

@@ -1,6 +1,6 @@
-// Chooses a position inside the plot. The occupancy map only says which positions hide less than
-// others. Whether one is clear, or touches an essential mark, is always decided exactly, and
-// what it hides is weighed again before it's chosen.
+// Chooses a position inside the plot. The occupancy map only says which positions are worth
+// weighing. Whether one is clear, or touches an essential mark, is always decided exactly, and the
+// rest are compared by what they weigh.
 
 part inside_laws
 
@@ -74,10 +74,10 @@ fn least_hiding(ranked: [Candidate], plot: Rect, marks: [Mark], options: Options
 
   proposed = proposals(ranked, plot, Occupancy(plot, marks), options)
   proof order_changes_no_count(ranked, proposed, plot, marks, options)
-  first_tolerable(proposed, plot, marks, options)
+  best_tolerable(proposed, plot, marks, options)
 }
 
-fn first_tolerable(proposed: [Candidate], plot: Rect, marks: [Mark], options: Options) -> Weighed? {
+fn best_tolerable(proposed: [Candidate], plot: Rect, marks: [Mark], options: Options) -> Weighed? {
   proved require every candidate in proposed { plot.contains(candidate.box) }
   claim if result is some(best) {
     proposed.has(best.candidate) and best.is_tolerable(plot, marks, options)
@@ -91,26 +91,30 @@ fn first_tolerable(proposed: [Candidate], plot: Rect, marks: [Mark], options: Op
   essentials = Obstacles(marks, :essential)
   first = try proposed.find_where(candidate => not essentials.touches(candidate.box))
 
-  // The map can be low, since it spreads a mark evenly over cells that it may barely touch.
-  var scales = Scales(plot, marks), refused = 0
+  // The map can be high or low, since it spreads a mark evenly over cells that it may barely touch.
+  var scales = Scales(plot, marks), tolerable = List<Weighed>(), weighings = 0
   for at in first..proposed.size {
-    invariant corners_are_refused(proposed[..at], plot, marks, options)
-    invariant min(sparing(proposed[..at], marks), options.weighings)
-      <= refused
-      <= refusals(proposed[..at], plot, marks, options)
+    invariant every each in tolerable {
+      proposed.has(each.candidate) and each.is_tolerable(plot, marks, options)
+    }
+
+    invariant if tolerable.is_empty() {
+      corners_are_refused(proposed[..at], plot, marks, options)
+        and min(sparing(proposed[..at], marks), options.weighings) <= weighings
+        and weighings <= refusals(proposed[..at], plot, marks, options)
+    }
 
     candidate = proposed[at]
     is_preferred = candidates.standing(candidate.box, plot, options) is not :elsewhere
-    if refused >= options.weighings and not is_preferred { continue }
+    if weighings >= options.weighings and not is_preferred { continue }
     if essentials.touches(candidate.box) { continue }
 
     share = scales.share_under(candidate.box)
-    if share <= options.tolerance { return Weighed { candidate, share } }
-
-    refused += 1
+    weighings += 1
+    if share <= options.tolerance { tolerable.push(Weighed { candidate, share }) }
   }
 
-  none
+  tolerable.min_by(each => (each.cost(plot, options), each.candidate.precedence(plot, options)))
 }
 
 // Every position, starting with the best of those that the map puts within the tolerance.

@@ -31,9 +31,8 @@ pub data Options {
   outside: List<Outside> = [Outside { side: :right }, Outside { side: :top }],
   // Where the legend was last time, or where someone dragged it. It tends to stay there.
   previous: Position? = none,
-  // If nothing is clear, the map's best positions are weighed until one is within the tolerance.
-  // That's nearly always the first. Each takes a pass over the marks, so it stops after this many.
-  // Those in a corner of the plot, or of the previous box, are still weighed after that.
+  // If nothing is clear, this many of the map's best positions are weighed, as well as those in a
+  // corner of the plot or of the previous box. Each takes a pass over the marks.
   weighings: Weighings = 100,
   // Whether the caller cuts every mark off at the plot's frame, so that none shows beside it.
   is_clipped: Bool = false,
