@@ -4,8 +4,9 @@
 - **Are marks clipped to the plot?** We assume not, since that's what keeps an essential mark safe. A caller who clips has to set `is_clipped`, or an essential line that runs far off the plot can cause `NoRoom`.
 - **Should a legend outside slide along its side?** It has one position there for each shape. If an essential mark is in the way on every side, the call fails, though there may be room further along.
 - **How clear is "clear enough"?** SPEC.md gives no number. The default is 2% of the plot's weight.
-- **How much of a partly covered mark is hidden?** SPEC.md doesn't say. A disc or an area goes by its area within the plot. A line goes by its length within the plot, and a stretch is hidden if its center is within half the line's width of the legend, both across and down. Where the amount is in doubt, we count more, so the legend may go outside when it needn't.
-- **May the search give up?** We assume so. It stops looking inside once the map's best `weighings` positions, the corners and the previous box have turned out to hide too much. Without that limit, one plot of a million points took three minutes.
+- **How much of a partly covered mark is hidden?** SPEC.md doesn't say. A disc or an area goes by its area within the plot. A line goes by its length within the plot, and a stretch is hidden if its center is within half the line's width of the legend, both across and down. Where the amount is in doubt, we count more, so the legend may go outside when it needn't. Half of a band between two noisy curves that cross was measured as 73%.
+- **May the search give up?** We assume so. It stops looking inside once the map's best `weighings` positions, the corners and the previous box all hide too much. So it can miss a tolerable position, as when the map's best all cross a bar of no height. Without that limit, one plot of a million points took three minutes.
+- **How much of the plot may a legend outside take?** SPEC.md sets no limit, so it may leave just one unit. The alternative is to fail below some share.
 - **What if nothing inside is clear enough and nothing fits outside?** The call fails with `NoRoom`, and doesn't quietly go over the tolerance.
 
 ## Rules that must always hold
@@ -19,7 +20,7 @@
 ## Other rules that a user would notice
 - Sharing only an edge or a corner counts as touching.
 - A mark of weight 0 costs nothing to hide, but a position that touches it isn't clear, and it's listed as hidden.
-- The plot's weight leaves out essential marks, and those that don't touch the plot.
+- The plot's weight leaves out essential marks, and those that don't touch the plot. What's past the frame weighs nothing, so a legend outside has a hidden share of 0 even if it lists marks.
 - A mark with no area in the plot, or a line with no length there, counts in full if it's touched.
 - A line of one point is a dot. A line or an area with no points is never touched.
 - An area has one outline. To give it a hole, run a slit to the hole and go round it the other way. The slit counts as part of the area.

@@ -43,7 +43,7 @@ pub data NoRoom {}
 
 NoRoom is Shown {
   fn text(self) -> Text {
-    "there's no room for the legend, inside the plot or beside it"
+    "found no room for the legend; a higher `tolerance` or more `weighings` may find some"
   }
 }
 
