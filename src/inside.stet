@@ -127,7 +127,6 @@ fn proposals(ranked: [Candidate], plot: Rect, map: Occupancy, options: Options) 
   prove unsorted.map(weighed => weighed.candidate) == ranked
   estimates.sort_by(weighed => (weighed.share > options.tolerance, weighed.cost(plot, options)))
 
-  proof permutation_map(estimates, unsorted, weighed => weighed.candidate)
   estimates.map(weighed => weighed.candidate)
 }
 

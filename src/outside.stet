@@ -61,10 +61,11 @@ fn offers(plot: Rect, extents: [Extent], options: Options) -> List<Placement> {
 
   var found = List<Placement>()
   for outside in options.outside {
-    // These invariants keep the proof quick.
+    // This invariant keeps the proof quick.
     invariant every placed in found { is_allowed(placed, plot, extents, options) }
 
     for shape, extent in extents {
+      // So does this one.
       invariant every placed in found { is_allowed(placed, plot, extents, options) }
 
       if beside(plot, outside, shape, extent, options) is some(placement) { found.push(placement) }

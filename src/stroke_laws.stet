@@ -181,6 +181,8 @@ proof fn end_is_near(stroke: Stroke, end: Point, box: Rect, point: Point) {
   }
 
   closest = box.closest_to(end)
+
+  // The closest point is no farther across than any other.
   algebra.squares_keep_order(end.x - closest.x, end.x - point.x)
 
   // It's no farther down, just as it's no farther across.

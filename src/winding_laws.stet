@@ -102,6 +102,7 @@ proof fn side_is_plain(a: Point, b: Point, viewer: Spot) {
   claim fits_the_turn(viewer.side_of(a, b), from, to)
   claim fits_the_turn(-viewer.side_of(a, b), to, from)
 
+  // From the edge's right, it's seen to go clockwise.
   clockwise_is_positive(from, to, viewer.side_of(a, b))
 
   // Walking the edge backward swaps its sides.
