@@ -1,14 +1,5 @@
 # Notes
 
-## Open questions
-- **Are marks clipped to the plot?** We assume not, since that's what keeps an essential mark safe. A caller who clips has to set `is_clipped`, or an essential line that runs far off the plot can cause `NoRoom`.
-- **Should a legend outside slide along its side?** It has one position there for each shape. If an essential mark is in the way on every side, the call fails, though there may be room further along.
-- **How clear is "clear enough"?** SPEC.md gives no number. The default is 2% of the plot's weight.
-- **How much of a partly covered mark is hidden?** SPEC.md doesn't say. A disc or an area goes by its area within the plot. A line goes by its length within the plot, and a stretch is hidden if its center is within half the line's width of the legend, both across and down. Where the amount is in doubt, we count more, so the legend may go outside when it needn't. Half of a band between two noisy curves that cross was measured as 73%.
-- **May the search give up?** We assume so. It stops looking inside once the map's best `weighings` positions, the corners and the previous box all hide too much. So it can miss a tolerable position, as when the map's best all cross a bar of no height. Without that limit, one plot of a million points took three minutes.
-- **How much of the plot may a legend outside take?** SPEC.md sets no limit, so it may leave just one unit. The alternative is to fail below some share.
-- **What if nothing inside is clear enough and nothing fits outside?** The call fails with `NoRoom`, and doesn't quietly go over the tolerance.
-
 ## Rules that must always hold
 1. A mark that I declare essential is never covered.
 2. The list of hidden marks is exactly those that the legend touches.
@@ -16,8 +7,16 @@
 4. A legend inside the plot lies wholly within it, and hides no more than I said I'd tolerate.
 5. A legend outside is clear of what's left of the plot, and the margin is just what the plot lost.
 6. Every entry gets its measured size inside the legend, and no two entries overlap.
+7. The plot never gives up more than the share that I allowed.
+8. Outside, no side and shape that fits, and has a usual position or a stop that spares the essential marks, costs less than the one chosen. If there is any such, I never get `NoRoom`.
+9. Wherever the legend slides, it covers no essential mark, and lists exactly the marks that it touches.
 
 ## Other rules that a user would notice
+- Marks aren't clipped to the plot unless the caller sets `is_clipped`. Without it, an essential line that runs far off the plot can cause `NoRoom`.
+- The default tolerance is 2% of the plot's weight.
+- A disc or an area is measured by its area within the plot. A line is measured by its length within the plot, and a stretch is hidden if its center is within half the line's width of the legend, both across and down. Doubt counts as hidden, so an outline that crosses itself may be measured high.
+- The search may give up on the inside once the map's best `weighings` positions, the corners and the previous box all hide too much, even if another position is tolerable.
+- With no room inside or outside, the call fails with `NoRoom`. It never goes over the tolerance or `max_margin` instead.
 - Sharing only an edge or a corner counts as touching.
 - A mark of weight 0 costs nothing to hide, but a position that touches it isn't clear, and it's listed as hidden.
 - The plot's weight leaves out essential marks, and those that don't touch the plot. What's past the frame weighs nothing, so a legend outside has a hidden share of 0 even if it lists marks.
@@ -27,6 +26,7 @@
 - Among equally good positions, the earlier shape wins, and then top right, top left, bottom right and bottom left.
 - A clear position that's more than half of `gap` from every mark beats one that only just misses. The previous box is kept for as long as it's clear and fits.
 - When nothing is clear, what a position hides counts 30% less at the previous box, 20% less if it keeps a corner of that box, and 10% less in a corner of the plot.
-- A legend that was outside comes back only when it would hide at most half the tolerance, or no longer fits outside.
-- Outside, a position that touches no mark beats one that does. Then the side and shape that cost the plot the least area win, and the previous side's cost counts a quarter less. The legend is no longer than its side, and is at least one unit from the plot even if `gap` is 0. It lines up with the plot's top, or is centered above or below it.
+- A legend that was outside comes back only when it would hide at most half the tolerance, or no longer has room outside, as when it would take more than `max_margin`.
+- Outside, a position that touches no mark beats one that does. Then the side and shape that cost the plot the least area win, and the previous side's cost counts a quarter less.
+- A legend outside is no longer than its side, and is at least one unit from the plot even if `gap` is 0. It lines up with the plot's top, or is centered above or below it, unless an essential mark makes it slide.
 - Entries fill each column before the next, and sit at the top left of their cells. A number of columns that saves no row isn't tried.
