@@ -54,6 +54,36 @@ test "a legend outside spares an essential mark that's past the frame, and lists
   expect place_inset(plot, weighted, insets, right).hidden == [1]
 }
 
+const wide: Rect = rect(0, 0, 640, 400)
+
+// The first mark fills the wide plot, so that nothing fits inside.
+fn crowded(others: [Mark]) -> List<Mark> {
+  full: List<Mark> = [Mark.rect(wide, :weight(1000))]
+  full + others
+}
+
+// The legend's shapes are 112 by 80, 224 by 44 and 448 by 26.
+fn place_crowded(others: [Mark], options: Options = Options {}) -> Placement {
+  place(wide, crowded(others), Legend { entries: List.filled(4, Extent(100, 14)) }, options).0
+}
+
+fn on_the_right(spare: Length = 0) -> Options {
+  Options { outside: [Outside { side: :right, spare }] }
+}
+
+test "the plot gives up no more to miss an ordinary mark" {
+  dots = [Point(320, 0), Point(640, 50)].map(center => Mark.point(center, 10, :weight(1)))
+  placed = place_crowded(dots)
+  expect placed.margin == Margin { side: :top, size: 34 }
+  expect placed.box == rect(96, 0, 544, 26) and placed.hidden == [1]
+}
+
+test "of two shapes that cost the same, the one that touches nothing wins" {
+  placed = place_crowded([Mark.point(Point(640, 70), 10, :weight(1))], on_the_right(spare: 240))
+  expect placed.margin == Margin { side: :right, size: 0 }
+  expect placed.box == rect(648, 0, 872, 44) and placed.hidden == []
+}
+
 test "there's no room in a tiny plot, or for an inset with no shapes" {
   expect place(rect(5, 5, 5, 5), [], four_entries()) fails NoRoom {}
   expect place_inset(plot, [], []) fails NoRoom {}
