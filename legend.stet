@@ -64,6 +64,10 @@ pub fn place(
     succeeds and result.0.margin is none and result.0.hidden.is_empty()
   }
 
+  claim if succeeds and result.0.margin is not none {
+    rules.is_cheapest(result.0, plot, marks, shapes(legend), options)
+  }
+
   // It only gives up on the inside when it has to, and only fails if nothing fits outside either.
   claim if fails {
     rules.has_no_room_outside(plot, marks, shapes(legend), options)
@@ -91,6 +95,10 @@ pub fn place_inset(
   claim if succeeds { extents.get(result.shape) == result.box.extent() }
   claim if any box in tested_positions(plot, extents, options) { rules.is_clear(box, marks) } {
     succeeds and result.margin is none and result.hidden.is_empty()
+  }
+
+  claim if succeeds and result.margin is not none {
+    rules.is_cheapest(result, plot, marks, extents, options)
   }
 
   // It only gives up on the inside when it has to, and only fails if nothing fits outside either.

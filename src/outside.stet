@@ -14,6 +14,7 @@ pub fn place(plot: Rect, marks: [Mark], extents: [Extent], options: Options) -> 
       and extents.get(placed.shape) == placed.box.extent()
   }
 
+  claim if result is some(placed) { rules.is_cheapest(placed, plot, marks, extents, options) }
   claim if result is none { rules.has_no_room_outside(plot, marks, extents, options) }
 
   offered = offers(plot, extents, options)

@@ -1,4 +1,6 @@
-import ./samples { rect }
+import random
+import ./outside_model
+import ./samples { random_marks, rect }
 
 const plot: Rect = rect(0, 0, 400, 300)
 
@@ -65,4 +67,36 @@ test "what's cut off at the frame isn't in the way" {
   marks = [Mark.rect(plot.grown(50), :essential)]
   expect place(plot, marks, [Extent(60, 80)], Options {}) is none
   expect place(plot, marks, [Extent(60, 80)], Options { is_clipped: true })?.hidden == []
+}
+
+test "the legend goes where the model says" (seed: u32) {
+  var rng = random.new(seed)
+  small = rect(rng.between(-3, 3), rng.between(-3, 3), 40, 40)
+  marks = random_marks(edit rng, 12)
+  extents = List.filled_by(rng.between(1, 3), _ => Extent(rng.below(30), rng.below(30)))
+  options = Options {
+    gap: rng.below(4),
+    outside: List.filled_by(rng.between(1, 3), _ => {
+      Outside { side: Side.all[rng.below(4)], axis: rng.below(3), spare: 15 * rng.below(3) }
+    }),
+    previous: if rng.chance(0.5) { :outside(Side.all[rng.below(4)]) } else { none },
+    is_clipped: rng.chance(0.1),
+  }
+
+  expect place(small, marks, extents, options)
+    == outside_model.place(small, marks, extents, options)
+}
+
+test "while ordinary marks come and go, the plot keeps its size" (seed: u32) {
+  var rng = random.new(seed)
+  small = rect(0, 0, 40, 40)
+  extents = List.filled_by(3, _ => Extent(rng.below(18), rng.below(18)))
+  first = place(small, random_weighted_marks(edit rng), extents, Options { gap: 1 })
+  options = Options { gap: 1, previous: first?.position() }
+  next = place(small, random_weighted_marks(edit rng), extents, options)
+  expect first is not none and next?.plot == first?.plot
+}
+
+fn random_weighted_marks(edit rng: random.Rng) -> List<Mark> {
+  random_marks(edit rng, 12).filter(mark => not mark.is_essential())
 }

@@ -144,23 +144,70 @@ spec fn has_just_enough_room(placed: Placement, plot: Rect, outside: Outside, ga
     and inner_edge(placed.plot, side) < outer_edge(placed.plot, side)
 }
 
-// Wherever a shape fits on an allowed side, it was tried there, and covered an essential mark.
+// No position that's open outside would cost the plot less.
+pub spec fn is_cheapest(
+  placed: Placement,
+  plot: Rect,
+  marks: [Mark],
+  extents: [Extent],
+  options: Options,
+) -> Bool {
+  every other: Placement {
+    if is_open(other, plot, marks, extents, options) {
+      cost(placed, plot, options) <= cost(other, plot, options)
+    }
+  }
+}
+
+// One of the shapes could go here, outside the plot, and spare the essential marks.
+pub spec fn is_open(
+  placed: Placement,
+  plot: Rect,
+  marks: [Mark],
+  extents: [Extent],
+  options: Options,
+) -> Bool {
+  (any outside in options.outside { is_beside(placed, plot, outside, options.gap) })
+    and extents.has(placed.box.extent())
+    and placed.margin is some(margin)
+    and drift(placed.box, plot, margin.side) == 0
+    and not covers_an_essential(placed, marks, plot, options)
+}
+
+// The margin's area, in quarters. On the side that the legend was on, only three of them count.
+pub spec fn cost(placed: Placement, plot: Rect, options: Options) -> Int {
+  margin = placed.margin else return 0
+  length = if margin.side is :left | :right { plot.height() } else { plot.width() }
+  (if options.previous == :outside(margin.side) { 3 } else { 4 }) * (margin.size * length)
+}
+
+// How far the box is below, or to the right of, its usual position on that side.
+pub spec fn drift(box: Rect, plot: Rect, side: Side) -> Int {
+  match side {
+    :left | :right => box.top - plot.top
+    :top | :bottom => box.left - plot.left - (plot.width() - box.width()) / 2
+  }
+}
+
+// No position is open. Wherever a shape fits on an allowed side, it was tried there, and covered an
+// essential mark.
 pub spec fn has_no_room_outside(
   plot: Rect,
   marks: [Mark],
   extents: [Extent],
   options: Options,
 ) -> Bool {
-  every outside in options.outside {
-    every extent in extents {
-      if fits_outside(plot, extent, outside, options.gap) {
-        any tried: Placement {
-          is_offer(tried, plot, extent, outside, options.gap)
-            and covers_an_essential(tried, marks, plot, options)
+  (every other: Placement { not is_open(other, plot, marks, extents, options) })
+    and every outside in options.outside {
+      every extent in extents {
+        if fits_outside(plot, extent, outside, options.gap) {
+          any tried: Placement {
+            is_offer(tried, plot, extent, outside, options.gap)
+              and covers_an_essential(tried, marks, plot, options)
+          }
         }
       }
     }
-  }
 }
 
 pub spec fn is_offer(
