@@ -27,6 +27,5 @@
 - A clear position that's more than half of `gap` from every mark beats one that only just misses. The previous box is kept for as long as it's clear and fits.
 - When nothing is clear, what a position hides counts 30% less at the previous box, 20% less if it keeps a corner of that box, and 10% less in a corner of the plot.
 - A legend that was outside comes back only when it would hide at most half the tolerance, or no longer has room outside, as when it would take more than `max_margin`.
-- Outside, a position that touches no mark beats one that does. Then the side and shape that cost the plot the least area win, and the previous side's cost counts a quarter less.
 - A legend outside is no longer than its side, and is at least one unit from the plot even if `gap` is 0. It lines up with the plot's top, or is centered above or below it, unless an essential mark makes it slide.
 - Entries fill each column before the next, and sit at the top left of their cells. A number of columns that saves no row isn't tried.

@@ -50,7 +50,7 @@ test "a legend outside spares an essential mark that's past the frame, and lists
   expect place_inset(plot, essential, insets, right) fails NoRoom {}
 
   weighted = [full, Mark.point(center, radius, :weight(1))]
-  expect place_inset(plot, weighted, insets, either).position() == :outside(:top)
+  expect place_inset(plot, weighted, insets, either).position() == :outside(:right)
   expect place_inset(plot, weighted, insets, right).hidden == [1]
 }
 

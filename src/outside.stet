@@ -6,8 +6,8 @@ import ./options { Options, Outside, Side }
 import ./placement { Margin, Placement }
 import ./rules
 
-// Chooses the side and shape that leave the most of the plot, out of those that touch no mark, or
-// else out of those that spare the essential ones.
+// Chooses the side and shape that cost the plot least, out of those that spare the essential marks.
+// At equal cost, one that touches no mark wins, then the earlier side, then the earlier shape.
 pub fn place(plot: Rect, marks: [Mark], extents: [Extent], options: Options) -> Placement? {
   claim if result is some(placed) {
     rules.hold_outside(placed, plot, marks, options)
@@ -23,6 +23,14 @@ pub fn place(plot: Rect, marks: [Mark], extents: [Extent], options: Options) -> 
     invariant if cheapest is none {
       every tried in offered[..at] { rules.covers_an_essential(tried, marks, plot, options) }
     }
+
+    invariant if cheapest is some(best) {
+      rules.hold_outside(best, plot, marks, options)
+        and extents.get(best.shape) == best.box.extent()
+        and rules.is_cheapest(best, plot, marks, extents, options)
+    }
+
+    if cheapest is some(best) and cost(offer, plot, options) > cost(best, plot, options) { break }
 
     hidden = covered(offer, marks, plot, options)
     if hidden.is_empty() { return Placement { ..offer, hidden } }
