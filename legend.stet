@@ -43,7 +43,7 @@ pub data NoRoom {}
 
 NoRoom is Shown {
   fn text(self) -> Text {
-    "found no room for the legend; a higher `tolerance` or more `weighings` may find some"
+    "found no room for the legend; a higher `tolerance`, `weighings` or `max_margin` may find some"
   }
 }
 

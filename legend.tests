@@ -84,6 +84,26 @@ test "of two shapes that cost the same, the one that touches nothing wins" {
   expect placed.box == rect(648, 0, 872, 44) and placed.hidden == []
 }
 
+test "the plot gives up at most half, unless the caller allows more" {
+  half = place_inset(wide, crowded([]), [Extent(312, 300)])
+  expect half.box == rect(328, 0, 640, 300) and half.margin == Margin { side: :right, size: 320 }
+  expect place_inset(wide, crowded([]), [Extent(313, 300)]) fails NoRoom {}
+  expect place(wide, crowded([]), Legend {
+    entries: List.filled(100, Extent(100, 14)),
+  }) fails NoRoom {}
+
+  more = place_inset(wide, crowded([]), [Extent(313, 300)], Options { max_margin: 1.0 })
+  expect more.box == rect(327, 0, 640, 300) and more.margin == Margin { side: :right, size: 321 }
+}
+
+test "with no margin allowed, a legend can still use spare room" {
+  placed = place_crowded([], Options { ..on_the_right(spare: 120), max_margin: 0.0 })
+  expect placed.box == rect(648, 0, 760, 80) and placed.margin == Margin { side: :right, size: 0 }
+  expect place_crowded([], Options { ..on_the_right(spare: 119), max_margin: 0.0 }) fails NoRoom {}
+}
+
+expect NoRoom {}.text().contains("`max_margin`")
+
 test "there's no room in a tiny plot, or for an inset with no shapes" {
   expect place(rect(5, 5, 5, 5), [], four_entries()) fails NoRoom {}
   expect place_inset(plot, [], []) fails NoRoom {}
@@ -98,6 +118,7 @@ test "a legend that's outside only comes back at half the tolerance, or if it ha
     Options { ..options, previous: none },
     Options { ..options, tolerance: 0.1 },
     Options { ..options, outside: [] },
+    Options { ..options, max_margin: 0.1 },
   )
 
   expect place(plot, marks, four_entries(), changed).0.margin is none
@@ -107,7 +128,7 @@ test "a mark that's barely in some of the map's cells isn't hidden beyond the to
   large = rect(0, 0, 2560, 2560)
   marks = [Mark.rect(rect(9, 9, 19, 19), :weight(1)), Mark.point(Point(0, 2560), 0, :weight(1))]
   insets = [Extent(2536, 2536)]
-  options = Options { gap: 12, tolerance: 0.2 }
+  options = Options { gap: 12, tolerance: 0.2, max_margin: 1.0 }
   expect place_inset(large, marks, insets, options).margin is not none
   expect place_inset(large, marks, insets, Options { ..options, outside: [] }) fails NoRoom {}
 
@@ -145,6 +166,7 @@ fn random_options(edit rng: Rng) -> Options {
       1 => :inside(random_box(edit rng))
       else => :outside(Side.all[rng.below(4)])
     },
+    max_margin: [0.0, 0.25, 0.5, 1.0][rng.below(4)],
   }
 }
 
@@ -171,6 +193,7 @@ test "random plots keep the rules, as the model judges them" (seed: u32) {
   expect placed.hidden.all(index => marks[index].importance != :essential)
   if placed.margin is not none {
     expect small.contains(placed.plot) and not placed.box.meets(placed.plot)
+    expect F64(placed.plot.area()) >= (1.0 - options.max_margin) * F64(small.area())
     return
   }
 

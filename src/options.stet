@@ -36,4 +36,7 @@ pub data Options {
   weighings: Weighings = 100,
   // Whether the caller cuts every mark off at the plot's frame, so that none shows beside it.
   is_clipped: Bool = false,
+  // The most of its width that the plot gives up to a legend on the left or right, or of its height
+  // to one above or below.
+  max_margin: Share = 0.5,
 }

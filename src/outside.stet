@@ -62,8 +62,8 @@ fn offers(plot: Rect, extents: [Extent], options: Options) -> List<Placement> {
   claim every placed in result { is_allowed(placed, plot, extents, options) }
   claim every outside in options.outside {
     every extent in extents {
-      if rules.fits_outside(plot, extent, outside, options.gap) {
-        any placed in result { rules.is_offer(placed, plot, extent, outside, options.gap) }
+      if rules.fits_outside(plot, extent, outside, options) {
+        any placed in result { rules.is_offer(placed, plot, extent, outside, options) }
       }
     }
   }
@@ -87,7 +87,7 @@ fn offers(plot: Rect, extents: [Extent], options: Options) -> List<Placement> {
 
 spec fn is_allowed(placed: Placement, plot: Rect, extents: [Extent], options: Options) -> Bool {
   opaque
-  (any outside in options.outside { rules.is_beside(placed, plot, outside, options.gap) })
+  (any outside in options.outside { rules.is_beside(placed, plot, outside, options) })
     and placed.hidden_share == 0.0
     and extents.get(placed.shape) == placed.box.extent()
 }
@@ -105,9 +105,9 @@ fn beside(
   extent: Extent,
   options: Options,
 ) -> Placement? {
-  claim (result is not none) == rules.fits_outside(plot, extent, outside, options.gap)
+  claim (result is not none) == rules.fits_outside(plot, extent, outside, options)
   claim if result is some(placed) {
-    rules.is_beside(placed, plot, outside, options.gap)
+    rules.is_beside(placed, plot, outside, options)
       and placed.hidden_share == 0.0
       and placed.shape == shape
       and placed.box.extent() == extent
@@ -120,6 +120,9 @@ fn beside(
   (plot_depth, plot_length) = depth_and_length(plot.extent(), side)
   size = max(gap + depth - outside.spare, 0)
   if length > plot_length or size >= plot_depth { return none }
+
+  // Multiplying instead would refuse 29 units out of 100 at a limit of 0.29.
+  if F64(size) / F64(plot_depth) > options.max_margin { return none }
 
   rest = shrunk(plot, side, size)
   box = try box_beside(rest, side, outside.axis + gap, extent)

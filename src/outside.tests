@@ -31,7 +31,26 @@ test "the side and shape that cost the least area win" {
 }
 
 test "a legend can't take the whole plot, or be longer than its side" {
-  expect place(plot, [], [each(Extent(392, 292), Extent(10, 301))], Options {}) is none
+  options = Options { max_margin: each(0.5, 1.0) }
+  expect place(plot, [], [each(Extent(392, 292), Extent(10, 301))], options) is none
+}
+
+test "a margin of just the allowed share fits, and one more unit doesn't" {
+  side = each(Side.all)
+  for percent in 1..100 {
+    options = Options {
+      outside: [Outside { side, axis: 30, spare: 8 }],
+      max_margin: F64(percent) / 100.0,
+    }
+
+    expect place(plot, [], [Extent(4 * percent, 3 * percent)], options) is not none
+    expect place(plot, [], [Extent(4 * percent + 1, 3 * percent + 1)], options) is none
+  }
+}
+
+test "the previous side's discount doesn't stretch the limit" {
+  options = Options { previous: :outside(:right), max_margin: 0.1 }
+  expect place(plot, [], [Extent(36, 80), Extent(400, 20)], options)?.position() == :outside(:top)
 }
 
 test "even with no gap, the legend doesn't touch the plot" {
@@ -81,6 +100,7 @@ test "the legend goes where the model says" (seed: u32) {
     }),
     previous: if rng.chance(0.5) { :outside(Side.all[rng.below(4)]) } else { none },
     is_clipped: rng.chance(0.1),
+    max_margin: F64(rng.between(0, 10)) / 10.0,
   }
 
   expect place(small, marks, extents, options)

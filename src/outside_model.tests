@@ -57,7 +57,7 @@ fn at_offset(
   }
 
   size = max(depth + gap - spare, 0)
-  if size >= whole { return none }
+  if size >= whole or F64(size) / F64(whole) > options.max_margin { return none }
 
   (rest, left, top): (Rect, Int, Int) = match side {
     :left => (Rect { ..plot, left: plot.left + size }, size - axis - gap - width, offset)

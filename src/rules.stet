@@ -84,7 +84,7 @@ pub spec fn may_hide_too_much(box: Rect, plot: Rect, marks: [Mark], options: Opt
 }
 
 pub spec fn hold_outside(placed: Placement, plot: Rect, marks: [Mark], options: Options) -> Bool {
-  (any outside in options.outside { is_beside(placed, plot, outside, options.gap) })
+  (any outside in options.outside { is_beside(placed, plot, outside, options) })
     and not covers_an_essential(placed, marks, plot, options)
     and placed.hidden
       == range_list(0, marks.size).filter(index => covers(placed, marks[index], plot, options))
@@ -109,13 +109,19 @@ pub spec fn covers_an_essential(
   }
 }
 
-pub spec fn is_beside(placed: Placement, plot: Rect, outside: Outside, gap: Int) -> Bool {
+pub spec fn is_beside(placed: Placement, plot: Rect, outside: Outside, options: Options) -> Bool {
   placed.margin is some(margin)
     and margin.side == outside.side
     and is_left_after(placed.plot, plot, margin)
     and not placed.box.meets(placed.plot)
     and is_alongside(placed.box, placed.plot, margin.side)
-    and has_just_enough_room(placed, plot, outside, gap)
+    and has_just_enough_room(placed, plot, outside, options.gap)
+    and may_give_up(plot, margin, options)
+}
+
+spec fn may_give_up(plot: Rect, margin: Margin, options: Options) -> Bool {
+  whole = if margin.side is :left | :right { plot.width() } else { plot.height() }
+  F64(margin.size) / F64(whole) <= options.max_margin
 }
 
 spec fn is_left_after(rest: Rect, plot: Rect, margin: Margin) -> Bool {
@@ -167,7 +173,7 @@ pub spec fn is_open(
   extents: [Extent],
   options: Options,
 ) -> Bool {
-  (any outside in options.outside { is_beside(placed, plot, outside, options.gap) })
+  (any outside in options.outside { is_beside(placed, plot, outside, options) })
     and extents.has(placed.box.extent())
     and placed.margin is some(margin)
     and drift(placed.box, plot, margin.side) == 0
@@ -200,9 +206,9 @@ pub spec fn has_no_room_outside(
   (every other: Placement { not is_open(other, plot, marks, extents, options) })
     and every outside in options.outside {
       every extent in extents {
-        if fits_outside(plot, extent, outside, options.gap) {
+        if fits_outside(plot, extent, outside, options) {
           any tried: Placement {
-            is_offer(tried, plot, extent, outside, options.gap)
+            is_offer(tried, plot, extent, outside, options)
               and covers_an_essential(tried, marks, plot, options)
           }
         }
@@ -215,21 +221,24 @@ pub spec fn is_offer(
   plot: Rect,
   extent: Extent,
   outside: Outside,
-  gap: Int,
+  options: Options,
 ) -> Bool {
   opaque
-  is_beside(placed, plot, outside, gap) and placed.box.extent() == extent
+  is_beside(placed, plot, outside, options) and placed.box.extent() == extent
 }
 
-// It's no longer than the side, leaves some of the plot, and ends within the coordinates.
-pub spec fn fits_outside(plot: Rect, extent: Extent, outside: Outside, gap: Int) -> Bool {
+// It's no longer than the side, leaves some of the plot, ends within the coordinates, and takes no
+// more than `max_margin`.
+pub spec fn fits_outside(plot: Rect, extent: Extent, outside: Outside, options: Options) -> Bool {
   side = outside.side
   is_upright = side is :left | :right
-  needed = outside.axis + max(gap, 1) + (if is_upright { extent.width } else { extent.height })
+  needed =
+    outside.axis + max(options.gap, 1) + (if is_upright { extent.width } else { extent.height })
   end = outer_edge(plot, side) + min(needed, outside.axis + outside.spare)
   (if is_upright { extent.height <= plot.height() } else { extent.width <= plot.width() })
     and inner_edge(plot, side) < end - needed
     and end <= max_coordinate
+    and may_give_up(plot, Margin { side, size: outer_edge(plot, side) - (end - needed) }, options)
 }
 
 // Where a rectangle ends and begins, along an axis that points toward the side.
