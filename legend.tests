@@ -40,14 +40,20 @@ test "it fails rather than cover an essential mark" {
 
 test "a legend outside spares an essential mark that's past the frame, and lists any other" {
   // One is in the spare room, and the other overhangs an edge that has to move in.
-  (center, radius, spare) = each((Point(430, 20), 4, 100), (Point(400, 20), 12, 0))
+  (center, radius, spare, top) = each((Point(430, 20), 4, 100, 28), (Point(400, 20), 12, 0, 32))
   right = Options { outside: [Outside { side: :right, spare }] }
   either = Options { outside: [Outside { side: :right, spare }, Outside { side: :top }] }
   (full, insets) = (Mark.rect(plot, :weight(1)), [Extent(72, 72)])
 
   essential = [full, Mark.point(center, radius, :essential)]
-  expect place_inset(plot, essential, insets, either).position() == :outside(:top)
-  expect place_inset(plot, essential, insets, right) fails NoRoom {}
+  expect place_inset(plot, essential, insets, either).position() == :outside(:right)
+  expect place_inset(plot, essential, insets, right).box.top == top
+
+  // This one is too long to slide past it.
+  tall = [Extent(72, 280)]
+  expect place_inset(plot, essential, tall, Options { ..either, max_margin: 1.0 }).position()
+    == :outside(:top)
+  expect place_inset(plot, essential, tall, right) fails NoRoom {}
 
   weighted = [full, Mark.point(center, radius, :weight(1))]
   expect place_inset(plot, weighted, insets, either).position() == :outside(:right)
@@ -103,6 +109,46 @@ test "with no margin allowed, a legend can still use spare room" {
 }
 
 expect NoRoom {}.text().contains("`max_margin`")
+
+test "a blocked legend slides to the nearest stop that's free" {
+  (steps, top) = each((64, 25), (1, 320))
+  placed =
+    place_crowded([Mark.point(Point(640, 15), 10, :essential)], Options { ..on_the_right(), steps })
+  expect placed.margin == Margin { side: :right, size: 120 }
+  expect placed.box == rect(528, top, 640, top + 80) and placed.hidden == []
+}
+
+test "of two stops that are equally near, the left one wins" {
+  marks = crowded([Mark.point(Point(320, 0), 10, :essential)])
+  placed = place_inset(wide, marks, [Extent(256, 30)])
+  expect placed.box == rect(54, 0, 310, 30) and placed.margin == Margin { side: :top, size: 38 }
+}
+
+test "a legend only slides for an essential mark that it touches" {
+  ordinary = place_crowded([Mark.point(Point(640, 40), 8, :weight(1))], on_the_right())
+  expect ordinary.box == rect(528, 0, 640, 80) and ordinary.hidden == [1]
+
+  touched = place_crowded([Mark.point(Point(640, 40), 8, :essential)], on_the_right())
+  expect touched.box == rect(528, 45, 640, 125)
+
+  missed = place_crowded([Mark.point(Point(640, 40), 7, :essential)], on_the_right())
+  expect missed.box == rect(528, 0, 640, 80)
+  expect [ordinary, touched, missed].all(each => each.margin == Margin { side: :right, size: 120 })
+}
+
+test "a legend that slides lists the marks where it stops, and not where it started" {
+  ordinary = [Point(640, 10), Point(640, 120)].map(center => Mark.point(center, 8, :weight(1)))
+  placed = place_crowded(ordinary + [Mark.point(Point(640, 40), 8, :essential)], on_the_right())
+  expect placed.box == rect(528, 45, 640, 125) and placed.hidden == [2]
+}
+
+test "there's no room if every stop is blocked, unless the marks are clipped" {
+  edge = [Mark.line([Point(640, 0), Point(640, 400)], 20, :essential)]
+  expect place_crowded(edge, on_the_right()) fails NoRoom {}
+
+  placed = place_crowded(edge, Options { ..on_the_right(), is_clipped: true })
+  expect placed.box == rect(528, 0, 640, 80) and placed.hidden == []
+}
 
 test "there's no room in a tiny plot, or for an inset with no shapes" {
   expect place(rect(5, 5, 5, 5), [], four_entries()) fails NoRoom {}

@@ -101,7 +101,7 @@ spec fn is_rising(numbers: [Int]) -> Bool {
 }
 
 // Evenly spaced numbers that include both ends.
-fn stops(first: Int, last: Int, steps: Steps) -> List<Int> {
+pub fn stops(first: Int, last: Int, steps: Steps) -> List<Int> {
   require -max_coordinate <= first, last <= max_coordinate
   claim runs_between(result, first, last)
 

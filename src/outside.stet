@@ -5,6 +5,7 @@ import ./mark { Mark }
 import ./options { Options, Outside, Side }
 import ./placement { Margin, Placement }
 import ./rules
+import ./slide
 
 // Chooses the side and shape that cost the plot least, out of those that spare the essential marks.
 // At equal cost, one that touches no mark wins, then the earlier side, then the earlier shape.
@@ -32,11 +33,11 @@ pub fn place(plot: Rect, marks: [Mark], extents: [Extent], options: Options) -> 
 
     if cheapest is some(best) and cost(offer, plot, options) > cost(best, plot, options) { break }
 
-    hidden = covered(offer, marks, plot, options)
-    if hidden.is_empty() { return Placement { ..offer, hidden } }
-    if cheapest is none and not hidden.any(index => marks[index].is_essential()) {
-      cheapest = Placement { ..offer, hidden }
-    }
+    box = slide.off_essentials(offer, marks, plot, options) else continue
+    moved = Placement { ..offer, box }
+    placed = Placement { ..moved, hidden: covered(moved, marks, plot, options) }
+    if placed.hidden.is_empty() { return placed }
+    if cheapest is none { cheapest = placed }
   }
 
   cheapest

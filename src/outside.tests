@@ -95,6 +95,7 @@ test "the legend goes where the model says" (seed: u32) {
   extents = List.filled_by(rng.between(1, 3), _ => Extent(rng.below(30), rng.below(30)))
   options = Options {
     gap: rng.below(4),
+    steps: [1, 2, 3, 7, 20, 64][rng.below(6)],
     outside: List.filled_by(rng.between(1, 3), _ => {
       Outside { side: Side.all[rng.below(4)], axis: rng.below(3), spare: 15 * rng.below(3) }
     }),

@@ -35,7 +35,12 @@ fn on_side(
   if slack < 0 { return none }
 
   usual = if is_upright { 0 } else { slack / 2 }
-  at_offset(usual, plot, marks, extent, outside, options)
+  stops = List.filled_by(options.steps + 1, k => k * slack / options.steps)
+  for offset in [usual] + stops.sorted_by(stop => (stop - usual).abs()) {
+    if at_offset(offset, plot, marks, extent, outside, options) is some(placed) { return placed }
+  }
+
+  none
 }
 
 // Returns none if it doesn't fit, or covers an essential mark.

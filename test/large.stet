@@ -1,12 +1,12 @@
 // Places a legend on some very large plots, checks each answer, and prints how long it took.
 
-import legend { Extent, Legend, Mark, Options, Point, Rect }
+import legend { Extent, Legend, Mark, Options, Outside, Point, Rect }
 import random { Rng }
 
 const plot: Rect = Rect { left: 0, top: 0, right: 1600, bottom: 1000 }
 const eight_entries: List<Extent> = List.filled(8, Extent(110, 14))
 
-type Outcome = clear | hides | outside
+type Outcome = clear | hides | outside | no_room
 
 fn main() {
   var rng = random.new(1)
@@ -56,6 +56,26 @@ fn main() {
     cloud(edit rng, 1_000_000, 500.0) + flat,
     :outside,
   )
+
+  // Only the last mark blocks the stops that the others leave free.
+  full: List<Mark> = [Mark.rect(plot, :essential)]
+  border: List<Mark> = [Mark.line(plot.corners()[..3], 20, :essential)]
+  dots = List.filled_by(1_000_000, i => Mark.point(Point(1600, i / 2000), 10, :essential)) + full
+  right = Options { outside: [Outside { side: :right }] }
+  check("a million essential dots to slide past", dots, :outside, options: right)
+  check("the same, with every stop blocked", dots + border, :no_room)
+  check("the same, with a tiny legend in 256 steps", dots + border, :no_room, [], Options {
+    steps: 256,
+  })
+
+  signal = List.filled_by(1_000_000, i => Point(i / 600, 500 + rng.below(20)))
+  overhanging: List<Mark> = [Mark.line(signal, 1, :essential)]
+  check(
+    "a line of a million points, with every stop blocked",
+    overhanging + full + border,
+    :no_room,
+    options: Options { steps: 256 },
+  )
 }
 
 fn check(
@@ -66,18 +86,23 @@ fn check(
   options: Options = Options {},
 ) {
   start = Clock.monotonic()
-  (placed, _) = legend.place(plot, marks, Legend { entries }, options)
+  outcome = outcome_of(marks, Legend { entries }, options)
   Console.print("{name}: {(Clock.monotonic() - start).ms()} ms")
+  if outcome != expected { panic("the outcome was {outcome}, and not {expected}") }
+}
 
-  outcome: Outcome = if placed.margin is not none {
+fn outcome_of(marks: [Mark], measured: Legend, options: Options) -> Outcome {
+  (placed, _) = legend.place(plot, marks, measured, options) catch legend.NoRoom(_) {
+    return :no_room
+  }
+
+  if placed.margin is not none {
     :outside
   } else if placed.hidden.is_empty() {
     :clear
   } else {
     :hides
   }
-
-  if outcome != expected { panic("the outcome was {outcome}, and not {expected}") }
 }
 
 fn cloud(edit rng: Rng, count: Size, spread: F64) -> List<Mark> {
