@@ -38,7 +38,7 @@ pub type Margin = placement.Margin
 pub type Placement = placement.Placement
 
 // Nothing clear enough was found inside the plot. On each side that's allowed, each shape either
-// doesn't fit or would cover an essential mark.
+// doesn't fit within the side and `max_margin`, or would cover an essential mark wherever it slid.
 pub data NoRoom {}
 
 NoRoom is Shown {

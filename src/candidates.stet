@@ -104,11 +104,37 @@ spec fn is_rising(numbers: [Int]) -> Bool {
 pub fn stops(first: Int, last: Int, steps: Steps) -> List<Int> {
   require -max_coordinate <= first, last <= max_coordinate
   claim runs_between(result, first, last)
+  claim if first <= last {
+    every number: Int {
+      result.has(number) == rules.is_stop(number - first, last - first, steps)
+    }
+  }
 
   if last < first { return [] }
 
   count = min(steps, last - first)
-  List.filled_by(count, step => first + (last - first) * step / count) + [last]
+  found = List.filled_by(count, step => first + (last - first) * step / count) + [last]
+  prove every k in 0..=steps {
+    if count == steps { found[k] == first + k * (last - first) / steps }
+  }
+
+  prove every offset in 0..=last - first {
+    if count < steps {
+      found[offset] == first + offset and rules.is_stop(offset, last - first, steps)
+    }
+  } by {
+    short_steps_miss_nothing(offset, last - first, steps)
+  }
+
+  found
+}
+
+proof fn short_steps_miss_nothing(offset: Int, slack: Int, steps: Steps) {
+  require 0 <= offset <= slack < steps
+  claim rules.is_stop(offset, slack, steps)
+
+  k = if slack == 0 { 0 } else { (offset * steps).ceil_div(slack) }
+  prove 0 <= k <= steps and offset == k * slack / steps
 }
 
 // Adds a stop, if it's between the first and the last.

@@ -45,6 +45,16 @@ pub proof fn touching_is_sharing_a_spot(mark: Mark, box: Rect) {
   }
 }
 
+pub proof fn touching_a_part_is_touching(mark: Mark, part: Rect, whole: Rect) {
+  claim if whole.contains(part) and mark.touches(part) { mark.touches(whole) }
+
+  touching_is_sharing_a_spot(mark, part)
+  touching_is_sharing_a_spot(mark, whole)
+  prove every common: Spot {
+    if whole.contains(part) and common.is_in(part) { common.is_in(whole) }
+  }
+}
+
 spec fn is_on_any(inked: Spot, strokes: [Stroke]) -> Bool {
   any piece in strokes { inked.is_on_path(piece.from, piece.to, piece.thickness) }
 }

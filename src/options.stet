@@ -26,6 +26,7 @@ pub data Options {
   // The space between the legend and the plot's edge.
   gap: Length = 8,
   // Each shape is moved across the plot, and down it, in this many steps. 1 tests just the corners.
+  // A legend outside slides along its side in as many, if an essential mark is in the way.
   steps: Steps = 64,
   // Where the legend may go if nothing inside is clear enough. These sides seldom have an axis.
   outside: List<Outside> = [Outside { side: :right }, Outside { side: :top }],

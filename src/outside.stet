@@ -1,5 +1,7 @@
 // Puts the legend beside the plot, which shrinks to make room for it.
 
+part outside_laws
+
 import ./geometry { Coordinate, Extent, Length, Rect, max_coordinate }
 import ./mark { Mark }
 import ./options { Options, Outside, Side }
@@ -19,16 +21,18 @@ pub fn place(plot: Rect, marks: [Mark], extents: [Extent], options: Options) -> 
   claim if result is none { rules.has_no_room_outside(plot, marks, extents, options) }
 
   offered = offers(plot, extents, options)
+  proof open_positions_are_offered(offered, plot, marks, extents, options)
   var cheapest: Placement? = none
   for at, offer in offered {
     invariant if cheapest is none {
-      every tried in offered[..at] { rules.covers_an_essential(tried, marks, plot, options) }
+      every tried in offered[..at] { is_blocked(tried, plot, marks, options) }
     }
 
     invariant if cheapest is some(best) {
       rules.hold_outside(best, plot, marks, options)
         and extents.get(best.shape) == best.box.extent()
         and rules.is_cheapest(best, plot, marks, extents, options)
+        and cost(best, plot, options) == rules.cost(best, plot, options)
     }
 
     if cheapest is some(best) and cost(offer, plot, options) > cost(best, plot, options) { break }
@@ -36,6 +40,11 @@ pub fn place(plot: Rect, marks: [Mark], extents: [Extent], options: Options) -> 
     box = slide.off_essentials(offer, marks, plot, options) else continue
     moved = Placement { ..offer, box }
     placed = Placement { ..moved, hidden: covered(moved, marks, plot, options) }
+    proof sliding_keeps_the_rules(offer, placed, plot, marks, extents, options)
+    prove if cheapest is none { rules.is_cheapest(offer, plot, marks, extents, options) } by {
+      first_open_is_cheapest(offered, at, plot, marks, extents, options)
+    }
+
     if placed.hidden.is_empty() { return placed }
     if cheapest is none { cheapest = placed }
   }
@@ -61,13 +70,8 @@ fn covered(placed: Placement, marks: [Mark], plot: Rect, options: Options) -> Li
 // Each shape on each side where it fits, starting with the one that costs the plot least.
 fn offers(plot: Rect, extents: [Extent], options: Options) -> List<Placement> {
   claim every placed in result { is_allowed(placed, plot, extents, options) }
-  claim every outside in options.outside {
-    every extent in extents {
-      if rules.fits_outside(plot, extent, outside, options) {
-        any placed in result { rules.is_offer(placed, plot, extent, outside, options) }
-      }
-    }
-  }
+  claim has_every_fit(result, plot, extents, options)
+  claim is_cheapest_first(result, plot, options)
 
   var found = List<Placement>()
   for outside in options.outside {
@@ -86,15 +90,12 @@ fn offers(plot: Rect, extents: [Extent], options: Options) -> List<Placement> {
   found
 }
 
-spec fn is_allowed(placed: Placement, plot: Rect, extents: [Extent], options: Options) -> Bool {
-  opaque
-  (any outside in options.outside { rules.is_beside(placed, plot, outside, options) })
-    and placed.hidden_share == 0.0
-    and extents.get(placed.shape) == placed.box.extent()
-}
-
 // The area that the plot loses, which counts a quarter less on the side that the legend was on.
 fn cost(placement: Placement, plot: Rect, options: Options) -> Int {
+  claim if placement.margin is some(margin) and rules.is_left_after(placement.plot, plot, margin) {
+    result == rules.cost(placement, plot, options)
+  }
+
   lost = plot.area() - placement.plot.area()
   if options.previous == placement.position() { 3 * lost } else { 4 * lost }
 }
@@ -109,6 +110,7 @@ fn beside(
   claim (result is not none) == rules.fits_outside(plot, extent, outside, options)
   claim if result is some(placed) {
     rules.is_beside(placed, plot, outside, options)
+      and rules.is_usual(placed, plot)
       and placed.hidden_share == 0.0
       and placed.shape == shape
       and placed.box.extent() == extent

@@ -1,9 +1,9 @@
 // The promises that a placement keeps, as the claims on `place` and `place_inset` state them.
 
-import ./geometry { Extent, Rect, max_coordinate }
+import ./geometry { Extent, Length, Rect, max_coordinate }
 import ./layout { Contents, Legend }
 import ./mark { Mark }
-import ./options { Options, Outside, Side }
+import ./options { Options, Outside, Side, Steps }
 import ./placement { Margin, Placement }
 import ./weight_rules
 
@@ -38,11 +38,17 @@ spec fn is_in_corner(box: Rect, frame: Rect, gap: Int) -> Bool {
 }
 
 pub spec fn are_kept(placed: Placement, plot: Rect, marks: [Mark], options: Options) -> Bool {
-  if placed.margin is none {
-    hold_inside(placed, plot, marks, options)
-  } else {
-    hold_outside(placed, plot, marks, options)
-  }
+  loses_at_most(options.max_margin, plot.width(), placed.plot.width())
+    and loses_at_most(options.max_margin, plot.height(), placed.plot.height())
+    and if placed.margin is none {
+      hold_inside(placed, plot, marks, options)
+    } else {
+      hold_outside(placed, plot, marks, options)
+    }
+}
+
+spec fn loses_at_most(share: F64, before: Length, after: Length) -> Bool {
+  after == before or F64(before - after) / F64(before) <= share
 }
 
 pub spec fn hold_inside(placed: Placement, plot: Rect, marks: [Mark], options: Options) -> Bool {
@@ -89,6 +95,7 @@ pub spec fn hold_outside(placed: Placement, plot: Rect, marks: [Mark], options: 
     and placed.hidden
       == range_list(0, marks.size).filter(index => covers(placed, marks[index], plot, options))
     and placed.hidden_share == 0.0
+    and is_nearest_free(placed.box, placed, plot, marks, options)
 }
 
 // Whether a legend outside touches the mark, once the plot has given up the margin.
@@ -124,7 +131,7 @@ spec fn may_give_up(plot: Rect, margin: Margin, options: Options) -> Bool {
   F64(margin.size) / F64(whole) <= options.max_margin
 }
 
-spec fn is_left_after(rest: Rect, plot: Rect, margin: Margin) -> Bool {
+pub spec fn is_left_after(rest: Rect, plot: Rect, margin: Margin) -> Bool {
   rest.left - plot.left == (if margin.side is :left { margin.size } else { 0 })
     and rest.top - plot.top == (if margin.side is :top { margin.size } else { 0 })
     and plot.right - rest.right == (if margin.side is :right { margin.size } else { 0 })
@@ -132,7 +139,7 @@ spec fn is_left_after(rest: Rect, plot: Rect, margin: Margin) -> Bool {
 }
 
 // The box doesn't stick out past either end of the side.
-spec fn is_alongside(box: Rect, plot: Rect, side: Side) -> Bool {
+pub spec fn is_alongside(box: Rect, plot: Rect, side: Side) -> Bool {
   match side {
     :left | :right => plot.top <= box.top and box.bottom <= plot.bottom
     :top | :bottom => plot.left <= box.left and box.right <= plot.right
@@ -175,9 +182,7 @@ pub spec fn is_open(
 ) -> Bool {
   (any outside in options.outside { is_beside(placed, plot, outside, options) })
     and extents.has(placed.box.extent())
-    and placed.margin is some(margin)
-    and drift(placed.box, plot, margin.side) == 0
-    and not covers_an_essential(placed, marks, plot, options)
+    and is_free(placed.box, placed, plot, marks, options)
 }
 
 // The margin's area, in quarters. On the side that the legend was on, only three of them count.
@@ -185,6 +190,70 @@ pub spec fn cost(placed: Placement, plot: Rect, options: Options) -> Int {
   margin = placed.margin else return 0
   length = if margin.side is :left | :right { plot.height() } else { plot.width() }
   (if options.previous == :outside(margin.side) { 3 } else { 4 }) * (margin.size * length)
+}
+
+// The box is free, and none that's free is nearer to the usual position, or as near and further up
+// or left. So if the usual position spares the essential marks, the box is there.
+pub spec fn is_nearest_free(
+  box: Rect,
+  from: Placement,
+  plot: Rect,
+  marks: [Mark],
+  options: Options,
+) -> Bool {
+  opaque
+  margin = from.margin else return false
+  is_free(box, from, plot, marks, options) and every other: Rect {
+    if is_free(other, from, plot, marks, options) {
+      is_no_further(drift(box, plot, margin.side), drift(other, plot, margin.side))
+    }
+  }
+}
+
+spec fn is_no_further(a: Int, b: Int) -> Bool {
+  a.abs() < b.abs() or (a.abs() == b.abs() and a <= b)
+}
+
+// A legend outside could move along its side to this box, which is its usual position or a stop,
+// and would spare the essential marks there.
+pub spec fn is_free(
+  box: Rect,
+  from: Placement,
+  plot: Rect,
+  marks: [Mark],
+  options: Options,
+) -> Bool {
+  margin = from.margin else return false
+  is_in_line(box, from.box, margin.side)
+    and (drift(box, plot, margin.side) == 0 or is_at_stop(box, plot, margin.side, options.steps))
+    and not covers_an_essential(Placement { ..from, box }, marks, plot, options)
+}
+
+pub spec fn is_usual(placed: Placement, plot: Rect) -> Bool {
+  placed.margin is some(margin)
+    and plot.contains(placed.plot)
+    and is_alongside(placed.box, plot, margin.side)
+    and drift(placed.box, plot, margin.side) == 0
+}
+
+// The two only differ in how far along the side they are.
+pub spec fn is_in_line(a: Rect, b: Rect, side: Side) -> Bool {
+  a.extent() == b.extent() and inner_edge(a, side) == inner_edge(b, side)
+}
+
+pub spec fn is_at_stop(box: Rect, plot: Rect, side: Side, steps: Steps) -> Bool {
+  match side {
+    :left | :right => is_stop(box.top - plot.top, plot.height() - box.height(), steps)
+    :top | :bottom => is_stop(box.left - plot.left, plot.width() - box.width(), steps)
+  }
+}
+
+pub spec fn is_stop(offset: Int, slack: Int, steps: Steps) -> Bool {
+  opaque
+
+  claim if result and slack >= 0 { 0 <= offset <= slack }
+
+  any k in 0..=steps { offset == k * slack / steps }
 }
 
 // How far the box is below, or to the right of, its usual position on that side.
