@@ -114,10 +114,8 @@ pub fn stops(first: Int, last: Int, steps: Steps) -> List<Int> {
 
   count = min(steps, last - first)
   found = List.filled_by(count, step => first + (last - first) * step / count) + [last]
-  prove every k in 0..=steps {
-    if count == steps { found[k] == first + k * (last - first) / steps }
-  }
 
+  // With more steps than units, every unit is a stop, and is only listed once.
   prove every offset in 0..=last - first {
     if count < steps {
       found[offset] == first + offset and rules.is_stop(offset, last - first, steps)

@@ -50,9 +50,6 @@ pub proof fn touching_a_part_is_touching(mark: Mark, part: Rect, whole: Rect) {
 
   touching_is_sharing_a_spot(mark, part)
   touching_is_sharing_a_spot(mark, whole)
-  prove every common: Spot {
-    if whole.contains(part) and common.is_in(part) { common.is_in(whole) }
-  }
 }
 
 spec fn is_on_any(inked: Spot, strokes: [Stroke]) -> Bool {

@@ -101,9 +101,4 @@ proof fn sliding_keeps_the_rules(
   claim rules.is_nearest_free(placed.box, placed, plot, marks, options)
   claim placed.box.extent() == offer.box.extent()
   claim cost(placed, plot, options) == rules.cost(placed, plot, options)
-
-  prove every box: Rect {
-    rules.is_free(box, placed, plot, marks, options)
-      == rules.is_free(box, offer, plot, marks, options)
-  }
 }

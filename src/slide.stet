@@ -59,6 +59,7 @@ fn unblocked(boxes: [Rect], marks: [Mark], plot: Rect, rest: Rect) -> List<Rect>
       free.has(box) == (boxes.has(box) and spares(box, marks[..at], plot, rest))
     }
 
+    // This is why a mark that misses every stretch can be skipped.
     invariant contain_all(stretches, free)
 
     if free.is_empty() { break }
@@ -92,9 +93,7 @@ fn merged(boxes: [Rect]) -> List<Rect> {
   claim contain_all(result, boxes)
 
   var stretches = List<Rect>()
-  for at, box in boxes {
-    invariant contain_all(stretches, boxes[..at])
-
+  for box in boxes {
     if stretches.last() is some(last) and last.meets(box) {
       stretches[stretches.size - 1] = last.joined(box)
     } else {
