@@ -1,5 +1,8 @@
 # Notes
 
+## Open questions
+- A box that stays outside only because it was there last time can fill the row, so that a later box has no room. The call then fails, as the ticket's rules say, though it would succeed without that previous position. Should that box come back inside instead?
+
 ## Rules that must always hold
 1. A mark that I declare essential is never covered.
 2. The list of hidden marks is exactly those that the legend touches.
@@ -10,6 +13,11 @@
 7. The plot never gives up more than the share that I allowed.
 8. Outside, no side and shape that fits, and has a usual position or a stop that spares the essential marks, costs less than the one chosen. If there is any such, I never get `NoRoom`.
 9. Wherever the legend slides, it covers no essential mark, and lists exactly the marks that it touches.
+10. Any two boxes that are placed together are the gap apart, so they never touch.
+11. On the plot as finally drawn, no box covers an essential mark, each lists exactly the marks that it touches, and together they hide no more than I tolerate.
+12. A list of one box gets the answer that the box gets alone.
+
+With several boxes, rule 3 is about the positions that are the gap apart from the earlier boxes when a box chooses, and rule 8 is about the rows that are tried.
 
 ## Other rules that a user would notice
 - Marks aren't clipped to the plot unless the caller sets `is_clipped`. Without it, an essential line that runs far off the plot can cause `NoRoom`.
@@ -29,3 +37,5 @@
 - A legend that was outside comes back only when it would hide at most half the tolerance, or no longer has room outside, as when it would take more than `max_margin`.
 - A legend outside is no longer than its side, and is at least one unit from the plot even if `gap` is 0. It lines up with the plot's top, or is centered above or below it, unless an essential mark makes it slide.
 - Entries fill each column before the next, and sit at the top left of their cells. A number of columns that saves no row isn't tried.
+- A box fits in what's left of the tolerance if the total so far, plus its share, is within the tolerance. They're added as floats in list order, so the reported total is never over, and shares of 0.1 and 0.2 just miss a tolerance of 0.3.
+- A box's previous position inside is taken as it is, and isn't scaled when the plot shrinks.
