@@ -16,6 +16,7 @@ import ./src/options
 import ./src/outside
 import ./src/placement
 import ./src/rules
+import ./src/taken { Taken }
 
 pub type Coordinate = geometry.Coordinate
 pub type Length = geometry.Length
@@ -75,7 +76,7 @@ pub fn place(
 
   claim if fails or (result.0.margin is not none and options.previous is not some(:outside(_))) {
     tested = tested_positions(plot, shapes(legend), options)
-    rules.has_no_room_inside(tested, plot, marks, options)
+    rules.has_no_room_inside(tested, plot, marks, options, Taken {})
   }
 
   layouts = layout.layouts(legend)
@@ -105,7 +106,7 @@ pub fn place_inset(
   claim if fails { rules.has_no_room_outside(plot, marks, extents, options) }
   claim if fails or (result.margin is not none and options.previous is not some(:outside(_))) {
     tested = tested_positions(plot, extents, options)
-    rules.has_no_room_inside(tested, plot, marks, options)
+    rules.has_no_room_inside(tested, plot, marks, options, Taken {})
   }
 
   best_inside = inside.place(plot, marks, extents, options)

@@ -81,6 +81,13 @@ pub fn Rect.meets(self, other: Rect) -> Bool {
   @left <= other.right and other.left <= @right and @top <= other.bottom and other.top <= @bottom
 }
 
+// The space between the two, across or down, whichever is more. It's negative if they overlap.
+internal fn Rect.distance_from(self, other: Rect) -> Int {
+  across = max(other.left - @right, @left - other.right)
+  down = max(other.top - @bottom, @top - other.bottom)
+  max(across, down)
+}
+
 pub fn Rect.contains(self, other: Rect) -> Bool {
   @left <= other.left and other.right <= @right and @top <= other.top and other.bottom <= @bottom
 }

@@ -13,34 +13,55 @@ import ./options { Options }
 import ./placement { Placement }
 import ./rules
 import ./scales { Scales }
+import ./taken { Taken }
 import ./weight_rules
 
 data Weighed { candidate: Candidate, share: F64 }
 
-// Returns none if it finds no position that spares the essential marks and is within the tolerance.
-pub fn place(plot: Rect, marks: [Mark], extents: [Extent], options: Options) -> Placement? {
+// Returns none if it finds no position that spares the essential marks, is the gap apart from the
+// earlier boxes, and is within what they left of the tolerance.
+pub fn place(
+  plot: Rect,
+  marks: [Mark],
+  extents: [Extent],
+  options: Options,
+  taken: Taken = Taken {},
+) -> Placement? {
+  proved require 0.0 <= taken.share <= options.tolerance
   claim if result is some(placed) {
     placed.margin is none and rules.hold_inside(placed, plot, marks, options)
   }
 
   claim if result is some(placed) { extents.get(placed.shape) == placed.box.extent() }
-  claim if any tested in candidates.ranked(plot, extents, options) {
+  claim if result is some(placed) {
+    taken.leaves_room_for(placed.box, options) and taken.can_hide(placed.hidden_share, options)
+  }
+
+  claim if any tested in vacancies(plot, extents, options, taken) {
     rules.is_clear(tested.box, marks)
   } {
     result is some(placed) and placed.hidden.is_empty() and placed.hidden_share == 0.0
   }
 
   claim if result is none {
-    tested = candidates.ranked(plot, extents, options).map(candidate => candidate.box)
-    rules.has_no_room_inside(tested, plot, marks, options)
+    tested = vacancies(plot, extents, options, taken).map(candidate => candidate.box)
+    rules.has_no_room_inside(tested, plot, marks, options, taken)
   }
 
-  ranked = candidates.ranked(plot, extents, options)
-  chosen = try (best_clear(ranked, marks, options) else least_hiding(ranked, plot, marks, options))
+  ranked = vacancies(plot, extents, options, taken)
+  chosen =
+    try (best_clear(ranked, marks, options) else least_hiding(ranked, plot, marks, options, taken))
   Candidate { shape, box } = chosen.candidate
   proof weight_rules.clear_box_hides_nothing(box, plot, marks)
   hidden = touched_by(marks, box)
   Placement { box, shape, hidden, hidden_share: chosen.share, margin: none, plot }
+}
+
+// The tested positions that the earlier boxes leave room for, with the most preferred first.
+fn vacancies(plot: Rect, extents: [Extent], options: Options, taken: Taken) -> List<Candidate> {
+  var ranked = candidates.ranked(plot, extents, options)
+  ranked.retain(candidate => taken.leaves_room_for(candidate.box, options))
+  ranked
 }
 
 fn best_clear(ranked: [Candidate], marks: [Mark], options: Options) -> Weighed? {
@@ -61,31 +82,44 @@ fn best_clear(ranked: [Candidate], marks: [Mark], options: Options) -> Weighed? 
   Weighed { candidate: roomy else ranked[first], share: 0.0 }
 }
 
-fn least_hiding(ranked: [Candidate], plot: Rect, marks: [Mark], options: Options) -> Weighed? {
+fn least_hiding(
+  ranked: [Candidate],
+  plot: Rect,
+  marks: [Mark],
+  options: Options,
+  taken: Taken,
+) -> Weighed? {
   proved require every candidate in ranked { plot.contains(candidate.box) }
   claim if result is some(best) {
-    ranked.has(best.candidate) and best.is_tolerable(plot, marks, options)
+    ranked.has(best.candidate) and best.is_tolerable(plot, marks, options, taken)
   }
 
   claim if result is none {
     tested = ranked.map(candidate => candidate.box)
-    rules.has_no_room_inside(tested, plot, marks, options)
+    rules.has_no_room_inside(tested, plot, marks, options, taken)
   }
 
-  proposed = proposals(ranked, plot, Occupancy(plot, marks), options)
-  proof order_changes_no_count(ranked, proposed, plot, marks, options)
-  best_tolerable(proposed, plot, marks, options)
+  proposed = proposals(ranked, plot, Occupancy(plot, marks), options, taken)
+  proof order_changes_no_count(ranked, proposed, plot, marks, options, taken)
+  best_tolerable(proposed, plot, marks, options, taken)
 }
 
-fn best_tolerable(proposed: [Candidate], plot: Rect, marks: [Mark], options: Options) -> Weighed? {
+fn best_tolerable(
+  proposed: [Candidate],
+  plot: Rect,
+  marks: [Mark],
+  options: Options,
+  taken: Taken,
+) -> Weighed? {
   proved require every candidate in proposed { plot.contains(candidate.box) }
   claim if result is some(best) {
-    proposed.has(best.candidate) and best.is_tolerable(plot, marks, options)
+    proposed.has(best.candidate) and best.is_tolerable(plot, marks, options, taken)
   }
 
   claim if result is none {
-    refusals(proposed, plot, marks, options) >= min(sparing(proposed, marks), options.weighings)
-      and corners_are_refused(proposed, plot, marks, options)
+    refusals(proposed, plot, marks, options, taken)
+        >= min(sparing(proposed, marks), options.weighings)
+      and corners_are_refused(proposed, plot, marks, options, taken)
   }
 
   essentials = Obstacles(marks, :essential)
@@ -95,13 +129,13 @@ fn best_tolerable(proposed: [Candidate], plot: Rect, marks: [Mark], options: Opt
   var scales = Scales(plot, marks), tolerable = List<Weighed>(), weighings = 0
   for at in first..proposed.size {
     invariant every each in tolerable {
-      proposed.has(each.candidate) and each.is_tolerable(plot, marks, options)
+      proposed.has(each.candidate) and each.is_tolerable(plot, marks, options, taken)
     }
 
     invariant if tolerable.is_empty() {
-      corners_are_refused(proposed[..at], plot, marks, options)
+      corners_are_refused(proposed[..at], plot, marks, options, taken)
         and min(sparing(proposed[..at], marks), options.weighings) <= weighings
-        and weighings <= refusals(proposed[..at], plot, marks, options)
+        and weighings <= refusals(proposed[..at], plot, marks, options, taken)
     }
 
     candidate = proposed[at]
@@ -111,21 +145,29 @@ fn best_tolerable(proposed: [Candidate], plot: Rect, marks: [Mark], options: Opt
 
     share = scales.share_under(candidate.box)
     weighings += 1
-    if share <= options.tolerance { tolerable.push(Weighed { candidate, share }) }
+    if taken.can_hide(share, options) { tolerable.push(Weighed { candidate, share }) }
   }
 
   tolerable.min_by(each => (each.cost(plot, options), each.candidate.precedence(plot, options)))
 }
 
 // Every position, starting with the best of those that the map puts within the tolerance.
-fn proposals(ranked: [Candidate], plot: Rect, map: Occupancy, options: Options) -> List<Candidate> {
+fn proposals(
+  ranked: [Candidate],
+  plot: Rect,
+  map: Occupancy,
+  options: Options,
+  taken: Taken,
+) -> List<Candidate> {
   claim is_permutation(result, ranked)
 
   var estimates =
     ranked.map(candidate => Weighed { candidate, share: map.share_under(candidate.box) })
   spec unsorted = estimates
   prove unsorted.map(weighed => weighed.candidate) == ranked
-  estimates.sort_by(weighed => (weighed.share > options.tolerance, weighed.cost(plot, options)))
+  estimates.sort_by(
+    weighed => (not taken.can_hide(weighed.share, options), weighed.cost(plot, options))
+  )
 
   estimates.map(weighed => weighed.candidate)
 }

@@ -138,6 +138,30 @@ test "a previous box that's off the plot draws the legend to the nearest corner"
   expect place(plot, [], [tall], options)?.box == rect(8, 212, 68, 292)
 }
 
+test "a box keeps the gap from an earlier one, or one unit if there's no gap" {
+  (gap, spacing) = each((8, 8), (0, 1))
+  previous = rect(100, 100, 160, 180)
+  options = Options { gap, previous: :inside(previous) }
+  distance = each(spacing, spacing - 1)
+  earlier = each(
+    rect(0, 0, 100 - distance, 300),
+    rect(0, 0, 400, 100 - distance),
+    rect(160 + distance, 0, 400, 300),
+    rect(0, 180 + distance, 400, 300),
+    rect(160 + distance, 180 + distance, 400, 300),
+  )
+
+  placed = place(plot, [], [tall], options, Taken { boxes: [earlier] }) else panic("it fits")
+  expect (placed.box == previous) == (distance == spacing) and placed.hidden == []
+}
+
+test "a box may hide just what the earlier ones left of the tolerance" {
+  marks = corner_dots([2, 32, 33, 33])
+  options = Options { steps: 1, tolerance: 0.03 }
+  expect place(plot, marks, [tall], options, Taken { share: 0.01 })?.hidden_share == 0.02
+  expect place(plot, marks, [tall], options, Taken { share: 0.011 }) is none
+}
+
 test "no position that has to be weighed beats the chosen one" (seed: u32) {
   var rng = random.new(seed)
   small = rect(0, 0, 40, 40)

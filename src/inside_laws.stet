@@ -2,20 +2,32 @@
 
 part of inside
 
-spec fn Weighed.is_tolerable(self, plot: Rect, marks: [Mark], options: Options) -> Bool {
+spec fn Weighed.is_tolerable(
+  self,
+  plot: Rect,
+  marks: [Mark],
+  options: Options,
+  taken: Taken,
+) -> Bool {
   rules.spares_essentials(@candidate.box, marks)
     and weight_rules.is_share_under(@share, @candidate.box, plot, marks)
-    and @share <= options.tolerance
+    and taken.share + @share <= options.tolerance
 }
 
 spec fn sparing(proposed: [Candidate], marks: [Mark]) -> Int {
   proposed.count(each => rules.spares_essentials(each.box, marks))
 }
 
-spec fn refusals(proposed: [Candidate], plot: Rect, marks: [Mark], options: Options) -> Int {
+spec fn refusals(
+  proposed: [Candidate],
+  plot: Rect,
+  marks: [Mark],
+  options: Options,
+  taken: Taken,
+) -> Int {
   proposed.count(each => {
     rules.spares_essentials(each.box, marks)
-      and rules.may_hide_too_much(each.box, plot, marks, options)
+      and rules.may_hide_too_much(each.box, plot, marks, options, taken)
   })
 }
 
@@ -24,10 +36,11 @@ spec fn corners_are_refused(
   plot: Rect,
   marks: [Mark],
   options: Options,
+  taken: Taken,
 ) -> Bool {
   every each in proposed {
     if rules.is_key_position(each.box, plot, options) and rules.spares_essentials(each.box, marks) {
-      rules.may_hide_too_much(each.box, plot, marks, options)
+      rules.may_hide_too_much(each.box, plot, marks, options, taken)
     }
   }
 }
@@ -38,11 +51,12 @@ proof fn order_changes_no_count(
   plot: Rect,
   marks: [Mark],
   options: Options,
+  taken: Taken,
 ) {
   require is_permutation(proposed, ranked)
 
   spec allowed = ranked.map(each => each.box).filter(box => rules.spares_essentials(box, marks))
   claim allowed.size == sparing(proposed, marks)
-  claim allowed.count(box => rules.may_hide_too_much(box, plot, marks, options))
-    == refusals(proposed, plot, marks, options)
+  claim allowed.count(box => rules.may_hide_too_much(box, plot, marks, options, taken))
+    == refusals(proposed, plot, marks, options, taken)
 }

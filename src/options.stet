@@ -41,3 +41,6 @@ pub data Options {
   // to one above or below.
   max_margin: Share = 0.5,
 }
+
+// The space between two boxes, or between the plot and a box outside. With none, they would touch.
+internal fn Options.spacing(self) -> Length { max(@gap, 1) }

@@ -116,8 +116,7 @@ fn beside(
       and placed.box.extent() == extent
   }
 
-  // With no gap at all, the legend would touch the marks on the plot's edge.
-  gap = max(options.gap, 1)
+  gap = options.spacing()
   side = outside.side
   (depth, length) = depth_and_length(extent, side)
   (plot_depth, plot_length) = depth_and_length(plot.extent(), side)

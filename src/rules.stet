@@ -5,6 +5,7 @@ import ./layout { Contents, Legend }
 import ./mark { Mark }
 import ./options { Options, Outside, Side, Steps }
 import ./placement { Margin, Placement }
+import ./taken { Taken }
 import ./weight_rules
 
 pub spec fn is_clear(box: Rect, marks: [Mark]) -> Bool {
@@ -73,19 +74,27 @@ pub spec fn has_no_room_inside(
   plot: Rect,
   marks: [Mark],
   options: Options,
+  taken: Taken,
 ) -> Bool {
   sparing = tested.filter(box => spares_essentials(box, marks))
-  refused = sparing.count(box => may_hide_too_much(box, plot, marks, options))
+  refused = sparing.count(box => may_hide_too_much(box, plot, marks, options, taken))
   refused >= min(sparing.size, options.weighings) and every box in tested {
     if is_key_position(box, plot, options) and spares_essentials(box, marks) {
-      may_hide_too_much(box, plot, marks, options)
+      may_hide_too_much(box, plot, marks, options, taken)
     }
   }
 }
 
-pub spec fn may_hide_too_much(box: Rect, plot: Rect, marks: [Mark], options: Options) -> Bool {
+pub spec fn may_hide_too_much(
+  box: Rect,
+  plot: Rect,
+  marks: [Mark],
+  options: Options,
+  taken: Taken,
+) -> Bool {
   any share: F64 {
-    weight_rules.is_share_under(share, box, plot, marks) and not share <= options.tolerance
+    weight_rules.is_share_under(share, box, plot, marks)
+      and not taken.share + share <= options.tolerance
   }
 }
 
