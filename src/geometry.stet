@@ -106,6 +106,14 @@ internal fn Rect.grown(self, amount: Length) -> Rect {
   }
 }
 
+// The part that's this far from the top left corner.
+internal fn Rect.part_at(self, x: Length, y: Length, extent: Extent) -> Rect {
+  require x + extent.width <= @width(), y + extent.height <= @height()
+
+  (left, top) = (@left + x, @top + y)
+  Rect { left, top, right: left + extent.width, bottom: top + extent.height }
+}
+
 internal fn Rect.closest_to(self, point: Point) -> Point {
   Point(point.x.clamp(@left, @right), point.y.clamp(@top, @bottom))
 }

@@ -123,16 +123,9 @@ pub fn Layout.contents(self, legend: Legend, box: Rect) -> Contents {
 
   rows = @rows.sizes.size
   entries = List.filled_by(legend.entries.size, index => {
-    part_of(box, @columns.starts[index / rows], @rows.starts[index % rows], legend.entries[index])
+    box.part_at(@columns.starts[index / rows], @rows.starts[index % rows], legend.entries[index])
   })
 
-  title = legend.title.map(extent => part_of(box, legend.padding, legend.padding, extent))
+  title = legend.title.map(extent => box.part_at(legend.padding, legend.padding, extent))
   Contents { columns: @columns.sizes.size, title, entries }
-}
-
-fn part_of(box: Rect, x: Length, y: Length, extent: Extent) -> Rect {
-  require x + extent.width <= box.width(), y + extent.height <= box.height()
-
-  (left, top) = (box.left + x, box.top + y)
-  Rect { left, top, right: left + extent.width, bottom: top + extent.height }
 }

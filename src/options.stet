@@ -1,12 +1,24 @@
 // What a caller can choose about the search.
 
-import ./geometry { Length, Rect, max_coordinate }
+import ./geometry { Extent, Length, Rect, max_coordinate }
 
 // There can't be more steps across a plot than it has units.
 pub type Steps = Int where 1 <= it <= 2 * max_coordinate
 pub type Weighings = Int where it >= 1
 pub type Share = F64 where 0.0 <= it <= 1.0
 pub type Side = left | top | right | bottom
+
+internal fn Side.is_upright(self) -> Bool { self is :left | :right }
+
+// An extent's size away from the side.
+internal fn Side.depth_of(self, extent: Extent) -> Length {
+  if @is_upright() { extent.width } else { extent.height }
+}
+
+// An extent's size along the side.
+internal fn Side.length_of(self, extent: Extent) -> Length {
+  if @is_upright() { extent.height } else { extent.width }
+}
 
 // A side of the plot that the legend may move out to.
 pub data Outside {

@@ -118,8 +118,8 @@ fn beside(
 
   gap = options.spacing()
   side = outside.side
-  (depth, length) = depth_and_length(extent, side)
-  (plot_depth, plot_length) = depth_and_length(plot.extent(), side)
+  (depth, length) = (side.depth_of(extent), side.length_of(extent))
+  (plot_depth, plot_length) = (side.depth_of(plot.extent()), side.length_of(plot.extent()))
   size = max(gap + depth - outside.spare, 0)
   if length > plot_length or size >= plot_depth { return none }
 
@@ -131,16 +131,8 @@ fn beside(
   Placement { box, shape, hidden: [], hidden_share: 0.0, margin: Margin { side, size }, plot: rest }
 }
 
-// An extent's size away from a side, and along it.
-fn depth_and_length(extent: Extent, side: Side) -> (Length, Length) {
-  match side {
-    :left | :right => (extent.width, extent.height)
-    :top | :bottom => (extent.height, extent.width)
-  }
-}
-
 fn shrunk(plot: Rect, side: Side, size: Length) -> Rect {
-  require size <= depth_and_length(plot.extent(), side).0
+  require size <= side.depth_of(plot.extent())
 
   match side {
     :left => Rect { ..plot, left: plot.left + size }

@@ -1,0 +1,68 @@
+// Lines several boxes up along a side of the plot, so that they can be placed there as one.
+
+import ./geometry { Extent, Length, Rect }
+import ./options { Position, Side }
+
+// A box to place: the extents that it may have, and where it was last time.
+pub data Request { extents: List<Extent>, previous: Position? = none }
+
+// There's a slot for each box, in order. `extent` is that of the frame around them all.
+pub type Row { pub readonly extent: Extent, pub readonly slots: List<Slot> }
+  claim every slot in @slots { slot.fits(@extent) }
+
+// A box's shape, and its offsets from the top left corner of the row's frame.
+pub data Slot { shape: Size, extent: Extent, x: Length, y: Length }
+
+pub fn Slot.fits(self, frame: Extent) -> Bool {
+  @x + @extent.width <= frame.width and @y + @extent.height <= frame.height
+}
+
+pub fn Slot.box_in(self, frame: Rect) -> Rect {
+  require @fits(frame.extent())
+
+  frame.part_at(@x, @y, @extent)
+}
+
+// The rows to try on a side. Each shape of each box gives one, unless another box has no shape
+// that's as thin. They're in the order of those boxes, and then of their shapes.
+pub fn rows(requests: [Request], side: Side, gap: Length) -> List<Row> {
+  var found = List<Row>()
+  for leader, request in requests {
+    for shape in 0..request.extents.size {
+      if led_by(leader, shape, requests, side, gap) is some(row) { found.push(row) }
+    }
+  }
+
+  found
+}
+
+// The row whose thickness is set by one shape of one box. Returns none if another box can't be that
+// thin, or if the row would be longer than any plot.
+fn led_by(leader: Size, its_shape: Size, requests: [Request], side: Side, gap: Length) -> Row? {
+  require leader < requests.size, its_shape < requests[leader].extents.size
+
+  depth = side.depth_of(requests[leader].extents[its_shape])
+  var slots = List<Slot>(), end: Length = 0
+  for index, request in requests {
+    shape = if index == leader { its_shape } else { try shortest(request.extents, side, depth) }
+    extent = request.extents[shape]
+    start = if index == 0 { 0 } else { try Length.of(end + gap) }
+    end = try Length.of(start + side.length_of(extent))
+
+    // A thinner box stays next to the plot.
+    slots.push(match side {
+      :left => Slot { shape, extent, x: depth - extent.width, y: start }
+      :top => Slot { shape, extent, x: start, y: depth - extent.height }
+      :right => Slot { shape, extent, x: 0, y: start }
+      :bottom => Slot { shape, extent, x: start, y: 0 }
+    })
+  }
+
+  Row { extent: if side.is_upright() { Extent(depth, end) } else { Extent(end, depth) }, slots }
+}
+
+// The shortest shape along the side that's no thicker than `depth`, and the earlier in a tie.
+fn shortest(extents: [Extent], side: Side, depth: Length) -> Size? {
+  best = try extents.find_min_by(extent => (side.depth_of(extent) > depth, side.length_of(extent)))
+  if side.depth_of(extents[best]) <= depth { best } else { none }
+}
