@@ -1,16 +1,15 @@
-// Puts the legend beside the plot, which shrinks to make room for it.
-
-part outside_laws
+// Puts a row of boxes beside the plot, which shrinks to make room for them.
 
 import ./geometry { Coordinate, Extent, Length, Rect, max_coordinate }
 import ./mark { Mark }
+import ./offer { Offer }
 import ./options { Options, Outside, Side }
 import ./placement { Margin, Placement }
+import ./row { Request, Row, rows }
 import ./rules
 import ./slide
 
-// Chooses the side and shape that cost the plot least, out of those that spare the essential marks.
-// At equal cost, one that touches no mark wins, then the earlier side, then the earlier shape.
+// Places a legend by itself, as a row of one.
 pub fn place(plot: Rect, marks: [Mark], extents: [Extent], options: Options) -> Placement? {
   claim if result is some(placed) {
     rules.hold_outside(placed, plot, marks, options)
@@ -20,36 +19,54 @@ pub fn place(plot: Rect, marks: [Mark], extents: [Extent], options: Options) -> 
   claim if result is some(placed) { rules.is_cheapest(placed, plot, marks, extents, options) }
   claim if result is none { rules.has_no_room_outside(plot, marks, extents, options) }
 
-  offered = offers(plot, extents, options)
-  proof open_positions_are_offered(offered, plot, marks, extents, options)
-  var cheapest: Placement? = none
-  for at, offer in offered {
-    invariant if cheapest is none {
-      every tried in offered[..at] { is_blocked(tried, plot, marks, options) }
-    }
+  placed = try place_row(plot, marks, [Request { extents, previous: options.previous }], options)
+  placed[0]
+}
 
-    invariant if cheapest is some(best) {
-      rules.hold_outside(best, plot, marks, options)
-        and extents.get(best.shape) == best.box.extent()
-        and rules.is_cheapest(best, plot, marks, extents, options)
-        and cost(best, plot, options) == rules.cost(best, plot, options)
-    }
+// Chooses the side and row that cost the plot least, out of those that spare the essential marks.
+// At equal cost, one that touches no mark wins, then the earlier side, then the earlier row.
+pub fn place_row(
+  plot: Rect,
+  marks: [Mark],
+  requests: [Request],
+  options: Options,
+) -> List<Placement>? {
+  var cheapest: (Int, List<Placement>)? = none
+  for offer in offers(plot, requests, options) {
+    price = cost(offer, plot, requests)
+    if cheapest is some((least, _)) and price > least { break }
 
-    if cheapest is some(best) and cost(offer, plot, options) > cost(best, plot, options) { break }
-
-    box = slide.off_essentials(offer, marks, plot, options) else continue
-    moved = Placement { ..offer, box }
-    placed = Placement { ..moved, hidden: covered(moved, marks, plot, options) }
-    proof sliding_keeps_the_rules(offer, placed, plot, marks, extents, options)
-    prove if cheapest is none { rules.is_cheapest(offer, plot, marks, extents, options) } by {
-      first_open_is_cheapest(offered, at, plot, marks, extents, options)
-    }
-
-    if placed.hidden.is_empty() { return placed }
-    if cheapest is none { cheapest = placed }
+    frame = slide.off_essentials(offer, marks, plot, options) else continue
+    placed = placements(offer, frame, marks, plot, options)
+    if placed.all(each => each.hidden.is_empty()) { return placed }
+    if cheapest is none { cheapest = (price, placed) }
   }
 
-  cheapest
+  (try cheapest).1
+}
+
+// Each of the row's boxes, once it has slid to `frame`.
+fn placements(
+  offer: Offer,
+  frame: Rect,
+  marks: [Mark],
+  plot: Rect,
+  options: Options,
+) -> List<Placement> {
+  require frame.extent() == offer.row.extent, plot.contains(offer.rest)
+
+  offer.row.slots.map(slot => {
+    bare = Placement {
+      box: slot.box_in(frame),
+      shape: slot.shape,
+      hidden: [],
+      hidden_share: 0.0,
+      margin: offer.margin,
+      plot: offer.rest,
+    }
+
+    Placement { ..bare, hidden: covered(bare, marks, plot, options) }
+  })
 }
 
 fn covered(placed: Placement, marks: [Mark], plot: Rect, options: Options) -> List<Int> {
@@ -67,58 +84,37 @@ fn covered(placed: Placement, marks: [Mark], plot: Rect, options: Options) -> Li
   found
 }
 
-// Each shape on each side where it fits, starting with the one that costs the plot least.
-fn offers(plot: Rect, extents: [Extent], options: Options) -> List<Placement> {
-  claim every placed in result { is_allowed(placed, plot, extents, options) }
-  claim has_every_fit(result, plot, extents, options)
-  claim is_cheapest_first(result, plot, options)
-
-  var found = List<Placement>()
+// Each row on each side where it fits, starting with the one that costs the plot least.
+fn offers(plot: Rect, requests: [Request], options: Options) -> List<Offer> {
+  var found = List<Offer>()
   for outside in options.outside {
-    // This invariant keeps the proof quick.
-    invariant every placed in found { is_allowed(placed, plot, extents, options) }
-
-    for shape, extent in extents {
-      // So does this one.
-      invariant every placed in found { is_allowed(placed, plot, extents, options) }
-
-      if beside(plot, outside, shape, extent, options) is some(placement) { found.push(placement) }
+    for row in rows(requests, outside.side, options.spacing()) {
+      if beside(plot, outside, row, options) is some(offer) { found.push(offer) }
     }
   }
 
-  found.sort_by_int(placement => cost(placement, plot, options))
+  found.sort_by_int(offer => cost(offer, plot, requests))
   found
 }
 
-// The area that the plot loses, which counts a quarter less on the side that the legend was on.
-fn cost(placement: Placement, plot: Rect, options: Options) -> Int {
-  claim if placement.margin is some(margin) and rules.is_left_after(placement.plot, plot, margin) {
-    result == rules.cost(placement, plot, options)
-  }
-
-  lost = plot.area() - placement.plot.area()
-  if options.previous == placement.position() { 3 * lost } else { 4 * lost }
+// The area that the plot loses, which counts a quarter less on a side that any of the boxes was on.
+fn cost(offer: Offer, plot: Rect, requests: [Request]) -> Int {
+  lost = plot.area() - offer.rest.area()
+  was_there = requests.any(request => request.previous == :outside(offer.margin.side))
+  if was_there { 3 * lost } else { 4 * lost }
 }
 
-fn beside(
-  plot: Rect,
-  outside: Outside,
-  shape: Size,
-  extent: Extent,
-  options: Options,
-) -> Placement? {
-  claim (result is not none) == rules.fits_outside(plot, extent, outside, options)
-  claim if result is some(placed) {
-    rules.is_beside(placed, plot, outside, options)
-      and rules.is_usual(placed, plot)
-      and placed.hidden_share == 0.0
-      and placed.shape == shape
-      and placed.box.extent() == extent
+fn beside(plot: Rect, outside: Outside, row: Row, options: Options) -> Offer? {
+  claim (result is not none) == rules.fits_outside(plot, row.extent, outside, options)
+  claim if result is some(offer) {
+    rules.is_beside(offer.as_one(), plot, outside, options)
+      and rules.is_usual(offer.as_one(), plot)
+      and offer.row == row
   }
 
   gap = options.spacing()
   side = outside.side
-  (depth, length) = (side.depth_of(extent), side.length_of(extent))
+  (depth, length) = (side.depth_of(row.extent), side.length_of(row.extent))
   (plot_depth, plot_length) = (side.depth_of(plot.extent()), side.length_of(plot.extent()))
   size = max(gap + depth - outside.spare, 0)
   if length > plot_length or size >= plot_depth { return none }
@@ -127,8 +123,8 @@ fn beside(
   if F64(size) / F64(plot_depth) > options.max_margin { return none }
 
   rest = shrunk(plot, side, size)
-  box = try box_beside(rest, side, outside.axis + gap, extent)
-  Placement { box, shape, hidden: [], hidden_share: 0.0, margin: Margin { side, size }, plot: rest }
+  frame = try box_beside(rest, side, outside.axis + gap, row.extent)
+  Offer { row, frame, margin: Margin { side, size }, rest }
 }
 
 fn shrunk(plot: Rect, side: Side, size: Length) -> Rect {

@@ -88,12 +88,8 @@ test "what's cut off at the frame isn't in the way" {
   expect place(plot, marks, [Extent(60, 80)], Options { is_clipped: true })?.hidden == []
 }
 
-test "the legend goes where the model says" (seed: u32) {
-  var rng = random.new(seed)
-  small = rect(rng.between(-3, 3), rng.between(-3, 3), 40, 40)
-  marks = random_marks(edit rng, 12)
-  extents = List.filled_by(rng.between(1, 3), _ => Extent(rng.below(30), rng.below(30)))
-  options = Options {
+fn random_options(edit rng: random.Rng) -> Options {
+  Options {
     gap: rng.below(4),
     steps: [1, 2, 3, 7, 20, 64][rng.below(6)],
     outside: List.filled_by(rng.between(1, 3), _ => {
@@ -103,9 +99,31 @@ test "the legend goes where the model says" (seed: u32) {
     is_clipped: rng.chance(0.1),
     max_margin: F64(rng.between(0, 10)) / 10.0,
   }
+}
 
+test "the legend goes where the model says" (seed: u32) {
+  var rng = random.new(seed)
+  small = rect(rng.between(-3, 3), rng.between(-3, 3), 40, 40)
+  marks = random_marks(edit rng, 12)
+  extents = List.filled_by(rng.between(1, 3), _ => Extent(rng.below(30), rng.below(30)))
+  options = random_options(edit rng)
   expect place(small, marks, extents, options)
     == outside_model.place(small, marks, extents, options)
+}
+
+test "a row goes where the model says" (seed: u32) {
+  var rng = random.new(seed)
+  small = rect(rng.between(-3, 3), rng.between(-3, 3), 40, 40)
+  marks = random_marks(edit rng, 12)
+  requests = List.filled_by(rng.between(2, 4), _ => Request {
+    // With so few sizes, there are many ties.
+    extents: List.filled_by(rng.between(1, 3), _ => Extent(3 * rng.below(5), 3 * rng.below(5))),
+    previous: if rng.chance(0.3) { :outside(Side.all[rng.below(4)]) } else { none },
+  })
+
+  options = random_options(edit rng)
+  expect place_row(small, marks, requests, options)
+    == outside_model.place_row(small, marks, requests, options)
 }
 
 test "while ordinary marks come and go, the plot keeps its size" (seed: u32) {

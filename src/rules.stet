@@ -219,7 +219,7 @@ pub spec fn is_nearest_free(
   }
 }
 
-spec fn is_no_further(a: Int, b: Int) -> Bool {
+pub spec fn is_no_further(a: Int, b: Int) -> Bool {
   a.abs() < b.abs() or (a.abs() == b.abs() and a <= b)
 }
 

@@ -1,30 +1,61 @@
-// Moves a legend outside along its side, to get it off the essential marks.
+// Moves a row outside along its side, to get it off the essential marks.
 
 import ./candidates { stops }
 import ./geometry { Rect }
 import ./mark { Mark, nothing_is_outside_the_bounds, touching_a_part_is_touching }
 import ./obstacles { Obstacles }
+import ./offer { Offer, spares }
 import ./options { Options, Side, Steps }
-import ./placement { Placement }
+import ./row { Slot }
 import ./rules
 
-// Returns the offer's own box if that spares the essential marks, or else the nearest stop that
-// does. Of two that are equally near, the left or upper one wins.
-pub fn off_essentials(offer: Placement, marks: [Mark], plot: Rect, options: Options) -> Rect? {
-  proved require rules.is_usual(offer, plot)
-  claim if result is some(box) {
-    rules.is_nearest_free(box, offer, plot, marks, options)
+// Returns the offer's own frame if its boxes spare the essential marks, or else the nearest stop
+// where they do. Of two that are equally near, the left or upper one wins.
+pub fn off_essentials(offer: Offer, marks: [Mark], plot: Rect, options: Options) -> Rect? {
+  proved require rules.is_usual(offer.as_one(), plot)
+  claim if result is some(frame) {
+    offer.is_nearest_free(frame, plot, marks, options)
   } else {
-    every box: Rect { not rules.is_free(box, offer, plot, marks, options) }
+    offer.is_blocked(plot, marks, options)
   }
 
-  is_blocked = not options.is_clipped
-    and marks.any(mark => mark.is_essential() and mark.redrawn(plot, offer.plot).touches(offer.box))
-  if not is_blocked { return offer.box }
+  is_blocked = not options.is_clipped and offer.row.slots.any(slot => {
+    box = slot.box_in(offer.frame)
+    marks.any(mark => mark.is_essential() and mark.redrawn(plot, offer.rest).touches(box))
+  })
 
-  side = offer.margin?.side else panic("an offer is outside the plot")
-  free = unblocked(at_each_stop(offer.box, plot, side, options.steps), marks, plot, offer.plot)
-  free.min_by(box => ((start(box, side) - start(offer.box, side)).abs(), start(box, side)))
+  if not is_blocked { return offer.frame }
+
+  side = offer.margin.side
+  usual = start(offer.frame, side)
+  free = free_stops(offer, marks, plot, options.steps)
+  free.min_by(frame => ((start(frame, side) - usual).abs(), start(frame, side)))
+}
+
+// The row's frame at each stop where none of its boxes touches an essential mark.
+fn free_stops(offer: Offer, marks: [Mark], plot: Rect, steps: Steps) -> List<Rect> {
+  proved require rules.is_usual(offer.as_one(), plot)
+  claim every frame: Rect {
+    result.has(frame)
+      == (rules.is_in_line(frame, offer.frame, offer.margin.side)
+        and rules.is_at_stop(frame, plot, offer.margin.side, steps)
+        and every slot in offer.row.slots { spares(slot.box_in(frame), marks, plot, offer.rest) })
+  }
+
+  var free = at_each_stop(offer.frame, plot, offer.margin.side, steps)
+  spec all = free
+  for at, slot in offer.row.slots {
+    invariant every frame: Rect {
+      free.has(frame)
+        == (all.has(frame) and every done in offer.row.slots[..at] {
+          spares(done.box_in(frame), marks, plot, offer.rest)
+        })
+    }
+
+    free = unblocked(free, slot, marks, plot, offer.rest)
+  }
+
+  free
 }
 
 fn start(box: Rect, side: Side) -> Int {
@@ -46,21 +77,22 @@ fn at_each_stop(box: Rect, plot: Rect, side: Side, steps: Steps) -> List<Rect> {
   }
 }
 
-// The boxes that touch no essential mark, once the plot has shrunk to `rest`.
-fn unblocked(boxes: [Rect], marks: [Mark], plot: Rect, rest: Rect) -> List<Rect> {
+// The frames in which the slot's box touches no essential mark, once the plot has shrunk to `rest`.
+fn unblocked(frames: [Rect], slot: Slot, marks: [Mark], plot: Rect, rest: Rect) -> List<Rect> {
   require plot.contains(rest)
-  claim every box: Rect {
-    result.has(box) == (boxes.has(box) and spares(box, marks, plot, rest))
+  proved require every frame in frames { slot.fits(frame.extent()) }
+  claim every frame: Rect {
+    result.has(frame) == (frames.has(frame) and spares(slot.box_in(frame), marks, plot, rest))
   }
 
-  var free = copy boxes, stretches = merged(boxes)
+  var free = copy frames, stretches = merged(boxes_in(frames, slot))
   for at, mark in marks {
-    invariant every box: Rect {
-      free.has(box) == (boxes.has(box) and spares(box, marks[..at], plot, rest))
+    invariant every frame: Rect {
+      free.has(frame) == (frames.has(frame) and spares(slot.box_in(frame), marks[..at], plot, rest))
     }
 
     // This is why a mark that misses every stretch can be skipped.
-    invariant contain_all(stretches, free)
+    invariant contain_all(stretches, boxes_in(free, slot))
 
     if free.is_empty() { break }
     if not mark.is_essential() { continue }
@@ -69,23 +101,21 @@ fn unblocked(boxes: [Rect], marks: [Mark], plot: Rect, rest: Rect) -> List<Rect>
     // few are tried against every box.
     drawn = mark.redrawn(plot, rest)
     bounds = drawn.shape.bounds() else continue
-    proof touching_a_box_is_touching_its_stretch(drawn, bounds, free, stretches)
+    proof touching_a_box_is_touching_its_stretch(drawn, bounds, boxes_in(free, slot), stretches)
     if stretches.any(stretch => bounds.meets(stretch) and drawn.touches(stretch)) {
       obstacle = Obstacles([drawn], :all)  // It may be a line of a million points.
-      free.retain(box => not obstacle.touches(box))
-      stretches = merged(free)
+      free.retain(frame => not obstacle.touches(slot.box_in(frame)))
+      stretches = merged(boxes_in(free, slot))
     }
   }
 
   free
 }
 
-spec fn spares(box: Rect, marks: [Mark], plot: Rect, rest: Rect) -> Bool {
-  require plot.contains(rest)
+fn boxes_in(frames: [Rect], slot: Slot) -> List<Rect> {
+  proved require every frame in frames { slot.fits(frame.extent()) }
 
-  every mark in marks {
-    if mark.is_essential() { not mark.redrawn(plot, rest).touches(box) }
-  }
+  frames.map(frame => slot.box_in(frame))
 }
 
 // Joins each run of boxes that meet.
