@@ -10,6 +10,7 @@ must not panic
 import ./src/candidates
 import ./src/geometry
 import ./src/inside
+import ./src/item
 import ./src/layout
 import ./src/mark
 import ./src/options
@@ -17,6 +18,7 @@ import ./src/outside
 import ./src/placement
 import ./src/rules
 import ./src/taken { Taken }
+import ./src/together
 
 pub type Coordinate = geometry.Coordinate
 pub type Length = geometry.Length
@@ -37,6 +39,11 @@ pub type Position = options.Position
 pub type Options = options.Options
 pub type Margin = placement.Margin
 pub type Placement = placement.Placement
+pub type Measured = item.Measured
+pub type Item = item.Item
+pub type PlacedItem = placement.PlacedItem
+pub type Arrangement = placement.Arrangement
+pub type NoRoomFor = together.NoRoomFor
 
 // Nothing clear enough was found inside the plot. On each side that's allowed, each shape either
 // doesn't fit within the side and `max_margin`, or would cover an essential mark wherever it slid.
@@ -110,13 +117,30 @@ pub fn place_inset(
   }
 
   best_inside = inside.place(plot, marks, extents, options)
-  if best_inside is some(chosen) and not should_stay_outside(chosen, options) { return chosen }
-  outside.place(plot, marks, extents, options) else best_inside else fail NoRoom {}
+  if together.prefers_outside(best_inside, options, Taken {})
+      and outside.place(plot, marks, extents, options) is some(placed) {
+    return placed
+  }
+
+  best_inside else fail NoRoom {}
 }
 
-// Without this, data that hovers at the tolerance would send the legend in and out on each frame.
-fn should_stay_outside(best_inside: Placement, options: Options) -> Bool {
-  options.previous is some(:outside(_)) and 2.0 * best_inside.hidden_share > options.tolerance
+// Places several legends and insets together, with the most important first. They share the
+// tolerance, and those that go outside share one side. Each has its own previous position, so
+// `options.previous` is ignored.
+pub fn place_all(
+  plot: Rect,
+  marks: [Mark],
+  items: [Item],
+  options: Options = Options {},
+) -> Arrangement fails NoRoomFor {
+  arranged = together.place(plot, marks, items.map(each => item.request_for(each)), options)
+  boxes = List.filled_by(items.size, index => {
+    placed = arranged.boxes[index].placement
+    PlacedItem { placement: placed, contents: item.contents_of(items[index], placed) }
+  })
+
+  Arrangement { ..arranged, boxes }
 }
 
 // The extents that `place` tries for a legend, with the fewest columns first.

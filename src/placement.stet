@@ -1,6 +1,7 @@
 // The answer to a search.
 
 import ./geometry { Length, Rect }
+import ./layout { Contents }
 import ./options { Position, Side }
 
 // The side that a legend went out to, and how far that edge of the plot has to move in.
@@ -25,3 +26,18 @@ pub data Placement {
 pub fn Placement.position(self) -> Position {
   if @margin is some(margin) { :outside(margin.side) } else { :inside(@box) }
 }
+
+// Where several boxes go together.
+pub data Arrangement {
+  // Where to draw the plot. Each box's placement has the same.
+  plot: Rect,
+  // This is none if every box is inside the plot.
+  margin: Margin?,
+  // The sum of the boxes' hidden shares.
+  hidden_share: F64,
+  // These are in the order that they were given.
+  boxes: List<PlacedItem>,
+}
+
+// Only a legend has contents.
+pub data PlacedItem { placement: Placement, contents: Contents? = none }

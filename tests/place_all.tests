@@ -1,0 +1,117 @@
+// Several boxes on one plot, as a caller sees them.
+
+import legend {
+  Arrangement, Extent, Item, Legend, Length, Margin, Mark, NoRoomFor, Options, Outside, Point,
+  Position, Rect, place_all,
+}
+import /src/samples { rect }
+
+const plot: Rect = rect(0, 0, 640, 400)
+const full: List<Mark> = [Mark.rect(plot, :weight(1000))]
+
+// Its shapes are 112 by 80, 224 by 44 and 448 by 26.
+fn key(previous: Position? = none) -> Item {
+  Item.legend(Legend { entries: List.filled(4, Extent(100, 14)) }, previous)
+}
+
+fn inset(width: Length, height: Length, previous: Position? = none) -> Item {
+  Item.inset([Extent(width, height)], previous)
+}
+
+fn boxes(arranged: Arrangement) -> List<Rect> { arranged.boxes.map(each => each.placement.box) }
+
+test "an empty list leaves the full plot" {
+  expect place_all(plot, full, [])
+    == Arrangement { plot, margin: none, hidden_share: 0.0, boxes: [] }
+}
+
+test "boxes choose in order, each with its own previous position" {
+  ignored = Options { previous: each(none, :inside(rect(8, 312, 120, 392))) }
+  expect boxes(place_all(plot, [], [key(), inset(200, 120)], ignored))
+    == [rect(520, 8, 632, 88), rect(8, 8, 208, 128)]
+  expect boxes(place_all(plot, [], [key(:inside(rect(8, 8, 120, 88))), inset(200, 120)], ignored))
+    == [rect(8, 8, 120, 88), rect(432, 8, 632, 128)]
+}
+
+test "a legend has its entries, and an inset has none" {
+  arranged = place_all(plot, [], [inset(200, 120), key()])
+  expect arranged.boxes[0].contents is none
+  expect arranged.boxes[1].contents?.entries[3] == rect(14, 68, 114, 82)
+}
+
+test "two boxes inside may be just the gap apart, and no closer" {
+  options = Options { outside: [] }
+  expect boxes(place_all(plot, [], [inset(308, 384), inset(308, 384)], options))
+    == [rect(324, 8, 632, 392), rect(8, 8, 316, 392)]
+  expect place_all(plot, [], [inset(308, 384), inset(309, 384)], options) fails NoRoomFor {
+    index: 1,
+  }
+}
+
+expect NoRoomFor { index: 1 }.text().contains("box 1")
+
+test "once a box goes outside, the others choose again among the scaled marks" {
+  dot = [Mark.point(Point(480, 40), 4, :essential)]
+  expect boxes(place_all(plot, dot, [key()])) == [rect(520, 8, 632, 88)]
+
+  arranged = place_all(plot, dot, [key(), inset(192, 390)])
+  expect boxes(arranged) == [rect(8, 8, 120, 88), rect(448, 0, 640, 390)]
+  expect arranged.plot == rect(0, 0, 440, 400)
+  expect arranged.boxes.map(each => each.placement.position())
+    == [:inside(rect(8, 8, 120, 88)), :outside(:right)]
+}
+
+test "the boxes outside share a row, and the thickest sets the margin" {
+  legends = place_all(plot, full, [key(), key()])
+  expect boxes(legends) == [rect(92, 0, 316, 44), rect(324, 0, 548, 44)]
+  expect legends.margin == Margin { side: :top, size: 52 }
+  expect place_all(plot, full, [key(), key()], Options { max_margin: 0.1 }) fails NoRoomFor {
+    index: 1,
+  }
+
+  mixed = place_all(plot, full, [key(), inset(150, 40)])
+  expect boxes(mixed) == [rect(17, 14, 465, 40), rect(473, 0, 623, 40)]
+  expect mixed.margin == Margin { side: :top, size: 48 }
+}
+
+test "the tolerance is shared, and shares are weighed in the plot that's left" {
+  insets = [inset(64, 50), inset(64, 50)]
+  arranged = place_all(plot, full, insets)
+  first = arranged.boxes[0].placement
+  expect boxes(arranged) == [rect(496, 8, 560, 58), rect(576, 0, 640, 50)]
+  expect arranged.plot == rect(0, 0, 568, 400) and first.hidden == [0]
+  expect first.hidden_share.is_near(0.01408, 1e-5) and arranged.hidden_share == first.hidden_share
+
+  tolerant = place_all(plot, full, insets, Options { tolerance: 0.03 })
+  expect boxes(tolerant) == [rect(568, 8, 632, 58), rect(8, 8, 72, 58)]
+  expect tolerant.hidden_share.is_near(0.025, 1e-6)
+}
+
+test "a box that hides too much of the smaller plot follows, and takes its own place in the row" {
+  arranged = place_all(plot, full, [inset(80, 60), inset(80, 60)])
+  expect boxes(arranged) == [rect(560, 0, 640, 60), rect(560, 68, 640, 128)]
+  expect arranged.margin == Margin { side: :right, size: 88 }
+}
+
+test "an earlier box is named if it's the one that can't follow" {
+  expect place_all(plot, full, [inset(80, 60), inset(80, 390)]) fails NoRoomFor { index: 0 }
+}
+
+test "a row slides as one, but not for a mark that only reaches between its boxes" {
+  (y, radius, top) = each((15, 10, 25), (84, 8, 0))
+  marks = full + [Mark.point(Point(640, y), radius, :essential)]
+  arranged = place_all(plot, marks, [key(), key()], Options { outside: [Outside { side: :right }] })
+  expect boxes(arranged) == [rect(528, top, 640, top + 80), rect(528, top + 88, 640, top + 168)]
+  expect arranged.boxes.all(each => each.placement.hidden == [])
+}
+
+test "a box that was outside only comes back at half of what's left, or if it can't join" {
+  insets = [inset(64, 50), inset(64, 50, :outside(:top))]
+  stayed = place_all(plot, full, insets, Options { tolerance: 0.03 })
+  expect boxes(stayed) == [rect(568, 66, 632, 116), rect(288, 0, 352, 50)]
+  expect stayed.margin == Margin { side: :top, size: 58 }
+
+  options = each(Options { tolerance: 0.04 }, Options { tolerance: 0.03, max_margin: 0.1 })
+  expect boxes(place_all(plot, full, insets, options))
+    == [rect(568, 8, 632, 58), rect(8, 8, 72, 58)]
+}
