@@ -1,6 +1,6 @@
 import random { Rng }
 import ./src/model
-import ./src/samples { random_box, random_marks, rect }
+import ./src/samples { random_marks, random_options, random_request, rect }
 import ./src/scales { Scales }
 
 const plot: Rect = rect(0, 0, 400, 300)
@@ -199,23 +199,6 @@ test "the search doesn't give up while a corner is tolerable" {
   expect placed.box.bottom == 292 and placed.hidden == [0]
 }
 
-fn random_options(edit rng: Rng) -> Options {
-  Options {
-    tolerance: [0.0, 0.02, 0.2, 1.0][rng.below(4)],
-    gap: rng.below(5),
-    steps: rng.between(1, 4),
-    outside: List.filled_by(rng.below(3), _ => {
-      Outside { side: Side.all[rng.below(4)], axis: rng.below(5), spare: rng.below(20) }
-    }),
-    previous: match rng.below(3) {
-      0 => none
-      1 => :inside(random_box(edit rng))
-      else => :outside(Side.all[rng.below(4)])
-    },
-    max_margin: [0.0, 0.25, 0.5, 1.0][rng.below(4)],
-  }
-}
-
 test "random plots keep the rules, as the model judges them" (seed: u32) {
   var rng = random.new(seed)
   small = rect(0, 0, 40, 40)
@@ -294,6 +277,40 @@ test "while the plot is unchanged, a clear legend doesn't move" (seed: u32) {
   if first.hidden.is_empty() { expect again == first }
 }
 
+test "a list of one box gets the answer that the box gets alone" (seed: u32) {
+  var rng = random.new(seed)
+  small = rect(0, 0, 40, 40)
+  marks = random_marks(edit rng, 25)
+  only = random_request(edit rng, 25)
+  options = Options { ..random_options(edit rng), is_clipped: rng.chance(0.2) }
+  own = Options { ..options, previous: only.previous }
+  legend = Legend { entries: only.extents, padding: 1, column_gap: 1, row_gap: 1 }
+  one = each(Item.inset(only.extents, only.previous), Item.legend(legend, only.previous))
+
+  alone = place_alone(small, marks, one.measured, own) catch NoRoom(_) {
+    expect place_all(small, marks, [one], options) fails NoRoomFor { index: 0 }
+    return
+  }
+
+  placed = alone.placement
+  expect place_all(small, marks, [one], options) == Arrangement {
+    plot: placed.plot,
+    margin: placed.margin,
+    hidden_share: placed.hidden_share,
+    boxes: [alone],
+  }
+}
+
+fn place_alone(area: Rect, marks: [Mark], measured: Measured, options: Options) -> PlacedItem {
+  match measured {
+    :inset(extents) => PlacedItem { placement: place_inset(area, marks, extents, options) }
+    :legend(legend) => {
+      (placed, contents) = place(area, marks, legend, options)
+      PlacedItem { placement: placed, contents }
+    }
+  }
+}
+
 test "nothing overflows, however large the numbers" (
   area: Rect,
   marks: [Mark; 2],
@@ -305,4 +322,7 @@ test "nothing overflows, however large the numbers" (
   options = Options { gap, steps: 2, outside: [side] }
   _ = place_inset(area, marks, [extent], options) catch NoRoom(_) {}
   _ = place(area, [], legend, options) catch NoRoom(_) {}
+
+  items = [Item.inset([extent]), Item.legend(legend), Item.inset([extent], :outside(side.side))]
+  _ = place_all(area, marks, items, options) catch NoRoomFor(_) {}
 }

@@ -1,8 +1,10 @@
 // Inputs for tests. The random ones are small, so that things often only just touch.
 
 import random { Rng }
-import ./geometry { Coordinate, Point, Rect }
+import ./geometry { Coordinate, Extent, Length, Point, Rect }
 import ./mark { Importance, Mark }
+import ./options { Options, Outside, Position, Side }
+import ./row { Request }
 
 pub fn rect(left: Coordinate, top: Coordinate, right: Coordinate, bottom: Coordinate) -> Rect {
   Rect { left, top, right, bottom }
@@ -33,4 +35,32 @@ pub fn random_mark(edit rng: Rng) -> Mark {
 
 pub fn random_marks(edit rng: Rng, most: Size) -> List<Mark> {
   List.filled_by(rng.between(0, most), _ => random_mark(edit rng))
+}
+
+pub fn random_options(edit rng: Rng) -> Options {
+  Options {
+    tolerance: [0.0, 0.02, 0.2, 1.0][rng.below(4)],
+    gap: rng.below(5),
+    steps: rng.between(1, 4),
+    outside: List.filled_by(rng.below(3), _ => {
+      Outside { side: Side.all[rng.below(4)], axis: rng.below(5), spare: rng.below(20) }
+    }),
+    previous: random_position(edit rng),
+    max_margin: [0.0, 0.25, 0.5, 1.0][rng.below(4)],
+  }
+}
+
+pub fn random_request(edit rng: Rng, limit: Length) -> Request {
+  Request {
+    extents: List.filled_by(rng.between(1, 3), _ => Extent(rng.below(limit), rng.below(limit))),
+    previous: random_position(edit rng),
+  }
+}
+
+fn random_position(edit rng: Rng) -> Position? {
+  match rng.below(3) {
+    0 => none
+    1 => :inside(random_box(edit rng))
+    else => :outside(Side.all[rng.below(4)])
+  }
 }
