@@ -52,7 +52,7 @@ fn Round.play(self, plot: Rect, marks: [Mark], requests: [Request], options: Opt
       continue
     }
 
-    own = Options { ..options, previous: request.previous }
+    own = Options { ..copy options, previous: request.previous }
     best = inside.place(@rest, drawn, request.extents, own, taken)
     if prefers_outside(best, own, taken)
         and @joined_by(index, plot, marks, requests, own) is some(next) {
