@@ -13,3 +13,12 @@ test "the plots show each shape, a few hidden marks and a move outside" {
     (4, false, true),
   ]
 }
+
+test "the plots with several boxes show them clear, hiding a little, and in a row outside" {
+  outcomes = plots.for_several().map(marks => {
+    arranged = arrange(marks)
+    (arranged.hidden_share > 0.0, arranged.boxes.count(box => box.placement.margin is not none))
+  })
+
+  expect outcomes == [(false, 0), (true, 0), (true, 2)]
+}

@@ -7,6 +7,10 @@ pub const frame: Rect = Rect { left: 0, top: 0, right: 400, bottom: 300 }
 
 pub fn all() -> List<List<Mark>> { [growth(), valley(), bars(), waves(), scatter(), stacked()] }
 
+// Three boxes are all clear in the first, share the tolerance in the second, and overflow the
+// third.
+pub fn for_several() -> List<List<Mark>> { [growth(), scatter(), stacked()] }
+
 // These leave a corner free.
 fn growth() -> List<Mark> {
   List.filled_by(4, i => {

@@ -27,6 +27,10 @@ pub fn plot(marks: [Mark], frame: Rect, area: Rect) -> Html {
     """
 }
 
+pub fn inset(marks: [Mark], frame: Rect, box: Rect) -> Html {
+  "{outlined(box, "#ffffff")}{plot(marks, frame, box)}"
+}
+
 pub fn key(box: Rect, contents: Contents, title: Str, labels: [Text]) -> Html {
   var parts: List<Html> = [outlined(box, "#ffffff")]
   if contents.title is some(at) {
