@@ -19,6 +19,7 @@ import ./src/placement
 import ./src/rules
 import ./src/taken { Taken }
 import ./src/together
+import ./src/together_rules
 
 pub type Coordinate = geometry.Coordinate
 pub type Length = geometry.Length
@@ -134,12 +135,20 @@ pub fn place_all(
   items: [Item],
   options: Options = Options {},
 ) -> Arrangement fails NoRoomFor {
+  claim terminates
+  claim if succeeds { together_rules.are_kept(result, plot, marks, options) }
+  claim if succeeds {
+    result.boxes.size == items.size
+      and every at, placed in result.boxes { item.is_drawn_as(items[at], placed) }
+  }
+
   arranged = together.place(plot, marks, items.map(each => item.request_for(each)), options)
   boxes = List.filled_by(items.size, index => {
     placed = arranged.boxes[index].placement
     PlacedItem { placement: placed, contents: item.contents_of(items[index], placed) }
   })
 
+  prove identical(together_rules.placements(boxes), together_rules.placements(arranged.boxes))
   Arrangement { ..arranged, boxes }
 }
 

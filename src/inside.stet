@@ -27,9 +27,9 @@ pub fn place(
   options: Options,
   taken: Taken = Taken {},
 ) -> Placement? {
-  proved require 0.0 <= taken.share <= options.tolerance
+  proved require taken.share <= options.tolerance
   claim if result is some(placed) {
-    placed.margin is none and rules.hold_inside(placed, plot, marks, options)
+    placed.margin is none and rules.sits_inside(placed, plot, marks, options)
   }
 
   claim if result is some(placed) { extents.get(placed.shape) == placed.box.extent() }

@@ -3,8 +3,9 @@
 import ./geometry { Extent }
 import ./layout { Contents, Legend }
 import ./options { Position }
-import ./placement { Placement }
+import ./placement { PlacedItem, Placement }
 import ./row { Request }
+import ./rules
 
 // An inset may have any of its extents.
 pub type Measured = legend(Legend) | inset(List<Extent>)
@@ -31,7 +32,20 @@ pub fn request_for(item: Item) -> Request {
 
 pub fn contents_of(item: Item, placed: Placement) -> Contents? {
   proved require request_for(item).extents.get(placed.shape) == placed.box.extent()
+  claim is_drawn_as(item, PlacedItem { placement: placed, contents: result })
 
   :legend(legend) = item.measured else return none
   layout.layouts(legend)[placed.shape].contents(legend, placed.box)
+}
+
+// An inset has the extent that's reported, and a legend's title and entries are laid out in its
+// box.
+pub spec fn is_drawn_as(item: Item, placed: PlacedItem) -> Bool {
+  box = placed.placement.box
+  match item.measured {
+    :legend(legend) =>
+      placed.contents is some(contents) and rules.is_laid_out(contents, legend, box)
+    :inset(extents) =>
+      placed.contents is none and extents.get(placed.placement.shape) == box.extent()
+  }
 }

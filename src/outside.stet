@@ -1,5 +1,7 @@
 // Puts a row of boxes beside the plot, which shrinks to make room for them.
 
+part outside_laws, alone_laws
+
 import ./geometry { Coordinate, Extent, Length, Rect, max_coordinate }
 import ./mark { Mark }
 import ./offer { Offer }
@@ -8,6 +10,7 @@ import ./placement { Margin, Placement }
 import ./row { Request, Row, rows }
 import ./rules
 import ./slide
+import ./together_rules
 
 // Places a legend by itself, as a row of one.
 pub fn place(plot: Rect, marks: [Mark], extents: [Extent], options: Options) -> Placement? {
@@ -19,8 +22,37 @@ pub fn place(plot: Rect, marks: [Mark], extents: [Extent], options: Options) -> 
   claim if result is some(placed) { rules.is_cheapest(placed, plot, marks, extents, options) }
   claim if result is none { rules.has_no_room_outside(plot, marks, extents, options) }
 
-  placed = try place_row(plot, marks, [Request { extents, previous: options.previous }], options)
+  requests = [Request { extents, previous: options.previous }]
+  spec offered = offers(plot, requests, options)
+  placed = place_row(plot, marks, requests, options) else {
+    proof blocked_offers_leave_no_room(offered, requests[0], plot, marks, options)
+    return none
+  }
+
+  proof best_row_of_one_is_cheapest(placed, offered, requests[0], plot, marks, options)
   placed[0]
+}
+
+// Each box has one of its shapes, and keeps the rules. They share one margin, and are the gap
+// apart.
+pub spec fn is_sound(
+  row: [Placement],
+  plot: Rect,
+  marks: [Mark],
+  requests: [Request],
+  options: Options,
+) -> Bool {
+  opaque
+  row.size == requests.size and every at, placed in row {
+    requests[at].extents.get(placed.shape) == placed.box.extent()
+      and placed.margin == row[0].margin
+      and placed.plot == row[0].plot
+      and together_rules.is_margin_of(placed.margin, placed.plot, plot, options)
+      and together_rules.hold_in_row(placed, plot, marks, options)
+      and every earlier in 0..at {
+        together_rules.are_apart(row[earlier].box, placed.box, options.gap)
+      }
+  }
 }
 
 // Chooses the side and row that cost the plot least, out of those that spare the essential marks.
@@ -31,13 +63,32 @@ pub fn place_row(
   requests: [Request],
   options: Options,
 ) -> List<Placement>? {
+  claim if result is some(placed) { is_sound(placed, plot, marks, requests, options) }
+  claim if result is some(placed) {
+    is_best(placed, offers(plot, requests, options), plot, marks, requests, options)
+  } else {
+    every offer in offers(plot, requests, options) { offer.is_blocked(plot, marks, options) }
+  }
+
+  offered = offers(plot, requests, options)
   var cheapest: (Int, List<Placement>)? = none
-  for offer in offers(plot, requests, options) {
+  for at, offer in offered {
+    invariant if cheapest is some((least, best)) {
+      is_least(least, offered, plot, marks, requests, options)
+        and is_best(best, offered, plot, marks, requests, options)
+        and is_sound(best, plot, marks, requests, options)
+    } else {
+      every tried in offered[..at] { tried.is_blocked(plot, marks, options) }
+    }
+
     price = cost(offer, plot, requests)
     if cheapest is some((least, _)) and price > least { break }
 
     frame = slide.off_essentials(offer, marks, plot, options) else continue
     placed = placements(offer, frame, marks, plot, options)
+    proof sliding_keeps_the_rules(placed, offer, frame, plot, marks, requests, options)
+    prove is_least(price, offered, plot, marks, requests, options)
+    prove is_best(placed, offered, plot, marks, requests, options)
     if placed.all(each => each.hidden.is_empty()) { return placed }
     if cheapest is none { cheapest = (price, placed) }
   }
@@ -54,6 +105,7 @@ fn placements(
   options: Options,
 ) -> List<Placement> {
   require frame.extent() == offer.row.extent, plot.contains(offer.rest)
+  claim are_in_frame(result, offer, frame, plot, marks, options)
 
   offer.row.slots.map(slot => {
     bare = Placement {
@@ -86,15 +138,40 @@ fn covered(placed: Placement, marks: [Mark], plot: Rect, options: Options) -> Li
 
 // Each row on each side where it fits, starting with the one that costs the plot least.
 fn offers(plot: Rect, requests: [Request], options: Options) -> List<Offer> {
+  claim every offer in result { is_allowed(offer, plot, requests, options) }
+  claim if requests.size == 1 {
+    has_every_fit(result, plot, requests[0].extents, options.outside, options)
+  }
+
+  claim is_cheapest_first(result, plot, requests)
+
   var found = List<Offer>()
-  for outside in options.outside {
-    for row in rows(requests, outside.side, options.spacing()) {
-      if beside(plot, outside, row, options) is some(offer) { found.push(offer) }
+  for sides, outside in options.outside {
+    invariant if requests.size == 1 {
+      has_every_fit(found, plot, requests[0].extents, options.outside[..sides], options)
     }
+
+    // This invariant keeps the proof quick.
+    invariant every offer in found { is_allowed(offer, plot, requests, options) }
+
+    found.append(offers_on(outside, plot, requests, options))
   }
 
   found.sort_by_int(offer => cost(offer, plot, requests))
   found
+}
+
+fn offers_on(outside: Outside, plot: Rect, requests: [Request], options: Options) -> List<Offer> {
+  proved require options.outside.has(outside)
+  claim every offer in result { is_allowed(offer, plot, requests, options) }
+  claim if requests.size == 1 {
+    every extent in requests[0].extents {
+      is_offered_if_it_fits(extent, result, plot, outside, options)
+    }
+  }
+
+  tried = rows(requests, outside.side, options.spacing())
+  tried.filter_map(row => beside(plot, outside, row, options))
 }
 
 // The area that the plot loses, which counts a quarter less on a side that any of the boxes was on.

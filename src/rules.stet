@@ -53,10 +53,14 @@ spec fn loses_at_most(share: F64, before: Length, after: Length) -> Bool {
 }
 
 pub spec fn hold_inside(placed: Placement, plot: Rect, marks: [Mark], options: Options) -> Bool {
+  sits_inside(placed, plot, marks, options) and placed.hidden_share <= options.tolerance
+}
+
+// The rules inside apart from the tolerance, which several boxes have to share.
+pub spec fn sits_inside(placed: Placement, plot: Rect, marks: [Mark], options: Options) -> Bool {
   spares_essentials(placed.box, marks)
     and placed.hidden == range_list(0, marks.size).filter(index => marks[index].touches(placed.box))
     and weight_rules.is_share_under(placed.hidden_share, placed.box, plot, marks)
-    and placed.hidden_share <= options.tolerance
     and fits_inside(placed.box, plot, options.gap)
     and placed.plot == plot
 }
@@ -135,7 +139,7 @@ pub spec fn is_beside(placed: Placement, plot: Rect, outside: Outside, options: 
     and may_give_up(plot, margin, options)
 }
 
-spec fn may_give_up(plot: Rect, margin: Margin, options: Options) -> Bool {
+pub spec fn may_give_up(plot: Rect, margin: Margin, options: Options) -> Bool {
   whole = if margin.side is :left | :right { plot.width() } else { plot.height() }
   F64(margin.size) / F64(whole) <= options.max_margin
 }
@@ -320,7 +324,7 @@ pub spec fn fits_outside(plot: Rect, extent: Extent, outside: Outside, options: 
 }
 
 // Where a rectangle ends and begins, along an axis that points toward the side.
-spec fn outer_edge(rect: Rect, side: Side) -> Int {
+pub spec fn outer_edge(rect: Rect, side: Side) -> Int {
   match side {
     :left => -rect.left
     :top => -rect.top
@@ -329,7 +333,7 @@ spec fn outer_edge(rect: Rect, side: Side) -> Int {
   }
 }
 
-spec fn inner_edge(rect: Rect, side: Side) -> Int {
+pub spec fn inner_edge(rect: Rect, side: Side) -> Int {
   match side {
     :left => -rect.right
     :top => -rect.bottom

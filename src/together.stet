@@ -1,6 +1,8 @@
 // Places several boxes on one plot. They choose in rounds, and a round starts again whenever a box
 // joins those outside, since that can change the plot under all the others.
 
+part together_laws
+
 import ./geometry { Rect }
 import ./inside
 import ./mark { Mark }
@@ -9,6 +11,7 @@ import ./outside
 import ./placement { Arrangement, Margin, PlacedItem, Placement }
 import ./row { Request }
 import ./taken { Taken }
+import ./together_rules
 
 // The box at this position in the list has no room inside the plot, and can't join the row outside.
 pub data NoRoomFor { index: Size }
@@ -28,9 +31,12 @@ type Outcome = settled(Arrangement) | again(Round)
 // This treats every box as an inset, so none has any contents.
 pub fn place(plot: Rect, marks: [Mark], requests: [Request], options: Options) -> Arrangement
     fails NoRoomFor {
+  claim if succeeds { is_answer(result, plot, marks, requests, options) }
+
   var round = Round { rest: plot, margin: none, row: List.filled(requests.size, none) }
   loop {
-    decreases round.row.count(each => each is none)
+    invariant round.is_sound(plot, marks, requests, options)
+    decreases round.inside_count()
 
     match round.play(plot, marks, requests, options) {
       :settled(arranged) => return arranged
@@ -39,15 +45,45 @@ pub fn place(plot: Rect, marks: [Mark], requests: [Request], options: Options) -
   }
 }
 
+// The rules are kept, and each box has one of its own shapes.
+pub spec fn is_answer(
+  arranged: Arrangement,
+  plot: Rect,
+  marks: [Mark],
+  requests: [Request],
+  options: Options,
+) -> Bool {
+  together_rules.are_kept(arranged, plot, marks, options) and have_shapes(arranged.boxes, requests)
+}
+
+pub spec fn have_shapes(boxes: [PlacedItem], requests: [Request]) -> Bool {
+  boxes.size == requests.size and every at, one in boxes {
+    requests[at].extents.get(one.placement.shape) == one.placement.box.extent()
+  }
+}
+
 // Lets each box that isn't outside choose in turn, until one of them joins the row.
 fn Round.play(self, plot: Rect, marks: [Mark], requests: [Request], options: Options) -> Outcome
     fails NoRoomFor {
-  require plot.contains(@rest), @row.size == requests.size
+  proved require @is_sound(plot, marks, requests, options)
+  claim if succeeds {
+    match result {
+      :settled(arranged) => is_answer(arranged, plot, marks, requests, options)
+      :again(next) =>
+        next.is_sound(plot, marks, requests, options) and next.inside_count() < @inside_count()
+    }
+  }
 
   drawn = marks.map(mark => mark.redrawn(plot, @rest))
   var taken = Taken {}, boxes = List<PlacedItem>()
   for index, request in requests {
+    invariant have_shapes(boxes, requests[..index])
+    invariant @has_placed(together_rules.placements(boxes), taken, plot, marks, options)
+    invariant taken.share == together_rules.total(together_rules.placements(boxes))
+    invariant taken.share <= options.tolerance
+
     if @row[index] is some(placement) {
+      proof one_more_adds_its_share(boxes, PlacedItem { placement }, taken.share)
       boxes.push(PlacedItem { placement })
       continue
     }
@@ -60,6 +96,8 @@ fn Round.play(self, plot: Rect, marks: [Mark], requests: [Request], options: Opt
     }
 
     placement = best else fail NoRoomFor { index }
+    prove together_rules.hold_for(placement, @rest, @margin, plot, marks, options)
+    proof one_more_adds_its_share(boxes, PlacedItem { placement }, taken.share)
     taken.boxes.push(placement.box)
     taken.share += placement.hidden_share
     boxes.push(PlacedItem { placement })
@@ -84,11 +122,28 @@ fn Round.joined_by(
   requests: [Request],
   options: Options,
 ) -> Round? {
-  require newcomer < requests.size, @row.size == requests.size
+  require newcomer < requests.size, @row.size == requests.size, @row[newcomer] is none
+  claim if result is some(next) { next.is_sound(plot, marks, requests, options) }
+  claim if result is some(next) { next.inside_count() < @inside_count() }
 
-  indexes = List.filled_by(requests.size, index => index)
-  members = indexes.filter(index => index == newcomer or @row[index] is not none)
+  members = @members_with(newcomer)
   placed = try outside.place_row(plot, marks, members.map(index => requests[index]), options)
-  row = indexes.map(index => members.find(index).map(at => placed[at]))
+  row = List.filled_by(requests.size, index => members.find(index).map(at => placed[at]))
+  prove members.has(newcomer) and placed.size == members.size
+  proof joining_leaves_one_fewer(@row, row, newcomer)
   Round { rest: placed[0].plot, margin: placed[0].margin, row }
+}
+
+// The positions of the boxes that are outside, and of this one, in list order.
+fn Round.members_with(self, newcomer: Size) -> List<Int> {
+  claim every index: Int {
+    result.has(index) == (0 <= index < @row.size and (index == newcomer or @row[index] is not none))
+  }
+
+  var members = List<Int>()
+  for index, member in @row {
+    if index == newcomer or member is not none { members.push(index) }
+  }
+
+  members
 }

@@ -1,0 +1,79 @@
+// Terms and lemmas for the claims about the rounds in which several boxes choose.
+
+part of together
+
+spec fn Round.inside_count(self) -> Int { @row.count(member => member is none) }
+
+// The boxes that are outside so far keep the rules.
+spec fn Round.is_sound(
+  self,
+  plot: Rect,
+  marks: [Mark],
+  requests: [Request],
+  options: Options,
+) -> Bool {
+  @row.size == requests.size
+    and together_rules.is_margin_of(@margin, @rest, plot, options)
+    and (every at, member in @row {
+      if member is some(placed) {
+        placed.margin is not none
+          and requests[at].extents.get(placed.shape) == placed.box.extent()
+          and together_rules.hold_for(placed, @rest, @margin, plot, marks, options)
+      }
+    })
+    and every later in 0..@row.size {
+      every earlier in 0..later {
+        if @row[earlier] is some(a) and @row[later] is some(b) {
+          together_rules.are_apart(a.box, b.box, options.gap)
+        }
+      }
+    }
+}
+
+// The boxes that have had their turn keep the rules, and `taken` has those that are inside.
+spec fn Round.has_placed(
+  self,
+  placed: [Placement],
+  taken: Taken,
+  plot: Rect,
+  marks: [Mark],
+  options: Options,
+) -> Bool {
+  placed.size <= @row.size
+    and together_rules.are_all_apart(placed, options.gap)
+    and every at, one in placed {
+      together_rules.hold_for(one, @rest, @margin, plot, marks, options)
+        and if one.margin is none { taken.boxes.has(one.box) } else { @row[at]?.box == one.box }
+    }
+}
+
+proof fn one_more_adds_its_share(boxes: [PlacedItem], next: PlacedItem, so_far: F64) {
+  require so_far == together_rules.total(together_rules.placements(boxes))
+
+  spec total = together_rules.total(together_rules.placements(boxes + [next]))
+  claim if not (so_far + next.placement.hidden_share).is_nan() {
+    total == so_far + next.placement.hidden_share
+  }
+
+  claim if next.placement.hidden_share == 0.0 { total == so_far }
+
+  prove identical(
+    together_rules.placements(boxes + [next])[..boxes.size],
+    together_rules.placements(boxes),
+  )
+}
+
+proof fn joining_leaves_one_fewer(before: [Placement?], after: [Placement?], newcomer: Int) {
+  require before.size == after.size
+  require every at in 0..after.size {
+    (after[at] is none) == (before[at] is none and at != newcomer)
+  }
+
+  claim after.count(member => member is none)
+      + (if 0 <= newcomer < before.size and before[newcomer] is none { 1 } else { 0 })
+    == before.count(member => member is none)
+
+  if before.size > 0 {
+    joining_leaves_one_fewer(before[..before.size - 1], after[..after.size - 1], newcomer)
+  }
+}

@@ -1,0 +1,86 @@
+// The promises that several boxes keep together, as the claims on `place_all` state them.
+
+import ./geometry { Rect }
+import ./mark { Mark }
+import ./options { Options, Outside }
+import ./placement { Arrangement, Margin, PlacedItem, Placement }
+import ./rules { inner_edge, outer_edge }
+
+pub spec fn are_kept(arranged: Arrangement, plot: Rect, marks: [Mark], options: Options) -> Bool {
+  placed = placements(arranged.boxes)
+  are_all_apart(placed, options.gap)
+    and (every one in placed {
+      hold_for(one, arranged.plot, arranged.margin, plot, marks, options)
+    })
+    and arranged.hidden_share == total(placed)
+    and arranged.hidden_share <= options.tolerance
+    and is_margin_of(arranged.margin, arranged.plot, plot, options)
+}
+
+pub spec fn placements(boxes: [PlacedItem]) -> [Placement] { boxes.map(each => each.placement) }
+
+// The shares are added in list order.
+pub spec fn total(placed: [Placement]) -> F64 {
+  last = placed.last() else return 0.0
+  total(placed[..placed.size - 1]) + last.hidden_share
+}
+
+pub spec fn are_all_apart(placed: [Placement], gap: Int) -> Bool {
+  every later in 0..placed.size {
+    every earlier in 0..later { are_apart(placed[earlier].box, placed[later].box, gap) }
+  }
+}
+
+// The gap, or 1 if that's more, separates them across or down.
+pub spec fn are_apart(a: Rect, b: Rect, gap: Int) -> Bool {
+  space = max(gap, 1)
+  a.right + space <= b.left
+    or b.right + space <= a.left
+    or a.bottom + space <= b.top
+    or b.bottom + space <= a.top
+}
+
+// The margin is just what the plot lost. It's within `max_margin`, and leaves some of the plot.
+pub spec fn is_margin_of(margin: Margin?, rest: Rect, plot: Rect, options: Options) -> Bool {
+  lost = margin else return rest == plot
+  rules.is_left_after(rest, plot, lost)
+    and rules.may_give_up(plot, lost, options)
+    and inner_edge(rest, lost.side) < outer_edge(rest, lost.side)
+}
+
+// A box inside is judged in `rest`, with the marks scaled to it.
+pub spec fn hold_for(
+  placed: Placement,
+  rest: Rect,
+  margin: Margin?,
+  plot: Rect,
+  marks: [Mark],
+  options: Options,
+) -> Bool {
+  opaque
+  plot.contains(rest)
+    and placed.plot == rest
+    and if placed.margin is none {
+      rules.sits_inside(placed, rest, marks.map(mark => mark.redrawn(plot, rest)), options)
+    } else {
+      placed.margin == margin and hold_in_row(placed, plot, marks, options)
+    }
+}
+
+pub spec fn hold_in_row(placed: Placement, plot: Rect, marks: [Mark], options: Options) -> Bool {
+  (any outside in options.outside { is_on_side(placed, plot, outside, options) })
+    and not rules.covers_an_essential(placed, marks, plot, options)
+    and placed.hidden == range_list(0, marks.size)
+      .filter(index => rules.covers(placed, marks[index], plot, options))
+    and placed.hidden_share == 0.0
+}
+
+// The box is just past the axis and the gap, and within the room that the caller has on that side.
+pub spec fn is_on_side(placed: Placement, plot: Rect, outside: Outside, options: Options) -> Bool {
+  side = outside.side
+  placed.margin?.side == side
+    and rules.is_alongside(placed.box, placed.plot, side)
+    and inner_edge(placed.box, side)
+      == outer_edge(placed.plot, side) + outside.axis + max(options.gap, 1)
+    and outer_edge(placed.box, side) <= outer_edge(plot, side) + outside.axis + outside.spare
+}
