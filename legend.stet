@@ -117,6 +117,13 @@ pub fn place_inset(
     rules.has_no_room_inside(tested, plot, marks, options, Taken {})
   }
 
+  // `place_all` claims the same answer for a list of one.
+  claim if together.alone(plot, marks, extents, options) is some(placed) {
+    succeeds and identical(result, placed)
+  } else {
+    fails
+  }
+
   best_inside = inside.place(plot, marks, extents, options)
   if together.prefers_outside(best_inside, options, Taken {})
       and outside.place(plot, marks, extents, options) is some(placed) {
@@ -142,7 +149,24 @@ pub fn place_all(
       and every at, placed in result.boxes { item.is_drawn_as(items[at], placed) }
   }
 
-  arranged = together.place(plot, marks, items.map(each => item.request_for(each)), options)
+  claim if items.is_empty() { succeeds and result.plot == plot and result.margin is none }
+
+  // A list of one gets the answer that `place_inset` claims too.
+  claim if items.size == 1 {
+    own = Options { ..options, previous: items[0].previous }
+    if together.alone(plot, marks, item.request_for(items[0]).extents, own) is some(placed) {
+      succeeds and identical(result.boxes[0].placement, placed)
+    } else {
+      fails
+    }
+  }
+
+  requests = items.map(each => item.request_for(each))
+  prove if items.size == 1 {
+    identical(requests[0], item.request_for(items[0])) and requests[0].previous == items[0].previous
+  }
+
+  arranged = together.place(plot, marks, requests, options)
   boxes = List.filled_by(items.size, index => {
     placed = arranged.boxes[index].placement
     PlacedItem { placement: placed, contents: item.contents_of(items[index], placed) }

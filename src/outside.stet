@@ -21,6 +21,11 @@ pub fn place(plot: Rect, marks: [Mark], extents: [Extent], options: Options) -> 
 
   claim if result is some(placed) { rules.is_cheapest(placed, plot, marks, extents, options) }
   claim if result is none { rules.has_no_room_outside(plot, marks, extents, options) }
+  claim identical(
+    result,
+    place_row(plot, marks, [Request { extents, previous: options.previous }], options)
+      .map(row => row[0]),
+  )
 
   requests = [Request { extents, previous: options.previous }]
   spec offered = offers(plot, requests, options)

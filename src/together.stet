@@ -3,7 +3,7 @@
 
 part together_laws
 
-import ./geometry { Rect }
+import ./geometry { Extent, Rect }
 import ./inside
 import ./mark { Mark }
 import ./options { Options }
@@ -32,10 +32,20 @@ type Outcome = settled(Arrangement) | again(Round)
 pub fn place(plot: Rect, marks: [Mark], requests: [Request], options: Options) -> Arrangement
     fails NoRoomFor {
   claim if succeeds { is_answer(result, plot, marks, requests, options) }
+  claim if requests.is_empty() { succeeds and result.margin is none }
+  claim if requests.size == 1 {
+    if first_alone(plot, marks, requests, options) is some(placed) {
+      succeeds and identical(result.boxes[0].placement, placed)
+    } else {
+      fails
+    }
+  }
 
   var round = Round { rest: plot, margin: none, row: List.filled(requests.size, none) }
   loop {
     invariant round.is_sound(plot, marks, requests, options)
+    invariant if requests.is_empty() { round.margin is none }
+    invariant if requests.size == 1 { round.follows_alone(plot, marks, requests, options) }
     decreases round.inside_count()
 
     match round.play(plot, marks, requests, options) {
@@ -74,13 +84,36 @@ fn Round.play(self, plot: Rect, marks: [Mark], requests: [Request], options: Opt
     }
   }
 
+  claim if requests.is_empty() {
+    succeeds and result is :settled(arranged) and arranged.margin == @margin
+  }
+
+  claim if @follows_alone(plot, marks, requests, options) {
+    expected = first_alone(plot, marks, requests, options)
+    if fails {
+      expected is none
+    } else {
+      match result {
+        :settled(arranged) =>
+          expected is some(placed) and identical(arranged.boxes[0].placement, placed)
+        :again(next) => next.follows_alone(plot, marks, requests, options)
+      }
+    }
+  }
+
   drawn = marks.map(mark => mark.redrawn(plot, @rest))
+  prove if @rest == plot { identical(drawn, marks) } by { the_full_plot_moves_no_mark(marks, plot) }
   var taken = Taken {}, boxes = List<PlacedItem>()
   for index, request in requests {
+    invariant if index == 0 { identical(taken, Taken {}) }
     invariant have_shapes(boxes, requests[..index])
     invariant @has_placed(together_rules.placements(boxes), taken, plot, marks, options)
     invariant taken.share == together_rules.total(together_rules.placements(boxes))
     invariant taken.share <= options.tolerance
+    invariant if index == 1 and @follows_alone(plot, marks, requests, options) {
+      first_alone(plot, marks, requests, options) is some(placed)
+        and identical(boxes[0].placement, placed)
+    }
 
     if @row[index] is some(placement) {
       proof one_more_adds_its_share(boxes, PlacedItem { placement }, taken.share)
@@ -90,6 +123,10 @@ fn Round.play(self, plot: Rect, marks: [Mark], requests: [Request], options: Opt
 
     own = Options { ..copy options, previous: request.previous }
     best = inside.place(@rest, drawn, request.extents, own, taken)
+    prove if requests.size == 1 and @rest == plot {
+      identical(best, inside.place(plot, marks, request.extents, own))
+    }
+
     if prefers_outside(best, own, taken)
         and @joined_by(index, plot, marks, requests, own) is some(next) {
       return :again(next)
@@ -125,8 +162,22 @@ fn Round.joined_by(
   require newcomer < requests.size, @row.size == requests.size, @row[newcomer] is none
   claim if result is some(next) { next.is_sound(plot, marks, requests, options) }
   claim if result is some(next) { next.inside_count() < @inside_count() }
+  claim if requests.size == 1 and options.previous == requests[0].previous {
+    expected = outside.place(plot, marks, requests[0].extents, options)
+    if result is some(next) {
+      expected is not none and identical(next.row[0], expected)
+    } else {
+      expected is none
+    }
+  }
 
   members = @members_with(newcomer)
+  prove if requests.size == 1 {
+    members.size == 1 and identical(members.map(index => requests[index]), [
+      Request { extents: requests[0].extents, previous: requests[0].previous },
+    ])
+  }
+
   placed = try outside.place_row(plot, marks, members.map(index => requests[index]), options)
   row = List.filled_by(requests.size, index => members.find(index).map(at => placed[at]))
   prove members.has(newcomer) and placed.size == members.size
@@ -136,6 +187,7 @@ fn Round.joined_by(
 
 // The positions of the boxes that are outside, and of this one, in list order.
 fn Round.members_with(self, newcomer: Size) -> List<Int> {
+  claim result.size <= @row.size
   claim every index: Int {
     result.has(index) == (0 <= index < @row.size and (index == newcomer or @row[index] is not none))
   }

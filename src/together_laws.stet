@@ -77,3 +77,46 @@ proof fn joining_leaves_one_fewer(before: [Placement?], after: [Placement?], new
     joining_leaves_one_fewer(before[..before.size - 1], after[..after.size - 1], newcomer)
   }
 }
+
+// The answer for a box by itself.
+pub spec fn alone(plot: Rect, marks: [Mark], extents: [Extent], options: Options) -> Placement? {
+  best = inside.place(plot, marks, extents, options)
+  if prefers_outside(best, options, Taken {}) {
+    outside.place(plot, marks, extents, options) else best
+  } else {
+    best
+  }
+}
+
+spec fn first_alone(
+  plot: Rect,
+  marks: [Mark],
+  requests: [Request],
+  options: Options,
+) -> Placement? {
+  only = try requests.first()
+  alone(plot, marks, only.extents, Options { ..options, previous: only.previous })
+}
+
+// The only box is still to choose, in the full plot, or else is outside just where it would go
+// alone.
+spec fn Round.follows_alone(
+  self,
+  plot: Rect,
+  marks: [Mark],
+  requests: [Request],
+  options: Options,
+) -> Bool {
+  @row.size == 1
+    and if @row[0] is none {
+      @rest == plot
+    } else {
+      identical(@row[0], first_alone(plot, marks, requests, options))
+    }
+}
+
+proof fn the_full_plot_moves_no_mark(marks: [Mark], plot: Rect) {
+  claim identical(marks.map(mark => mark.redrawn(plot, plot)), marks)
+
+  prove every mark in marks { identical(mark.redrawn(plot, plot), mark) }
+}
