@@ -149,6 +149,16 @@ pub fn place_all(
       and every at, placed in result.boxes { item.is_drawn_as(items[at], placed) }
   }
 
+  claim if succeeds {
+    together_rules.take_any_clear_positions(
+      together_rules.placements(result.boxes),
+      item.requests_for(items),
+      plot,
+      marks,
+      options,
+    )
+  }
+
   claim if items.is_empty() { succeeds and result.plot == plot and result.margin is none }
 
   // A list of one gets the answer that `place_inset` claims too.
@@ -161,7 +171,7 @@ pub fn place_all(
     }
   }
 
-  requests = items.map(each => item.request_for(each))
+  requests = item.requests_for(items)
   prove if items.size == 1 {
     identical(requests[0], item.request_for(items[0])) and requests[0].previous == items[0].previous
   }

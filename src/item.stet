@@ -21,6 +21,8 @@ pub fn Item.inset(take extents: List<Extent>, previous: Position? = none) -> Ite
   Item { measured: :inset(extents), previous }
 }
 
+pub fn requests_for(items: [Item]) -> List<Request> { items.map(item => request_for(item)) }
+
 pub fn request_for(item: Item) -> Request {
   extents = match item.measured {
     :legend(legend) => layout.layouts(legend).map(each => each.extent)

@@ -11,7 +11,10 @@ import ./outside
 import ./placement { Arrangement, Margin, PlacedItem, Placement }
 import ./row { Request }
 import ./taken { Taken }
-import ./together_rules
+import ./together_rules {
+  are_all_apart, are_apart, are_kept, hold_for, is_margin_of, placements, take_any_clear_positions,
+  takes_any_clear_position, total,
+}
 
 // The box at this position in the list has no room inside the plot, and can't join the row outside.
 pub data NoRoomFor { index: Size }
@@ -63,7 +66,9 @@ pub spec fn is_answer(
   requests: [Request],
   options: Options,
 ) -> Bool {
-  together_rules.are_kept(arranged, plot, marks, options) and have_shapes(arranged.boxes, requests)
+  are_kept(arranged, plot, marks, options)
+    and have_shapes(arranged.boxes, requests)
+    and take_any_clear_positions(placements(arranged.boxes), requests, plot, marks, options)
 }
 
 pub spec fn have_shapes(boxes: [PlacedItem], requests: [Request]) -> Bool {
@@ -107,8 +112,13 @@ fn Round.play(self, plot: Rect, marks: [Mark], requests: [Request], options: Opt
   for index, request in requests {
     invariant if index == 0 { identical(taken, Taken {}) }
     invariant have_shapes(boxes, requests[..index])
-    invariant @has_placed(together_rules.placements(boxes), taken, plot, marks, options)
-    invariant taken.share == together_rules.total(together_rules.placements(boxes))
+    invariant @has_placed(placements(boxes), taken, plot, marks, options)
+    invariant every box in taken.boxes {
+      any one in boxes { one.placement.box == box }
+    }
+
+    invariant taken.share == total(placements(boxes))
+    invariant take_any_clear_positions(placements(boxes), requests, plot, marks, options)
     invariant taken.share <= options.tolerance
     invariant if index == 1 and @follows_alone(plot, marks, requests, options) {
       first_alone(plot, marks, requests, options) is some(placed)
@@ -117,6 +127,14 @@ fn Round.play(self, plot: Rect, marks: [Mark], requests: [Request], options: Opt
 
     if @row[index] is some(placement) {
       proof one_more_adds_its_share(boxes, PlacedItem { placement }, taken.share)
+      proof one_more_takes_any_clear_position(
+        boxes,
+        PlacedItem { placement },
+        requests,
+        plot,
+        marks,
+        options,
+      )
       boxes.push(PlacedItem { placement })
       continue
     }
@@ -133,8 +151,16 @@ fn Round.play(self, plot: Rect, marks: [Mark], requests: [Request], options: Opt
     }
 
     placement = best else fail NoRoomFor { index }
-    prove together_rules.hold_for(placement, @rest, @margin, plot, marks, options)
+    prove hold_for(placement, @rest, @margin, plot, marks, options)
     proof one_more_adds_its_share(boxes, PlacedItem { placement }, taken.share)
+    proof one_more_takes_any_clear_position(
+      boxes,
+      PlacedItem { placement },
+      requests,
+      plot,
+      marks,
+      options,
+    )
     taken.boxes.push(placement.box)
     taken.share += placement.hidden_share
     boxes.push(PlacedItem { placement })

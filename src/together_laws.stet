@@ -13,18 +13,18 @@ spec fn Round.is_sound(
   options: Options,
 ) -> Bool {
   @row.size == requests.size
-    and together_rules.is_margin_of(@margin, @rest, plot, options)
+    and is_margin_of(@margin, @rest, plot, options)
     and (every at, member in @row {
       if member is some(placed) {
         placed.margin is not none
           and requests[at].extents.get(placed.shape) == placed.box.extent()
-          and together_rules.hold_for(placed, @rest, @margin, plot, marks, options)
+          and hold_for(placed, @rest, @margin, plot, marks, options)
       }
     })
     and every later in 0..@row.size {
       every earlier in 0..later {
         if @row[earlier] is some(a) and @row[later] is some(b) {
-          together_rules.are_apart(a.box, b.box, options.gap)
+          are_apart(a.box, b.box, options.gap)
         }
       }
     }
@@ -39,28 +39,23 @@ spec fn Round.has_placed(
   marks: [Mark],
   options: Options,
 ) -> Bool {
-  placed.size <= @row.size
-    and together_rules.are_all_apart(placed, options.gap)
-    and every at, one in placed {
-      together_rules.hold_for(one, @rest, @margin, plot, marks, options)
-        and if one.margin is none { taken.boxes.has(one.box) } else { @row[at]?.box == one.box }
-    }
+  placed.size <= @row.size and are_all_apart(placed, options.gap) and every at, one in placed {
+    hold_for(one, @rest, @margin, plot, marks, options)
+      and if one.margin is none { taken.boxes.has(one.box) } else { @row[at]?.box == one.box }
+  }
 }
 
 proof fn one_more_adds_its_share(boxes: [PlacedItem], next: PlacedItem, so_far: F64) {
-  require so_far == together_rules.total(together_rules.placements(boxes))
+  require so_far == total(placements(boxes))
 
-  spec total = together_rules.total(together_rules.placements(boxes + [next]))
+  spec sum = total(placements(boxes + [next]))
   claim if not (so_far + next.placement.hidden_share).is_nan() {
-    total == so_far + next.placement.hidden_share
+    sum == so_far + next.placement.hidden_share
   }
 
-  claim if next.placement.hidden_share == 0.0 { total == so_far }
+  claim if next.placement.hidden_share == 0.0 { sum == so_far }
 
-  prove identical(
-    together_rules.placements(boxes + [next])[..boxes.size],
-    together_rules.placements(boxes),
-  )
+  prove identical(placements(boxes + [next])[..boxes.size], placements(boxes))
 }
 
 proof fn joining_leaves_one_fewer(before: [Placement?], after: [Placement?], newcomer: Int) {
@@ -119,4 +114,34 @@ proof fn the_full_plot_moves_no_mark(marks: [Mark], plot: Rect) {
   claim identical(marks.map(mark => mark.redrawn(plot, plot)), marks)
 
   prove every mark in marks { identical(mark.redrawn(plot, plot), mark) }
+}
+
+proof fn one_more_takes_any_clear_position(
+  boxes: [PlacedItem],
+  next: PlacedItem,
+  requests: [Request],
+  plot: Rect,
+  marks: [Mark],
+  options: Options,
+) {
+  spec before = placements(boxes)
+  spec after = placements(boxes + [next])
+
+  require boxes.size < requests.size
+  require take_any_clear_positions(before, requests, plot, marks, options)
+  require takes_any_clear_position(
+    next.placement,
+    before,
+    requests[boxes.size],
+    plot,
+    marks,
+    options,
+  )
+
+  claim take_any_clear_positions(after, requests, plot, marks, options)
+
+  prove identical(after[..boxes.size], before)
+  prove every at in 0..boxes.size {
+    identical(after[..at], before[..at]) and identical(after[at], before[at])
+  }
 }

@@ -1,9 +1,11 @@
 // The promises that several boxes keep together, as the claims on `place_all` state them.
 
+import ./candidates
 import ./geometry { Rect }
 import ./mark { Mark }
 import ./options { Options, Outside }
 import ./placement { Arrangement, Margin, PlacedItem, Placement }
+import ./row { Request }
 import ./rules { inner_edge, outer_edge }
 
 pub spec fn are_kept(arranged: Arrangement, plot: Rect, marks: [Mark], options: Options) -> Bool {
@@ -83,4 +85,37 @@ pub spec fn is_on_side(placed: Placement, plot: Rect, outside: Outside, options:
     and inner_edge(placed.box, side)
       == outer_edge(placed.plot, side) + outside.axis + max(options.gap, 1)
     and outer_edge(placed.box, side) <= outer_edge(plot, side) + outside.axis + outside.spare
+}
+
+// A box inside hides nothing if any tested position is clear, and the gap apart from earlier boxes.
+pub spec fn takes_any_clear_position(
+  placed: Placement,
+  earlier: [Placement],
+  request: Request,
+  plot: Rect,
+  marks: [Mark],
+  options: Options,
+) -> Bool {
+  opaque
+  if placed.margin is not none or placed.hidden.is_empty() { return true }
+
+  own = Options { ..options, previous: request.previous }
+  plot.contains(placed.plot)
+    and every tested in candidates.ranked(placed.plot, request.extents, own) {
+      if every other in earlier { are_apart(tested.box, other.box, options.gap) } {
+        not rules.is_clear(tested.box, marks.map(mark => mark.redrawn(plot, placed.plot)))
+      }
+    }
+}
+
+pub spec fn take_any_clear_positions(
+  placed: [Placement],
+  requests: [Request],
+  plot: Rect,
+  marks: [Mark],
+  options: Options,
+) -> Bool {
+  placed.size <= requests.size and every at, one in placed {
+    takes_any_clear_position(one, placed[..at], requests[at], plot, marks, options)
+  }
 }
