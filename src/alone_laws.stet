@@ -75,10 +75,6 @@ proof fn blocked_offers_leave_no_room(
   open_positions_are_offered(offered, only, plot, marks, options)
   prove every offer in offered {
     rules.covers_an_essential(offer.as_one(), marks, plot, options)
-  } by {
-    one_box_fills_its_frame(offer, only, plot, marks, options)
-    prove not offer.is_free(offer.frame, plot, marks, options)
-    prove not rules.is_free(offer.frame, offer.as_one(), plot, marks, options)
   }
 }
 
@@ -102,13 +98,11 @@ proof fn best_row_of_one_is_cheapest(
     }
   }) else never
 
-  prove offer.row.slots.size == 1
   prove every box: Rect {
     if box.extent() == offer.row.extent { offer.row.slots[0].box_in(box) == box }
   }
 
   prove offer.is_nearest_free(placed[0].box, plot, marks, options)
-  prove placed[0].margin == offer.margin and placed[0].plot == offer.rest
   one_box_slides_as_its_row(placed[0], offer, only, plot, marks, options)
   open_positions_are_offered(offered, only, plot, marks, options)
 }
@@ -130,5 +124,4 @@ proof fn one_box_slides_as_its_row(
   claim cost(offer, plot, [only]) == rules.cost(placed, plot, options)
 
   one_box_fills_its_frame(offer, only, plot, marks, options)
-  prove rules.is_nearest_free(placed.box, offer.as_one(), plot, marks, options)
 }

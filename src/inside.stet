@@ -59,6 +59,8 @@ pub fn place(
 
 // The tested positions that the earlier boxes leave room for, with the most preferred first.
 fn vacancies(plot: Rect, extents: [Extent], options: Options, taken: Taken) -> List<Candidate> {
+  claim if taken.boxes.is_empty() { result == candidates.ranked(plot, extents, options) }
+
   var ranked = candidates.ranked(plot, extents, options)
   ranked.retain(candidate => taken.leaves_room_for(candidate.box, options))
   ranked

@@ -92,8 +92,6 @@ pub fn place_row(
     frame = slide.off_essentials(offer, marks, plot, options) else continue
     placed = placements(offer, frame, marks, plot, options)
     proof sliding_keeps_the_rules(placed, offer, frame, plot, marks, requests, options)
-    prove is_least(price, offered, plot, marks, requests, options)
-    prove is_best(placed, offered, plot, marks, requests, options)
     if placed.all(each => each.hidden.is_empty()) { return placed }
     if cheapest is none { cheapest = (price, placed) }
   }

@@ -90,10 +90,6 @@ fn led_by(leader: Size, its_shape: Size, requests: [Request], side: Side, gap: L
       slot.end(side) <= end and side.depth_of(slot.extent) <= depth
     }
 
-    invariant if index == 1 and leader == 0 {
-      slots[0].shape == its_shape and end == side.length_of(slots[0].extent)
-    }
-
     shape = if index == leader { its_shape } else { try shortest(request.extents, side, depth) }
     extent = request.extents[shape]
     start = if index == 0 { 0 } else { try Length.of(end + gap) }

@@ -46,7 +46,9 @@ pub fn place(plot: Rect, marks: [Mark], requests: [Request], options: Options) -
 
   var round = Round { rest: plot, margin: none, row: List.filled(requests.size, none) }
   loop {
+    // This is why a round only has to judge the boxes inside.
     invariant round.is_sound(plot, marks, requests, options)
+
     invariant if requests.is_empty() { round.margin is none }
     invariant if requests.size == 1 { round.follows_alone(plot, marks, requests, options) }
     decreases round.inside_count()

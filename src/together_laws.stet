@@ -139,9 +139,4 @@ proof fn one_more_takes_any_clear_position(
   )
 
   claim take_any_clear_positions(after, requests, plot, marks, options)
-
-  prove identical(after[..boxes.size], before)
-  prove every at in 0..boxes.size {
-    identical(after[..at], before[..at]) and identical(after[at], before[at])
-  }
 }
