@@ -125,6 +125,12 @@ pub fn place_inset(
   }
 
   best_inside = inside.place(plot, marks, extents, options)
+
+  // A legend that hides nothing always comes back. This step keeps the proof of that quick.
+  prove if best_inside is some(best) and best.hidden_share == 0.0 {
+    not together.prefers_outside(best_inside, options, Taken {})
+  }
+
   if together.prefers_outside(best_inside, options, Taken {})
       and outside.place(plot, marks, extents, options) is some(placed) {
     return placed

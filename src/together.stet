@@ -113,30 +113,15 @@ fn Round.play(self, plot: Rect, marks: [Mark], requests: [Request], options: Opt
   var taken = Taken {}, boxes = List<PlacedItem>()
   for index, request in requests {
     invariant if index == 0 { identical(taken, Taken {}) }
-    invariant have_shapes(boxes, requests[..index])
-    invariant @has_placed(placements(boxes), taken, plot, marks, options)
-    invariant every box in taken.boxes {
-      any one in boxes { one.placement.box == box }
-    }
-
-    invariant taken.share == total(placements(boxes))
-    invariant take_any_clear_positions(placements(boxes), requests, plot, marks, options)
-    invariant taken.share <= options.tolerance
+    invariant boxes.size == index and taken.share <= options.tolerance
+    invariant @has_placed(boxes, taken, plot, marks, requests, options)
     invariant if index == 1 and @follows_alone(plot, marks, requests, options) {
       first_alone(plot, marks, requests, options) is some(placed)
         and identical(boxes[0].placement, placed)
     }
 
     if @row[index] is some(placement) {
-      proof one_more_adds_its_share(boxes, PlacedItem { placement }, taken.share)
-      proof one_more_takes_any_clear_position(
-        boxes,
-        PlacedItem { placement },
-        requests,
-        plot,
-        marks,
-        options,
-      )
+      proof passing_keeps_the_rules(self, boxes, placement, taken, plot, marks, requests, options)
       boxes.push(PlacedItem { placement })
       continue
     }
@@ -153,18 +138,13 @@ fn Round.play(self, plot: Rect, marks: [Mark], requests: [Request], options: Opt
     }
 
     placement = best else fail NoRoomFor { index }
-    prove hold_for(placement, @rest, @margin, plot, marks, options)
-    proof one_more_adds_its_share(boxes, PlacedItem { placement }, taken.share)
-    proof one_more_takes_any_clear_position(
-      boxes,
-      PlacedItem { placement },
-      requests,
-      plot,
-      marks,
-      options,
-    )
+    proof only_earlier_boxes_take_room(self, boxes, taken, plot, marks, requests, options)
+    spec before = taken
     taken.boxes.push(placement.box)
     taken.share += placement.hidden_share
+    proof choosing_keeps_the_rules(
+      self, boxes, placement, before, taken, plot, marks, requests, options,
+    )
     boxes.push(PlacedItem { placement })
   }
 

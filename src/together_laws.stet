@@ -33,15 +33,123 @@ spec fn Round.is_sound(
 // The boxes that have had their turn keep the rules, and `taken` has those that are inside.
 spec fn Round.has_placed(
   self,
-  placed: [Placement],
+  boxes: [PlacedItem],
   taken: Taken,
   plot: Rect,
   marks: [Mark],
+  requests: [Request],
   options: Options,
 ) -> Bool {
-  placed.size <= @row.size and are_all_apart(placed, options.gap) and every at, one in placed {
-    hold_for(one, @rest, @margin, plot, marks, options)
-      and if one.margin is none { taken.boxes.has(one.box) } else { @row[at]?.box == one.box }
+  opaque
+  boxes.size <= min(@row.size, requests.size)
+    and have_shapes(boxes, requests[..boxes.size])
+    and are_all_apart(placements(boxes), options.gap)
+    and take_any_clear_positions(placements(boxes), requests, plot, marks, options)
+    and taken.share == total(placements(boxes))
+    and (every box in taken.boxes {
+      any one in boxes { one.placement.box == box }
+    })
+    and every at, one in boxes {
+      placed = one.placement
+      hold_for(placed, @rest, @margin, plot, marks, options)
+        and if placed.margin is none {
+          taken.boxes.has(placed.box)
+        } else {
+          @row[at]?.box == placed.box
+        }
+    }
+}
+
+// A box that's outside already passes its turn.
+proof fn passing_keeps_the_rules(
+  round: Round,
+  boxes: [PlacedItem],
+  placement: Placement,
+  taken: Taken,
+  plot: Rect,
+  marks: [Mark],
+  requests: [Request],
+  options: Options,
+) {
+  require round.is_sound(plot, marks, requests, options), boxes.size < requests.size
+  require round.has_placed(boxes, taken, plot, marks, requests, options)
+  require round.row[boxes.size] is some(member) and identical(member, placement)
+  claim round.has_placed(boxes + [PlacedItem { placement }], taken, plot, marks, requests, options)
+
+  prove placement.margin is not none
+    and hold_for(placement, round.rest, round.margin, plot, marks, options)
+  prove every one in boxes { are_apart(one.placement.box, placement.box, options.gap) } by {
+    inside_is_apart_from_outside(one.placement, placement, round, plot, marks, options)
+  }
+
+  one_more_adds_its_share(boxes, PlacedItem { placement }, taken.share)
+  one_more_takes_any_clear_position(boxes, PlacedItem { placement }, requests, plot, marks, options)
+}
+
+proof fn choosing_keeps_the_rules(
+  round: Round,
+  boxes: [PlacedItem],
+  placement: Placement,
+  before: Taken,
+  after: Taken,
+  plot: Rect,
+  marks: [Mark],
+  requests: [Request],
+  options: Options,
+) {
+  require round.row.size == requests.size, boxes.size < requests.size
+  require round.has_placed(boxes, before, plot, marks, requests, options)
+  require placement.margin is none,
+    hold_for(placement, round.rest, round.margin, plot, marks, options)
+  require requests[boxes.size].extents.get(placement.shape) == placement.box.extent()
+  require takes_any_clear_position(
+    placement,
+    placements(boxes),
+    requests[boxes.size],
+    plot,
+    marks,
+    options,
+  )
+  require before.leaves_room_for(placement.box, options)
+  require after.boxes == before.boxes + [placement.box],
+    after.share == before.share + placement.hidden_share
+  claim round.has_placed(boxes + [PlacedItem { placement }], after, plot, marks, requests, options)
+
+  prove every one in boxes { are_apart(one.placement.box, placement.box, options.gap) } by {
+    inside_is_apart_from_outside(one.placement, placement, round, plot, marks, options)
+  }
+
+  one_more_adds_its_share(boxes, PlacedItem { placement }, before.share)
+  one_more_takes_any_clear_position(boxes, PlacedItem { placement }, requests, plot, marks, options)
+}
+
+proof fn inside_is_apart_from_outside(
+  a: Placement,
+  b: Placement,
+  round: Round,
+  plot: Rect,
+  marks: [Mark],
+  options: Options,
+) {
+  require hold_for(a, round.rest, round.margin, plot, marks, options)
+  require hold_for(b, round.rest, round.margin, plot, marks, options)
+  claim if (a.margin is none) != (b.margin is none) { are_apart(a.box, b.box, options.gap) }
+}
+
+proof fn only_earlier_boxes_take_room(
+  round: Round,
+  boxes: [PlacedItem],
+  taken: Taken,
+  plot: Rect,
+  marks: [Mark],
+  requests: [Request],
+  options: Options,
+) {
+  require round.has_placed(boxes, taken, plot, marks, requests, options)
+  claim every box: Rect {
+    if every other in placements(boxes) { are_apart(box, other.box, options.gap) } {
+      taken.leaves_room_for(box, options)
+    }
   }
 }
 
