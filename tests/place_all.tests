@@ -115,3 +115,10 @@ test "a box that was outside only comes back at half of what's left, or if it ca
   expect boxes(place_all(plot, full, insets, options))
     == [rect(568, 8, 632, 58), rect(8, 8, 72, 58)]
 }
+
+// NOTES.md asks the owner about this.
+test "a box that stays outside can leave a later one with no room" {
+  expect place_all(plot, full, [inset(64, 50), inset(192, 390)]).plot == rect(0, 0, 440, 400)
+  items = [inset(64, 50, :outside(:right)), inset(192, 390)]
+  expect place_all(plot, full, items) fails NoRoomFor { index: 1 }
+}
