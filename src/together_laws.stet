@@ -78,12 +78,9 @@ proof fn passing_keeps_the_rules(
 
   prove placement.margin is not none
     and hold_for(placement, round.rest, round.margin, plot, marks, options)
-  prove every one in boxes { are_apart(one.placement.box, placement.box, options.gap) } by {
-    inside_is_apart_from_outside(one.placement, placement, round, plot, marks, options)
-  }
+  prove every one in boxes { are_apart(one.placement.box, placement.box, options.gap) }
 
   one_more_adds_its_share(boxes, PlacedItem { placement }, taken.share)
-  one_more_takes_any_clear_position(boxes, PlacedItem { placement }, requests, plot, marks, options)
 }
 
 proof fn choosing_keeps_the_rules(
