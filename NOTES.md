@@ -1,7 +1,7 @@
 # Notes
 
 ## Open questions
-- A box that stays outside only because it was there last time can fill the row, so that a later box has no room. The call then fails, as the ticket's rules say, though it would succeed without that previous position. Should that box come back inside instead?
+- Should rule 3 overlook background? A box should go where it would without the background, but SPEC.md says that it hides nothing if any tested position is completely clear, and background that it touches is listed as hidden. They clash when that place touches background and another tested position touches no mark at all, as when a box fits between grid lines. There rule 3 wins, so a coarse grid can still move a box, even from its previous position or to near the data.
 
 ## Rules that must always hold
 1. A mark that I declare essential is never covered.
@@ -16,6 +16,8 @@
 10. Any two boxes that are placed together are the gap apart, so they never touch.
 11. On the plot as finally drawn, no box covers an essential mark, each lists exactly the marks that it touches, and together they hide no more than I tolerate.
 12. A list of one box gets the answer that the box gets alone.
+13. Background that a box touches is listed, like any other mark.
+14. A call never fails only because a box was outside last time.
 
 With several boxes, rule 3 is about the positions that are the gap apart from the earlier boxes when a box chooses, and rule 8 is about the rows that are tried.
 
@@ -26,16 +28,18 @@ With several boxes, rule 3 is about the positions that are the gap apart from th
 - The search may give up on the inside once the map's best `weighings` positions, the corners and the previous box all hide too much, even if another position is tolerable.
 - With no room inside or outside, the call fails with `NoRoom`. It never goes over the tolerance or `max_margin` instead.
 - Sharing only an edge or a corner counts as touching.
-- A mark of weight 0 costs nothing to hide, but a position that touches it isn't clear, and it's listed as hidden.
+- A mark of weight 0 is background. Inside, a box takes the position and shape that it would take without it, unless that breaks rule 3. Then it chooses among the completely clear positions by the same preferences, and keeps no distance from the background.
+- Outside, background counts like any other mark that isn't essential, so at equal cost a position that misses it wins.
 - The plot's weight leaves out essential marks, and those that don't touch the plot. What's past the frame weighs nothing, so a legend outside has a hidden share of 0 even if it lists marks.
 - A mark with no area in the plot, or a line with no length there, counts in full if it's touched.
 - A line of one point is a dot. A line or an area with no points is never touched.
 - An area has one outline. To give it a hole, run a slit to the hole and go round it the other way. The slit counts as part of the area.
 - Among equally good positions, the earlier shape wins, and then top right, top left, bottom right and bottom left.
-- A clear position that's more than half of `gap` from every mark beats one that only just misses. The previous box is kept for as long as it's clear and fits.
-- When nothing is clear, what a position hides counts 30% less at the previous box, 20% less if it keeps a corner of that box, and 10% less in a corner of the plot.
+- A clear position that's more than half of `gap` from every mark but the background beats one that only just misses. The previous box is kept for as long as it fits and touches only background, unless that breaks rule 3.
+- When every position touches more than background, what a position hides counts 30% less at the previous box, 20% less if it keeps a corner of that box, and 10% less in a corner of the plot.
 - A legend that was outside comes back only when it would hide at most half the tolerance, or no longer has room outside, as when it would take more than `max_margin`.
 - A legend outside is no longer than its side, and is at least one unit from the plot even if `gap` is 0. It lines up with the plot's top, or is centered above or below it, unless an essential mark makes it slide.
 - Entries fill each column before the next, and sit at the top left of their cells. A number of columns that saves no row isn't tried.
 - A box fits in what's left of the tolerance if the total so far, plus its share, is within the tolerance. They're added as floats in list order, so the reported total is never over, and shares of 0.1 and 0.2 just miss a tolerance of 0.3.
 - A box's previous position inside is taken as it is, and isn't scaled when the plot shrinks.
+- If several boxes find no room, and any was outside last time, they're placed once more as if those had no previous position, so their old side costs no less. That answer or failure is the call's. Previous positions inside still count, and a call that succeeds isn't tried again.
