@@ -66,13 +66,25 @@ fn vacancies(plot: Rect, extents: [Extent], options: Options, taken: Taken) -> L
   ranked
 }
 
+// The best position that touches nothing but background.
 fn best_clear(ranked: [Candidate], marks: [Mark], options: Options) -> Weighed? {
-  claim (result is not none) == any candidate in ranked { rules.is_clear(candidate.box, marks) }
-  claim if result is some(best) {
-    ranked.has(best.candidate) and rules.is_clear(best.candidate.box, marks) and best.share == 0.0
+  claim if any candidate in ranked { rules.is_clear(candidate.box, marks) } {
+    result is some(best) and rules.is_clear(best.candidate.box, marks)
   }
 
-  obstacles = Obstacles(marks, :all)
+  claim if result is some(best) { ranked.has(best.candidate) and best.share == 0.0 }
+
+  foreground = Obstacles(marks, :foreground)
+  usual = try best_missing(foreground, ranked, options)
+  background = Obstacles(marks, :background)
+  if not background.touches(usual.box) { return Weighed { candidate: usual, share: 0.0 } }
+
+  // If any position is completely clear, the box has to hide nothing, not even background.
+  off_background = ranked.filter(candidate => not background.touches(candidate.box))
+  Weighed { candidate: best_missing(foreground, off_background, options) else usual, share: 0.0 }
+}
+
+fn best_missing(obstacles: Obstacles, ranked: [Candidate], options: Options) -> Candidate? {
   first = try ranked.find_where(candidate => not obstacles.touches(candidate.box))
 
   // A legend that only just misses a mark looks as if it touches it, but that's no reason to move.
@@ -81,7 +93,7 @@ fn best_clear(ranked: [Candidate], marks: [Mark], options: Options) -> Weighed? 
     not obstacles.touches(candidate.box.grown(room)) and not obstacles.touches(candidate.box)
   })
 
-  Weighed { candidate: roomy else ranked[first], share: 0.0 }
+  roomy else ranked[first]
 }
 
 fn least_hiding(

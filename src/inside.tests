@@ -106,7 +106,7 @@ test "where the map's cells fall doesn't draw a small legend from a corner, or f
 
 test "a heavy mark that's only near a position doesn't make the legend hide another" {
   marks = [
-    Mark.rect(plot, :weight(0)),
+    Mark.rect(plot, :weight(each(0, 1))),
     Mark.point(Point(69, 150), 0, :weight(99)),
     Mark.point(Point(360, 150), 3, :weight(1)),
   ]
@@ -177,6 +177,7 @@ test "no position that has to be weighed beats the chosen one" (seed: u32) {
 
   ranked = candidates.ranked(small, extents, options).map(tested => tested.box)
   placed = place(small, marks, extents, options)
+  foreground = marks.filter(mark => mark.importance != :weight(0))
   var scales = Scales(small, marks)
   for at, box in ranked {
     standing = candidates.standing(box, small, options)
@@ -191,6 +192,15 @@ test "no position that has to be weighed beats the chosen one" (seed: u32) {
 
     cost = chosen.hidden_share * candidates.standing(chosen.box, small, options).factor
     expect cost <= share * standing.factor
-    if cost == share * standing.factor { expect ranked[..at + 1].has(chosen.box) }
+    if cost < share * standing.factor { continue }
+
+    // Touching only background beats touching the very edge of a mark, though both cost nothing.
+    is_clear = not foreground.any(mark => mark.touches(box))
+    is_chosen_clear = not foreground.any(mark => mark.touches(chosen.box))
+    if is_clear == is_chosen_clear {
+      expect ranked[..at + 1].has(chosen.box)
+    } else {
+      expect is_chosen_clear
+    }
   }
 }

@@ -16,7 +16,7 @@ pub type Shape =
   | area(outline: List<Point>)
 
 // A weight is the cost of hiding the whole mark, and hiding a tenth of it costs a tenth of that.
-// Only the ratios of weights matter.
+// Only the ratios of weights matter. A mark of weight 0, such as a grid line, is background.
 pub type Importance = weight(u32) | essential
 
 pub data Mark { shape: Shape, importance: Importance }
@@ -45,6 +45,7 @@ pub fn Mark.rect(rect: Rect, importance: Importance) -> Mark {
 }
 
 pub fn Mark.is_essential(self) -> Bool { @importance is :essential }
+internal fn Mark.is_background(self) -> Bool { @importance is :weight(0) }
 
 // The mark as it's drawn once the plot has shrunk to `rest`. It keeps its radius or its width.
 internal fn Mark.redrawn(self, plot: Rect, rest: Rect) -> Mark {

@@ -12,9 +12,17 @@ pub type Obstacles { strokes: Bundles, areas: List<Area> }
 // `size` is the area of the rectangle around it.
 type Area { edges: Bundles, size: Int }
 
-pub type Selection = all | essential
+// The foreground is every mark that isn't background, so it includes the essential ones.
+pub type Selection = all | foreground | background | essential
 
-spec fn Selection.has(self, mark: Mark) -> Bool { self is :all or mark.importance is :essential }
+fn Selection.has(self, mark: Mark) -> Bool {
+  match self {
+    :all => true
+    :foreground => not mark.is_background()
+    :background => mark.is_background()
+    :essential => mark.is_essential()
+  }
+}
 
 // What `touches` answers, with nothing skipped.
 pub spec fn Obstacles.blocks(self, box: Rect) -> Bool {
@@ -45,7 +53,7 @@ pub fn Obstacles.new(marks: [Mark], selection: Selection) -> Obstacles {
         == any done in marks[..at] { selection.has(done) and done.shape.winds_around(point) }
     }
 
-    if selection is :essential and not mark.is_essential() { continue }
+    if not selection.has(mark) { continue }
 
     own = List.filled_by(mark.shape.stroke_count(), index => mark.shape.stroke(index))
     prove own == mark.shape.strokes()
@@ -64,7 +72,7 @@ pub fn Obstacles.new(marks: [Mark], selection: Selection) -> Obstacles {
 pub fn Obstacles.touches(self, box: Rect) -> Bool {
   claim result == @blocks(box)
 
-  // The order is only for speed. A background settles most questions at once, while an area that's
+  // The order is only for speed. A large area settles most questions at once, while an area that's
   // smaller than the box can't hold it.
   large = @areas.partition_point(area => area.size >= box.area())
   corner = box.top_left()

@@ -37,6 +37,20 @@ pub fn random_marks(edit rng: Rng, most: Size) -> List<Mark> {
   List.filled_by(rng.between(0, most), _ => random_mark(edit rng))
 }
 
+// Adds lines of weight 0 across the small plot, anywhere in the list.
+pub fn add_random_grid(edit rng: Rng, edit marks: List<Mark>) {
+  for _ in 0..rng.below(12) {
+    at = rng.between(0, 40)
+    ends = if rng.chance(0.5) {
+      [Point(at, 0), Point(at, 40)]
+    } else {
+      [Point(0, at), Point(40, at)]
+    }
+
+    marks.insert(rng.between(0, marks.size), Mark.line(ends, 1, :weight(0)))
+  }
+}
+
 pub fn random_options(edit rng: Rng) -> Options {
   Options {
     tolerance: [0.0, 0.02, 0.2, 1.0][rng.below(4)],

@@ -1,15 +1,16 @@
 import random { Rng }
 import ./model
-import ./samples { random_marks, random_options, random_request, rect }
+import ./samples { add_random_grid, random_marks, random_options, random_request, rect }
 import ./together_model { Answer }
 
 const small: Rect = rect(0, 0, 40, 40)
 
-// With a background, nowhere is clear, so more boxes go outside.
+// With a mark that fills the plot, nowhere is clear, so more boxes go outside.
 fn random_case(seed: u32) -> (List<Mark>, List<Request>, Options) {
   var rng = random.new(seed)
   var marks = random_marks(edit rng, 10)
   if rng.chance(0.6) { marks.push(Mark.rect(small, :weight(20))) }
+  if rng.chance(0.5) { add_random_grid(edit rng, edit marks) }
 
   requests = List.filled_by(rng.between(2, 4), _ => random_request(edit rng, 14))
   tolerance = each(0.0, 0.005, 0.02, 0.05, 0.2)

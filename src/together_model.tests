@@ -82,9 +82,13 @@ fn best_inside(
     })
   }
 
-  clear = allowed.filter(each => each.hidden.is_empty())
+  // Background is overlooked, except that a box hides nothing at all if it can.
+  if allowed.any(each => each.hidden.is_empty()) { allowed.retain(each => each.hidden.is_empty()) }
+
+  others = marks.filter(mark => mark.importance != :weight(0))
+  clear = allowed.filter(each => touched(others, each.box).is_empty())
   roomy = clear.filter(each => {
-    own.previous == each.position() or touched(marks, each.box.grown(options.gap / 2)).is_empty()
+    own.previous == each.position() or touched(others, each.box.grown(options.gap / 2)).is_empty()
   })
 
   (roomy + clear + allowed).min_by(
