@@ -141,7 +141,8 @@ pub fn place_inset(
 
 // Places several legends and insets together, with the most important first. They share the
 // tolerance, and those that go outside share one side. Each has its own previous position, so
-// `options.previous` is ignored.
+// `options.previous` is ignored. If they find no room, they're placed once more as if those that
+// were outside had no previous position.
 pub fn place_all(
   plot: Rect,
   marks: [Mark],

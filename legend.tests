@@ -301,6 +301,22 @@ test "a list of one box gets the answer that the box gets alone" (seed: u32) {
   }
 }
 
+test "a call never fails only because a box was outside last time" (seed: u32) {
+  var rng = random.new(seed)
+  small = rect(0, 0, 40, 40)
+  marks = random_marks(edit rng, 4) + [Mark.rect(small, :weight(20))]
+  options = Options { ..random_options(edit rng), tolerance: each(0.02, 0.05, 0.1, 0.2) }
+  items = List.filled_by(rng.between(1, 4), _ => Item.inset(random_request(edit rng, 20).extents))
+  _ = place_all(small, marks, items, options) catch NoRoomFor(_) { return }
+
+  previous: Position = :outside(each(Side.all))
+  moved = items.map(item => if rng.chance(0.7) { Item { ..item, previous } } else { item })
+  expect place_all(small, marks, moved, options).boxes.size == items.size
+  if items is [only] {
+    _ = place_alone(small, marks, only.measured, Options { ..options, previous })
+  }
+}
+
 fn place_alone(area: Rect, marks: [Mark], measured: Measured, options: Options) -> PlacedItem {
   match measured {
     :inset(extents) => PlacedItem { placement: place_inset(area, marks, extents, options) }

@@ -6,6 +6,13 @@ import ./options { Position, Side }
 // A box to place: the extents that it may have, and where it was last time.
 pub data Request { extents: List<Extent>, previous: Position? = none }
 
+pub fn Request.was_outside(self) -> Bool { @previous is some(:outside(_)) }
+
+// A box that was outside has no previous position. One that was inside keeps it.
+pub fn Request.forgetting_side(self) -> Request {
+  Request { extents: @extents, previous: if @was_outside() { none } else { @previous } }
+}
+
 // There's a slot for each box, in order. `extent` is that of the frame around them all.
 pub type Row { pub readonly extent: Extent, pub readonly slots: List<Slot> }
   claim every slot in @slots { slot.fits(@extent) }

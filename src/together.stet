@@ -44,6 +44,26 @@ pub fn place(plot: Rect, marks: [Mark], requests: [Request], options: Options) -
     }
   }
 
+  in_rounds(plot, marks, requests, options) catch e {
+    // A box that only stays outside because it was there may have filled the row. A lone box can't
+    // be in its own way.
+    if requests.size == 1 or not requests.any(request => request.was_outside()) { fail e }
+    in_rounds(plot, marks, requests.map(request => request.forgetting_side()), options)
+  }
+}
+
+fn in_rounds(plot: Rect, marks: [Mark], requests: [Request], options: Options) -> Arrangement
+    fails NoRoomFor {
+  claim if succeeds { is_answer(result, plot, marks, requests, options) }
+  claim if requests.is_empty() { succeeds and result.margin is none }
+  claim if requests.size == 1 {
+    if first_alone(plot, marks, requests, options) is some(placed) {
+      succeeds and identical(result.boxes[0].placement, placed)
+    } else {
+      fails
+    }
+  }
+
   var round = Round { rest: plot, margin: none, row: List.filled(requests.size, none) }
   loop {
     // This is why a round only has to judge the boxes inside.

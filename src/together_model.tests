@@ -14,7 +14,15 @@ import ./scales { Scales }
 pub type Answer = placed(List<Placement>) | no_room_for(Int)
 
 pub fn place(plot: Rect, marks: [Mark], requests: [Request], options: Options) -> Answer {
-  with_outside([], [], plot, marks, requests, options)
+  first = with_outside([], [], plot, marks, requests, options)
+  if first is :placed(_) { return first }
+
+  var afresh = copy requests
+  for edit request in afresh {
+    if request.previous is some(:outside(_)) { request.previous = none }
+  }
+
+  with_outside([], [], plot, marks, afresh, options)
 }
 
 // `row` has a placement for each of the boxes in `outside`.

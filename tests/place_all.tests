@@ -116,9 +116,27 @@ test "a box that was outside only comes back at half of what's left, or if it ca
     == [rect(568, 8, 632, 58), rect(8, 8, 72, 58)]
 }
 
-// NOTES.md asks the owner about this.
-test "a box that stays outside can leave a later one with no room" {
-  expect place_all(plot, full, [inset(64, 50), inset(192, 390)]).plot == rect(0, 0, 440, 400)
-  items = [inset(64, 50, :outside(:right)), inset(192, 390)]
-  expect place_all(plot, full, items) fails NoRoomFor { index: 1 }
+test "a box that was outside comes back if it would leave a later one with no room" {
+  arranged = place_all(plot, full, [inset(64, 50, :outside(:right)), inset(192, 390)])
+  expect boxes(arranged) == [rect(368, 8, 432, 58), rect(448, 0, 640, 390)]
+  expect arranged.margin == Margin { side: :right, size: 200 }
+  expect arranged.hidden_share.is_near(0.01818, 1e-5)
+  expect arranged == place_all(plot, full, [inset(64, 50), inset(192, 390)])
+}
+
+test "a box that was outside stays there if the later one fits beside it" {
+  arranged = place_all(plot, full, [inset(64, 50, :outside(:right)), inset(192, 300)])
+  expect boxes(arranged) == [rect(448, 0, 512, 50), rect(448, 58, 640, 358)]
+}
+
+test "if the second try fails too, its box is the one that's named" {
+  items = [inset(64, 50, :outside(:right)), inset(192, 390), inset(700, 500)]
+  expect place_all(plot, full, items) fails NoRoomFor { index: 2 }
+}
+
+test "a previous position inside still counts on the second try" {
+  before = rect(100, 200, 110, 210)
+  items = [inset(64, 50, :outside(:right)), inset(192, 390), inset(10, 10, :inside(before))]
+  expect boxes(place_all(plot, full, items))
+    == [rect(368, 8, 432, 58), rect(448, 0, 640, 390), before]
 }
