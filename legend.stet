@@ -73,6 +73,16 @@ pub fn place(
     succeeds and result.0.margin is none and result.0.hidden.is_empty()
   }
 
+  claim if any box in tested_positions(plot, shapes(legend), options) {
+    rules.touches_only_background(box, marks)
+  } {
+    tested = tested_positions(plot, shapes(legend), options)
+    succeeds
+      and result.0.margin is none
+      and rules.keeps_off_the_data(result.0.box, tested, marks, options)
+      and result.0.hidden_share == 0.0
+  }
+
   claim if succeeds and result.0.margin is not none {
     rules.is_cheapest(result.0, plot, marks, shapes(legend), options)
   }
@@ -104,6 +114,16 @@ pub fn place_inset(
   claim if succeeds { extents.get(result.shape) == result.box.extent() }
   claim if any box in tested_positions(plot, extents, options) { rules.is_clear(box, marks) } {
     succeeds and result.margin is none and result.hidden.is_empty()
+  }
+
+  claim if any box in tested_positions(plot, extents, options) {
+    rules.touches_only_background(box, marks)
+  } {
+    tested = tested_positions(plot, extents, options)
+    succeeds
+      and result.margin is none
+      and rules.keeps_off_the_data(result.box, tested, marks, options)
+      and result.hidden_share == 0.0
   }
 
   claim if succeeds and result.margin is not none {
@@ -178,6 +198,8 @@ pub fn place_all(
     }
   }
 
+  claim fails == (together.place(plot, marks, item.requests_for(items), options) fails)
+
   requests = item.requests_for(items)
   prove if items.size == 1 {
     identical(requests[0], item.request_for(items[0])) and requests[0].previous == items[0].previous
@@ -191,6 +213,26 @@ pub fn place_all(
 
   prove identical(together_rules.placements(boxes), together_rules.placements(arranged.boxes))
   Arrangement { ..arranged, boxes }
+}
+
+// If several boxes have room with no previous position outside, they have room with any.
+pub proof fn being_outside_causes_no_failure(
+  plot: Rect,
+  marks: [Mark],
+  items: [Item],
+  options: Options,
+) {
+  require items.size > 1
+
+  spec afresh = items.map(each => {
+    if each.previous is some(:outside(_)) { Item { ..each, previous: none } } else { each }
+  })
+
+  claim if place_all(plot, marks, afresh, options) succeeds {
+    not (place_all(plot, marks, items, options) fails)
+  }
+
+  prove identical(item.requests_for(afresh), together.without_sides(item.requests_for(items)))
 }
 
 // The extents that `place` tries for a legend, with the fewest columns first.
@@ -208,6 +250,10 @@ pub fn tested_positions(
 
   claim every box: Rect {
     if rules.must_be_tested(box, plot, extents, options) { result.has(box) }
+  }
+
+  claim every box: Rect {
+    result.has(box) == (extents.has(box.extent()) and rules.is_tested(box, plot, options))
   }
 
   candidates.ranked(plot, extents, options).map(candidate => candidate.box)

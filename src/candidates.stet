@@ -28,6 +28,13 @@ pub fn ranked(plot: Rect, extents: [Extent], options: Options) -> List<Candidate
     }
   }
 
+  claim every candidate in result { rules.is_tested(candidate.box, plot, options) }
+  claim every box: Rect {
+    if extents.has(box.extent()) and rules.is_tested(box, plot, options) {
+      any candidate in result { candidate.box == box }
+    }
+  }
+
   var found = List<Candidate>()
   for shape, extent in extents {
     found.append(positions(plot, extent, options).map(box => Candidate { shape, box }))
@@ -51,6 +58,10 @@ fn positions(plot: Rect, extent: Extent, options: Options) -> List<Rect> {
 
   claim every box: Rect {
     if box.extent() == extent and rules.is_key_position(box, plot, options) { result.has(box) }
+  }
+
+  claim every box: Rect {
+    if box.extent() == extent { result.has(box) == rules.is_tested(box, plot, options) }
   }
 
   gap = options.gap

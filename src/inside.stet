@@ -43,6 +43,19 @@ pub fn place(
     result is some(placed) and placed.hidden.is_empty() and placed.hidden_share == 0.0
   }
 
+  claim if result is some(placed) and not placed.hidden.is_empty() {
+    rules.has_no_clear_position(plot, marks, extents, options, taken)
+  }
+
+  claim if any tested in vacancies(plot, extents, options, taken) {
+    rules.touches_only_background(tested.box, marks)
+  } {
+    tested = vacancies(plot, extents, options, taken).map(candidate => candidate.box)
+    result is some(placed)
+      and rules.keeps_off_the_data(placed.box, tested, marks, options)
+      and placed.hidden_share == 0.0
+  }
+
   claim if result is none {
     tested = vacancies(plot, extents, options, taken).map(candidate => candidate.box)
     rules.has_no_room_inside(tested, plot, marks, options, taken)
@@ -52,7 +65,7 @@ pub fn place(
   chosen =
     try (best_clear(ranked, marks, options) else least_hiding(ranked, plot, marks, options, taken))
   Candidate { shape, box } = chosen.candidate
-  proof weight_rules.clear_box_hides_nothing(box, plot, marks)
+  proof weight_rules.background_adds_nothing(box, plot, marks)
   hidden = touched_by(marks, box)
   Placement { box, shape, hidden, hidden_share: chosen.share, margin: none, plot }
 }
@@ -68,11 +81,18 @@ fn vacancies(plot: Rect, extents: [Extent], options: Options, taken: Taken) -> L
 
 // The best position that touches nothing but background.
 fn best_clear(ranked: [Candidate], marks: [Mark], options: Options) -> Weighed? {
+  claim (result is not none)
+    == any candidate in ranked { rules.touches_only_background(candidate.box, marks) }
   claim if any candidate in ranked { rules.is_clear(candidate.box, marks) } {
     result is some(best) and rules.is_clear(best.candidate.box, marks)
   }
 
-  claim if result is some(best) { ranked.has(best.candidate) and best.share == 0.0 }
+  claim if result is some(best) {
+    tested = ranked.map(candidate => candidate.box)
+    ranked.has(best.candidate)
+      and rules.keeps_off_the_data(best.candidate.box, tested, marks, options)
+      and best.share == 0.0
+  }
 
   foreground = Obstacles(marks, :foreground)
   usual = try best_missing(foreground, ranked, options)

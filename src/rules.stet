@@ -12,12 +12,65 @@ pub spec fn is_clear(box: Rect, marks: [Mark]) -> Bool {
   every mark in marks { not mark.touches(box) }
 }
 
+pub spec fn touches_only_background(box: Rect, marks: [Mark]) -> Bool {
+  every mark in marks { mark.importance is :weight(0) or not mark.touches(box) }
+}
+
+// Nothing but background is within half the gap. The previous box only has to miss the other marks.
+pub spec fn keeps_its_distance(box: Rect, marks: [Mark], options: Options) -> Bool {
+  touches_only_background(box, marks)
+    and (options.previous == :inside(box)
+      or touches_only_background(box.grown(options.gap / 2), marks))
+}
+
+// The box touches only background, and keeps its distance if any tested position does. Where some
+// are completely clear, only those count.
+pub spec fn keeps_off_the_data(box: Rect, tested: [Rect], marks: [Mark], options: Options) -> Bool {
+  touches_only_background(box, marks) and every other in tested {
+    if keeps_its_distance(other, marks, options)
+        and (is_clear(other, marks) or not is_clear(box, marks)) {
+      keeps_its_distance(box, marks, options)
+    }
+  }
+}
+
 // The box is at least the gap away from each edge of the plot.
 pub spec fn fits_inside(box: Rect, plot: Rect, gap: Int) -> Bool {
   plot.left + gap <= box.left
     and plot.top + gap <= box.top
     and box.right <= plot.right - gap
     and box.bottom <= plot.bottom - gap
+}
+
+// Both across and down, a tested box is at a stop, or has an edge where the previous box had it.
+pub spec fn is_tested(box: Rect, plot: Rect, options: Options) -> Bool {
+  opaque
+  gap = options.gap
+  fits_inside(box, plot, gap)
+    and (is_stop(box.left - plot.left - gap, plot.width() - 2 * gap - box.width(), options.steps)
+      or (options.previous is some(:inside(was))
+        and (box.left == was.left or box.right == was.right)))
+    and (is_stop(box.top - plot.top - gap, plot.height() - 2 * gap - box.height(), options.steps)
+      or (options.previous is some(:inside(was))
+        and (box.top == was.top or box.bottom == was.bottom)))
+}
+
+// Each tested position that the earlier boxes leave room for touches a mark.
+pub spec fn has_no_clear_position(
+  plot: Rect,
+  marks: [Mark],
+  extents: [Extent],
+  options: Options,
+  taken: Taken,
+) -> Bool {
+  opaque
+  every box: Rect {
+    if extents.has(box.extent())
+        and is_tested(box, plot, options)
+        and taken.leaves_room_for(box, options) {
+      not is_clear(box, marks)
+    }
+  }
 }
 
 // However few steps a search takes, it tests each shape in each corner, and at each corner of the

@@ -10,6 +10,7 @@ import ./options { Options }
 import ./outside
 import ./placement { Arrangement, Margin, PlacedItem, Placement }
 import ./row { Request }
+import ./rules
 import ./taken { Taken }
 import ./together_rules {
   are_all_apart, are_apart, are_kept, hold_for, is_margin_of, placements, take_any_clear_positions,
@@ -44,12 +45,25 @@ pub fn place(plot: Rect, marks: [Mark], requests: [Request], options: Options) -
     }
   }
 
+  claim if requests.size > 1 {
+    fails
+      == (has_no_room(plot, marks, requests, options)
+        and has_no_room(plot, marks, without_sides(requests), options))
+  }
+
   in_rounds(plot, marks, requests, options) catch e {
     // A box that only stays outside because it was there may have filled the row. A lone box can't
     // be in its own way.
     if requests.size == 1 or not requests.any(request => request.was_outside()) { fail e }
-    in_rounds(plot, marks, requests.map(request => request.forgetting_side()), options)
+
+    arranged = in_rounds(plot, marks, without_sides(requests), options)
+    proof sides_change_no_rule(arranged, plot, marks, requests, options)
+    arranged
   }
+}
+
+pub fn without_sides(requests: [Request]) -> List<Request> {
+  requests.map(request => request.forgetting_side())
 }
 
 fn in_rounds(plot: Rect, marks: [Mark], requests: [Request], options: Options) -> Arrangement
@@ -158,7 +172,9 @@ fn Round.play(self, plot: Rect, marks: [Mark], requests: [Request], options: Opt
     }
 
     placement = best else fail NoRoomFor { index }
-    proof only_earlier_boxes_take_room(self, boxes, taken, plot, marks, requests, options)
+    proof only_earlier_boxes_take_room(
+      self, boxes, placement, taken, plot, marks, requests, options,
+    )
     spec before = taken
     taken.boxes.push(placement.box)
     taken.share += placement.hidden_share

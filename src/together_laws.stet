@@ -136,16 +136,28 @@ proof fn inside_is_apart_from_outside(
 proof fn only_earlier_boxes_take_room(
   round: Round,
   boxes: [PlacedItem],
+  placement: Placement,
   taken: Taken,
   plot: Rect,
   marks: [Mark],
   requests: [Request],
   options: Options,
 ) {
+  require boxes.size < requests.size, plot.contains(round.rest), placement.plot == round.rest
   require round.has_placed(boxes, taken, plot, marks, requests, options)
-  claim every box: Rect {
+
+  spec request = requests[boxes.size]
+  spec drawn = marks.map(mark => mark.redrawn(plot, round.rest))
+  spec own = Options { ..options, previous: request.previous }
+
+  require placement.hidden.is_empty()
+    or rules.has_no_clear_position(round.rest, drawn, request.extents, own, taken)
+
+  claim takes_any_clear_position(placement, placements(boxes), request, plot, marks, options)
+
+  prove every box: Rect {
     if every other in placements(boxes) { are_apart(box, other.box, options.gap) } {
-      taken.leaves_room_for(box, options)
+      taken.leaves_room_for(box, own)
     }
   }
 }
@@ -244,4 +256,47 @@ proof fn one_more_takes_any_clear_position(
   )
 
   claim take_any_clear_positions(after, requests, plot, marks, options)
+}
+
+// One try fails.
+spec fn has_no_room(plot: Rect, marks: [Mark], requests: [Request], options: Options) -> Bool {
+  in_rounds(plot, marks, requests, options) fails
+}
+
+// So the second try's answer keeps the rules for the boxes as they were given.
+proof fn sides_change_no_rule(
+  arranged: Arrangement,
+  plot: Rect,
+  marks: [Mark],
+  requests: [Request],
+  options: Options,
+) {
+  require requests.size <= 1 << 48
+  require is_answer(arranged, plot, marks, without_sides(requests), options)
+  claim is_answer(arranged, plot, marks, requests, options)
+
+  placed = placements(arranged.boxes)
+  prove every at, one in placed {
+    takes_any_clear_position(one, placed[..at], requests[at], plot, marks, options)
+  } by {
+    a_side_adds_no_clear_position(one, placed[..at], requests[at], plot, marks, options)
+  }
+}
+
+proof fn a_side_adds_no_clear_position(
+  placed: Placement,
+  earlier: [Placement],
+  request: Request,
+  plot: Rect,
+  marks: [Mark],
+  options: Options,
+) {
+  require takes_any_clear_position(placed, earlier, request.forgetting_side(), plot, marks, options)
+  claim takes_any_clear_position(placed, earlier, request, plot, marks, options)
+
+  own = Options { ..options, previous: request.previous }
+  afresh = Options { ..options, previous: request.forgetting_side().previous }
+  prove every box: Rect {
+    rules.is_tested(box, placed.plot, own) == rules.is_tested(box, placed.plot, afresh)
+  }
 }

@@ -1,6 +1,5 @@
 // The promises that several boxes keep together, as the claims on `place_all` state them.
 
-import ./candidates
 import ./geometry { Rect }
 import ./mark { Mark }
 import ./options { Options, Outside }
@@ -100,12 +99,13 @@ pub spec fn takes_any_clear_position(
   if placed.margin is not none or placed.hidden.is_empty() { return true }
 
   own = Options { ..options, previous: request.previous }
-  plot.contains(placed.plot)
-    and every tested in candidates.ranked(placed.plot, request.extents, own) {
-      if every other in earlier { are_apart(tested.box, other.box, options.gap) } {
-        not rules.is_clear(tested.box, marks.map(mark => mark.redrawn(plot, placed.plot)))
-      }
+  plot.contains(placed.plot) and every box: Rect {
+    if request.extents.has(box.extent())
+        and rules.is_tested(box, placed.plot, own)
+        and every other in earlier { are_apart(box, other.box, options.gap) } {
+      not rules.is_clear(box, marks.map(mark => mark.redrawn(plot, placed.plot)))
     }
+  }
 }
 
 pub spec fn take_any_clear_positions(

@@ -3,6 +3,7 @@
 import ./gauge { whole }
 import ./geometry { Rect }
 import ./mark { Mark }
+import ./rules
 
 // Each weight is counted in `whole` parts.
 pub data Weights { hidden: i128, total: i128 }
@@ -83,11 +84,11 @@ pub proof fn gives_a_share(weights: Weights, box: Rect, plot: Rect, marks: [Mark
   claim is_share_under(weights.share(), box, plot, marks)
 }
 
-pub proof fn clear_box_hides_nothing(box: Rect, plot: Rect, marks: [Mark]) {
+pub proof fn background_adds_nothing(box: Rect, plot: Rect, marks: [Mark]) {
   require marks.size <= 1 << 48
-  claim if every mark in marks { not mark.touches(box) } { is_share_under(0.0, box, plot, marks) }
+  claim if rules.touches_only_background(box, marks) { is_share_under(0.0, box, plot, marks) }
 
-  if every mark in marks { not mark.touches(box) } {
+  if rules.touches_only_background(box, marks) {
     sum_bounds(marks, mark => least_hidden(mark, plot, box), 0, 0)
     sum_bounds(marks, mark => most_hidden(mark, plot, box), 0, 0)
     sum_bounds(marks, mark => weight_of(mark, plot) * whole, 0, whole << 32)
