@@ -27,15 +27,19 @@ fn main() {
   tiles = List.filled_by(100_000, i => square(i % 400 * 4, i / 400 * 4))
   check("a heat map of 100,000 tiles", tiles, :hides)
 
+  // Over a background a legend only has to miss the other marks, but over a shade it's weighed.
   background: List<Mark> = [Mark.rect(plot, :weight(0))]
+  shade: List<Mark> = [Mark.rect(plot, :weight(1))]
   cluster = List.filled_by(100_000, _ => square(rng.below(200), rng.below(200)))
   check("100,000 squares on a background", cluster + background, :hides)
+  check("100,000 squares on a shade", cluster + shade, :hides)
 
   fits = List.filled_by(10_000, _ => {
     Mark.line([Point(0, 900 + rng.below(100)), Point(1600, rng.below(100))], 1, :weight(1))
   })
 
   check("10,000 long diagonals on a background", fits + background, :hides)
+  check("10,000 long diagonals on a shade", fits + shade, :hides)
   check("10,000 long diagonals in a cloud", fits + cloud(edit rng, 10_000, 500.0), :hides)
 
   marks = cloud(edit rng, 1000, 500.0)
@@ -76,6 +80,13 @@ fn main() {
     :no_room,
     options: Options { steps: 256 },
   )
+
+  grid =
+    List.filled_by(17, i => Mark.line([Point(100 * i, 0), Point(100 * i, 1000)], 1, :weight(0)))
+  check("a million points on a grid", cloud(edit rng, 1_000_000, 100.0) + grid, :hides)
+
+  specks = List.filled_by(1_000_000, i => Mark.point(Point(i % 1600, i / 1600), 3, :weight(0)))
+  check("a million specks of background, which leave the bottom clear", specks, :clear)
 }
 
 fn check(

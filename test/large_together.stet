@@ -1,4 +1,5 @@
-// Places four boxes together over 200,000 points, checks each answer, and prints how long it took.
+// Places several boxes together over 200,000 points, checks each answer, and prints how long it
+// took.
 
 import legend { Extent, Item, Legend, Mark, Options, Outside, Point, Rect, Side }
 import random
@@ -26,6 +27,10 @@ fn main() {
   around: List<Mark> = [Mark.rect(Rect.between(Point(-50, -50), Point(1650, 1050)), :weight(1))]
   roomy = Options { tolerance: 0.0, outside: Side.all.map(side => Outside { side, spare: 2000 }) }
   check_all("four legends whose rows all tie", even + around, legends, roomy, 4)
+
+  // The first stays outside, and leaves no room in the row for the second until it's tried again.
+  crowding = [Item.inset([Extent(160, 120)], :outside(:right)), Item.inset([Extent(300, 990)])]
+  check_all("two insets that need a second try", even, crowding, right, 1)
 }
 
 fn check_all(name: Str, marks: [Mark], items: [Item], options: Options, expected_outside: Size) {
