@@ -95,22 +95,31 @@ fn best_clear(ranked: [Candidate], marks: [Mark], options: Options) -> Weighed? 
   }
 
   foreground = Obstacles(marks, :foreground)
-  usual = try best_missing(foreground, ranked, options)
-  background = Obstacles(marks, :background)
-  if not background.touches(usual.box) { return Weighed { candidate: usual, share: 0.0 } }
+  usual = try best_missing(foreground, ranked, options, _ => true)
+  if not marks.any(mark => mark.is_background() and mark.touches(usual.box)) {
+    return Weighed { candidate: usual, share: 0.0 }
+  }
 
-  // If any position is completely clear, the box has to hide nothing, not even background.
-  off_background = ranked.filter(candidate => not background.touches(candidate.box))
-  Weighed { candidate: best_missing(foreground, off_background, options) else usual, share: 0.0 }
+  // If any position is completely clear, the box has to hide nothing, not even background. A miss
+  // is slower to establish than a touch, so this asks about all the marks at once.
+  everything = Obstacles(marks, :all)
+  clear = best_missing(foreground, ranked, options, box => not everything.touches(box))
+  Weighed { candidate: clear else usual, share: 0.0 }
 }
 
-fn best_missing(obstacles: Obstacles, ranked: [Candidate], options: Options) -> Candidate? {
-  first = try ranked.find_where(candidate => not obstacles.touches(candidate.box))
+fn best_missing(
+  obstacles: Obstacles,
+  ranked: [Candidate],
+  options: Options,
+  is_allowed: pure fn(Rect) -> Bool,
+) -> Candidate? {
+  first = try ranked.find_where(each => is_allowed(each.box) and not obstacles.touches(each.box))
 
   // A legend that only just misses a mark looks as if it touches it, but that's no reason to move.
   roomy = ranked[first..].first_where(candidate => {
-    room = if options.previous == :inside(candidate.box) { 0 } else { options.gap / 2 }
-    not obstacles.touches(candidate.box.grown(room)) and not obstacles.touches(candidate.box)
+    box = candidate.box
+    room = if options.previous == :inside(box) { 0 } else { options.gap / 2 }
+    is_allowed(box) and not obstacles.touches(box.grown(room)) and not obstacles.touches(box)
   })
 
   roomy else ranked[first]

@@ -13,13 +13,12 @@ pub type Obstacles { strokes: Bundles, areas: List<Area> }
 type Area { edges: Bundles, size: Int }
 
 // The foreground is every mark that isn't background, so it includes the essential ones.
-pub type Selection = all | foreground | background | essential
+pub type Selection = all | foreground | essential
 
 fn Selection.has(self, mark: Mark) -> Bool {
   match self {
     :all => true
     :foreground => not mark.is_background()
-    :background => mark.is_background()
     :essential => mark.is_essential()
   }
 }

@@ -18,14 +18,13 @@ test "a box inside an area of many edges touches it" {
 test "the answer is the same as from asking each mark" (seed: u32) {
   var rng = random.new(seed)
   marks = random_marks(edit rng, 20)
-  (foreground, background) = (Obstacles(marks, :foreground), Obstacles(marks, :background))
   (all, essential) = (Obstacles(marks, :all), Obstacles(marks, :essential))
+  foreground = Obstacles(marks, :foreground)
   for _ in 0..50 {
     box = random_box(edit rng)
-    touched = marks.filter(mark => mark.touches(box)).map(mark => mark.importance)
-    expect all.touches(box) == not touched.is_empty()
-    expect foreground.touches(box) == touched.any(importance => importance != :weight(0))
-    expect background.touches(box) == touched.has(:weight(0))
-    expect essential.touches(box) == touched.has(:essential)
+    expect all.touches(box) == marks.any(mark => mark.touches(box))
+    expect foreground.touches(box)
+      == marks.any(mark => mark.importance != :weight(0) and mark.touches(box))
+    expect essential.touches(box) == marks.any(mark => mark.is_essential() and mark.touches(box))
   }
 }

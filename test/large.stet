@@ -33,6 +33,10 @@ fn main() {
   cluster = List.filled_by(100_000, _ => square(rng.below(200), rng.below(200)))
   check("100,000 squares on a background", cluster + background, :hides)
   check("100,000 squares on a shade", cluster + shade, :hides)
+  faded = cluster.map(mark => Mark { ..mark, importance: :weight(0) })
+  rest =
+    [Rect { ..plot, left: 210 }, Rect { ..plot, top: 210 }].map(bar => Mark.rect(bar, :weight(1)))
+  check("100,000 squares of background in the only free corner", faded + rest, :hides)
 
   fits = List.filled_by(10_000, _ => {
     Mark.line([Point(0, 900 + rng.below(100)), Point(1600, rng.below(100))], 1, :weight(1))
@@ -40,6 +44,8 @@ fn main() {
 
   check("10,000 long diagonals on a background", fits + background, :hides)
   check("10,000 long diagonals on a shade", fits + shade, :hides)
+  faint = fits.map(fit => Mark { ..fit, importance: :weight(0) })
+  check("10,000 long diagonals of background", faint, :clear)
   check("10,000 long diagonals in a cloud", fits + cloud(edit rng, 10_000, 500.0), :hides)
 
   marks = cloud(edit rng, 1000, 500.0)
