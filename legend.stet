@@ -201,10 +201,6 @@ pub fn place_all(
   claim fails == (together.place(plot, marks, item.requests_for(items), options) fails)
 
   requests = item.requests_for(items)
-  prove if items.size == 1 {
-    identical(requests[0], item.request_for(items[0])) and requests[0].previous == items[0].previous
-  }
-
   arranged = together.place(plot, marks, requests, options)
   boxes = List.filled_by(items.size, index => {
     placed = arranged.boxes[index].placement

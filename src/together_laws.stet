@@ -117,7 +117,6 @@ proof fn choosing_keeps_the_rules(
   }
 
   one_more_adds_its_share(boxes, PlacedItem { placement }, before.share)
-  one_more_takes_any_clear_position(boxes, PlacedItem { placement }, requests, plot, marks, options)
 }
 
 proof fn inside_is_apart_from_outside(
@@ -154,12 +153,6 @@ proof fn only_earlier_boxes_take_room(
     or rules.has_no_clear_position(round.rest, drawn, request.extents, own, taken)
 
   claim takes_any_clear_position(placement, placements(boxes), request, plot, marks, options)
-
-  prove every box: Rect {
-    if every other in placements(boxes) { are_apart(box, other.box, options.gap) } {
-      taken.leaves_room_for(box, own)
-    }
-  }
 }
 
 proof fn one_more_adds_its_share(boxes: [PlacedItem], next: PlacedItem, so_far: F64) {
@@ -233,31 +226,6 @@ proof fn the_full_plot_moves_no_mark(marks: [Mark], plot: Rect) {
   prove every mark in marks { identical(mark.redrawn(plot, plot), mark) }
 }
 
-proof fn one_more_takes_any_clear_position(
-  boxes: [PlacedItem],
-  next: PlacedItem,
-  requests: [Request],
-  plot: Rect,
-  marks: [Mark],
-  options: Options,
-) {
-  spec before = placements(boxes)
-  spec after = placements(boxes + [next])
-
-  require boxes.size < requests.size
-  require take_any_clear_positions(before, requests, plot, marks, options)
-  require takes_any_clear_position(
-    next.placement,
-    before,
-    requests[boxes.size],
-    plot,
-    marks,
-    options,
-  )
-
-  claim take_any_clear_positions(after, requests, plot, marks, options)
-}
-
 // One try fails.
 spec fn has_no_room(plot: Rect, marks: [Mark], requests: [Request], options: Options) -> Bool {
   in_rounds(plot, marks, requests, options) fails
@@ -274,29 +242,4 @@ proof fn sides_change_no_rule(
   require requests.size <= 1 << 48
   require is_answer(arranged, plot, marks, without_sides(requests), options)
   claim is_answer(arranged, plot, marks, requests, options)
-
-  placed = placements(arranged.boxes)
-  prove every at, one in placed {
-    takes_any_clear_position(one, placed[..at], requests[at], plot, marks, options)
-  } by {
-    a_side_adds_no_clear_position(one, placed[..at], requests[at], plot, marks, options)
-  }
-}
-
-proof fn a_side_adds_no_clear_position(
-  placed: Placement,
-  earlier: [Placement],
-  request: Request,
-  plot: Rect,
-  marks: [Mark],
-  options: Options,
-) {
-  require takes_any_clear_position(placed, earlier, request.forgetting_side(), plot, marks, options)
-  claim takes_any_clear_position(placed, earlier, request, plot, marks, options)
-
-  own = Options { ..options, previous: request.previous }
-  afresh = Options { ..options, previous: request.forgetting_side().previous }
-  prove every box: Rect {
-    rules.is_tested(box, placed.plot, own) == rules.is_tested(box, placed.plot, afresh)
-  }
 }
