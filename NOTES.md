@@ -37,7 +37,7 @@ With several boxes, rule 3 is about the positions that are the gap apart from th
 - Among equally good positions, the earlier shape wins, and then top right, top left, bottom right and bottom left.
 - A clear position that's more than half of `gap` from every mark but the background beats one that only just misses. The previous box is kept for as long as it fits and touches only background, unless that breaks rule 3.
 - When every position touches more than background, what a position hides counts 30% less at the previous box, 20% less if it keeps a corner of that box, and 10% less in a corner of the plot.
-- A legend that was outside comes back only when it would hide at most half the tolerance, or no longer has room outside, as when it would take more than `max_margin`.
+- A legend that was outside comes back only when it would hide at most half the tolerance, or no longer has room outside, as when it would take more than `max_margin`. One of several boxes may also come back on a second try.
 - A legend outside is no longer than its side, and is at least one unit from the plot even if `gap` is 0. It lines up with the plot's top, or is centered above or below it, unless an essential mark makes it slide.
 - Entries fill each column before the next, and sit at the top left of their cells. A number of columns that saves no row isn't tried.
 - A box fits in what's left of the tolerance if the total so far, plus its share, is within the tolerance. They're added as floats in list order, so the reported total is never over, and shares of 0.1 and 0.2 just miss a tolerance of 0.3.
