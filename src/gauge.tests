@@ -2,7 +2,7 @@ import random
 import ./geometry { max_coordinate }
 import ./mark { Mark }
 import ./model
-import ./samples { random_box, random_mark, rect }
+import ./samples { random_box, random_mark, random_point, rect }
 
 const plot: Rect = rect(0, 0, 40, 40)
 
@@ -48,6 +48,27 @@ test "a portion is never less than the model's, and for a disc or a line it's th
     (least, most) = model.portion_hidden(mark, plot, box)
     expect share(mark.shape, box) >= least
     if mark.shape is not :area(_) { expect share(mark.shape, box) <= most }
+  }
+}
+
+test "what's past the frame adds nothing to a line's hidden length" (seed: u32) {
+  var rng = random.new(seed)
+  box = random_box(edit rng).grown(rng.below(20)).overlap(plot) else plot
+  width = rng.below(30)
+
+  // The line starts in the plot, leaves it at one side, and then wanders about beyond that side.
+  side = rng.below(4)
+  shown = [Point(20, 20), past_side(side, random_point(edit rng), 1)]
+  beyond = List.filled_by(4, _ => past_side(side, random_point(edit rng), rng.between(1, 9)))
+  expect share(:line(shown + beyond, width), box) == share(:line(shown, width), box)
+}
+
+fn past_side(side: Int, point: Point, distance: Int) -> Point {
+  match side {
+    0 => Point(plot.left - distance, point.y)
+    1 => Point(point.x, plot.top - distance)
+    2 => Point(plot.right + distance, point.y)
+    else => Point(point.x, plot.bottom + distance)
   }
 }
 

@@ -97,8 +97,8 @@ pub fn portion_hidden(mark: Mark, plot: Rect, box: Rect) -> (F64, F64) {
       4.0 * F64(radius) / F64(samples),
     )
     :line(points, width) => (
-      length_in(points, box, F64(width) / 2.0),
-      length_in(points, plot, 0.0),
+      shown_length(points, plot, box, F64(width) / 2.0),
+      shown_length(points, plot, plot, 0.0),
       F64(points.size) / F64(samples),
     )
     :area(outline) => (area_in(outline, box), area_in(outline, plot), 1e-9)
@@ -123,7 +123,8 @@ fn disc_in(center: Point, radius: Int, box: Rect) -> F64 {
   area / F64(samples)
 }
 
-fn length_in(points: [Point], box: Rect, reach: F64) -> F64 {
+// The length that's both within the plot and within `reach` of the box.
+fn shown_length(points: [Point], plot: Rect, box: Rect, reach: F64) -> F64 {
   var total = 0.0
   for i in 1..points.size {
     (a, b) = (points[i - 1], points[i])
@@ -132,14 +133,16 @@ fn length_in(points: [Point], box: Rect, reach: F64) -> F64 {
     for step in 0..count {
       part = (F64(step) + 0.5) / F64(count)
       (x, y) = (F64(a.x) + part * F64(b.x - a.x), F64(a.y) + part * F64(b.y - a.y))
-      if F64(box.left) - reach <= x <= F64(box.right) + reach
-          and F64(box.top) - reach <= y <= F64(box.bottom) + reach {
-        total += length / F64(count)
-      }
+      if is_near(x, y, plot, 0.0) and is_near(x, y, box, reach) { total += length / F64(count) }
     }
   }
 
   total
+}
+
+fn is_near(x: F64, y: F64, box: Rect, reach: F64) -> Bool {
+  F64(box.left) - reach <= x <= F64(box.right) + reach
+    and F64(box.top) - reach <= y <= F64(box.bottom) + reach
 }
 
 // How much of the box an outline fills. Between the heights at which any two lines meet, the filled
