@@ -18,20 +18,21 @@
 12. A list of one box gets the answer that the box gets alone.
 13. Background that a box touches is listed, like any other mark.
 14. A call never fails only because a box was outside last time.
+15. What's past the frame adds nothing to a line's hidden length.
 
 With several boxes, rule 3 is about the positions that are the gap apart from the earlier boxes when a box chooses, and rule 8 is about the rows that are tried.
 
 ## Other rules that a user would notice
 - Marks aren't clipped to the plot unless the caller sets `is_clipped`. Without it, an essential line that runs far off the plot can cause `NoRoom`.
 - The default tolerance is 2% of the plot's weight.
-- A disc or an area is measured by its area within the plot. A line is measured by its length within the plot, and a stretch is hidden if its center is within half the line's width of the legend, both across and down. Doubt counts as hidden, so an outline that crosses itself may be measured high.
+- A disc or an area is measured by its area within the plot. A line is measured by its length within the plot, and a stretch of that is hidden if its center is within half the line's width of the legend, both across and down. Doubt counts as hidden, so an outline that crosses itself may be measured high.
 - The search may give up on the inside once the map's best `weighings` positions, the corners and the previous box all hide too much, even if another position is tolerable.
 - With no room inside or outside, the call fails with `NoRoom`. It never goes over the tolerance or `max_margin` instead.
 - Sharing only an edge or a corner counts as touching.
 - A mark of weight 0 is background. Inside, a box takes the position and shape that it would take without it, unless that breaks rule 3. Then it chooses among the completely clear positions by the same preferences, and keeps no distance from the background.
 - Outside, background counts like any other mark that isn't essential, so at equal cost a position that misses it wins.
 - The plot's weight leaves out essential marks, and those that don't touch the plot. What's past the frame weighs nothing, so a legend outside has a hidden share of 0 even if it lists marks.
-- A mark with no area in the plot, or a line with no length there, counts in full if it's touched.
+- A mark with no area in the plot, or a line with no length there, counts in full if it's touched. Any other line that's only touched where it runs past the frame is listed, and adds nothing to the share.
 - A line of one point is a dot. A line or an area with no points is never touched.
 - An area has one outline. To give it a hole, run a slit to the hole and go round it the other way. The slit counts as part of the area.
 - Among equally good positions, the earlier shape wins, and then top right, top left, bottom right and bottom left.

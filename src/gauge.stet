@@ -13,7 +13,10 @@ pub type Portion = Int where 0 <= it <= whole
 pub type Gauge { strokes: Bundles, body: Body }
 
 // `shown` is a disc's area, or a line's length, within the plot.
-type Body = disc(center: Point, radius: Length, shown: F64) | line(shown: F64) | area(Region)
+type Body =
+  | disc(center: Point, radius: Length, shown: F64)
+  | line(frame: Rect, shown: F64)
+  | area(Region)
 
 pub spec fn Gauge.is_for(self, shape: Shape) -> Bool {
   @strokes.strokes() == shape.strokes() and (@body is :area(_)) == (shape is :area(_))
@@ -27,7 +30,7 @@ pub fn Gauge.new(shape: Shape, frame: Rect) -> Gauge {
   body: Body = match shape {
     :point(center, radius) =>
       :disc(center, radius, disc_area(center, radius, frame) - disc_error(radius))
-    :line(_, _) => :line(own.sum(stroke => length_near(stroke, frame, 0.0)))
+    :line(_, _) => :line(frame, own.sum(stroke => length_near(stroke, frame, frame)))
     :area(_) => :area(Region(own, frame))
   }
 
@@ -49,7 +52,8 @@ pub fn Gauge.touches(self, box: Rect) -> Bool {
 pub fn Gauge.portion_under(self, box: Rect) -> Portion {
   (hidden, shown) = match @body {
     :disc(center, radius, area) => (disc_area(center, radius, box) + disc_error(radius), area)
-    :line(length) => (length_touched(@strokes, box), length)
+    :line(frame, length) =>
+      (@strokes.sum_near(box, stroke => length_near(stroke, box, frame)), length)
     :area(filled) => (filled.most_under(box), filled.least_area)
   }
 
@@ -57,17 +61,18 @@ pub fn Gauge.portion_under(self, box: Rect) -> Portion {
   (hidden / shown * F64(whole)).ceil().to_int_clamped(0, whole)
 }
 
-// A stretch of a line is hidden wherever the box covers any of its width.
-fn length_touched(strokes: Bundles, box: Rect) -> F64 {
-  strokes.sum_near(box, stroke => length_near(stroke, box, F64(stroke.thickness) / 2.0))
-}
+// The length of the segment that's within `frame`, and has any of its width under the box.
+fn length_near(stroke: Stroke, box: Rect, frame: Rect) -> F64 {
+  (from, to, reach) = (stroke.from, stroke.to, F64(stroke.thickness) / 2.0)
+  left = max(F64(box.left) - reach, F64(frame.left))
+  top = max(F64(box.top) - reach, F64(frame.top))
+  right = min(F64(box.right) + reach, F64(frame.right))
+  bottom = min(F64(box.bottom) + reach, F64(frame.bottom))
+  if left > right or top > bottom { return 0.0 }
 
-// The length of the segment that's in the box, once each of its edges has moved out by `reach`.
-fn length_near(stroke: Stroke, box: Rect, reach: F64) -> F64 {
-  (from, to) = (stroke.from, stroke.to)
   (dx, dy) = (F64(to.x - from.x), F64(to.y - from.y))
-  across = stretch_between(F64(box.left - from.x) - reach, F64(box.right - from.x) + reach, dx)
-  down = stretch_between(F64(box.top - from.y) - reach, F64(box.bottom - from.y) + reach, dy)
+  across = stretch_between(left - F64(from.x), right - F64(from.x), dx)
+  down = stretch_between(top - F64(from.y), bottom - F64(from.y), dy)
   max(min(across.1, down.1) - max(across.0, down.0), 0.0) * (dx * dx + dy * dy).sqrt()
 }
 
