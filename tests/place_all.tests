@@ -140,3 +140,21 @@ test "a previous position inside still counts on the second try" {
   expect boxes(place_all(plot, full, items))
     == [rect(368, 8, 432, 58), rect(448, 0, 640, 390), before]
 }
+
+const middle: Rect = rect(264, 160, 376, 240)
+
+test "a dragged box gives up its position if that would leave a later one with no room" {
+  arranged = place_all(plot, [], [inset(112, 80, :inside(middle)), inset(320, 200)])
+  expect boxes(arranged) == [rect(520, 8, 632, 88), rect(8, 8, 328, 208)]
+  expect arranged.margin is none
+}
+
+test "if there's no room even without previous positions, that try's box is named" {
+  items = [inset(112, 80, :inside(middle)), inset(320, 200), inset(700, 500)]
+  expect place_all(plot, [], items) fails NoRoomFor { index: 2 }
+}
+
+test "a dragged box stays put if the later one has room" {
+  expect boxes(place_all(plot, [], [inset(112, 80, :inside(middle)), inset(200, 120)]))
+    == [middle, rect(432, 8, 632, 128)]
+}
