@@ -231,6 +231,21 @@ pub proof fn being_outside_causes_no_failure(
   prove identical(item.requests_for(afresh), together.without_sides(item.requests_for(items)))
 }
 
+// If several boxes have room with no previous positions, they have room wherever they were.
+pub proof fn previous_positions_cause_no_failure(
+  plot: Rect,
+  marks: [Mark],
+  items: [Item],
+  options: Options,
+) {
+  require items.size > 1
+
+  spec afresh = items.map(each => Item { ..each, previous: none })
+  claim if place_all(plot, marks, afresh, options) succeeds {
+    not (place_all(plot, marks, items, options) fails)
+  }
+}
+
 // The extents that `place` tries for a legend, with the fewest columns first.
 pub fn shapes(legend: Legend) -> List<Extent> { layout.layouts(legend).map(each => each.extent) }
 

@@ -1,6 +1,6 @@
 import random { Rng }
 import ./src/model
-import ./src/samples { random_marks, random_options, random_request, rect }
+import ./src/samples { random_box, random_marks, random_options, random_request, rect }
 import ./src/scales { Scales }
 
 const plot: Rect = rect(0, 0, 400, 300)
@@ -315,6 +315,21 @@ test "a call never fails only because a box was outside last time" (seed: u32) {
   if items is [only] {
     _ = place_alone(small, marks, only.measured, Options { ..options, previous })
   }
+}
+
+test "several boxes never fail only because of where they were last time" (seed: u32) {
+  var rng = random.new(seed)
+  small = rect(0, 0, 40, 40)
+  marks = random_marks(edit rng, 4)
+  options = random_options(edit rng)
+  requests = List.filled_by(rng.between(2, 4), _ => random_request(edit rng, 24))
+  afresh = requests.map(request => Item.inset(request.extents))
+  _ = place_all(small, marks, afresh, options) catch NoRoomFor(_) { return }
+
+  var items = requests.map(request => Item.inset(request.extents, request.previous))
+  expect place_all(small, marks, items, options).boxes.size == items.size
+  for edit item in items { item.previous = :inside(random_box(edit rng)) }
+  expect place_all(small, marks, items, options).boxes.size == items.size
 }
 
 fn place_alone(area: Rect, marks: [Mark], measured: Measured, options: Options) -> PlacedItem {

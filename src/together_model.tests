@@ -22,6 +22,10 @@ pub fn place(plot: Rect, marks: [Mark], requests: [Request], options: Options) -
     if request.previous is some(:outside(_)) { request.previous = none }
   }
 
+  second = with_outside([], [], plot, marks, afresh, options)
+  if second is :placed(_) or requests.size == 1 { return second }
+
+  for edit request in afresh { request.previous = none }
   with_outside([], [], plot, marks, afresh, options)
 }
 
