@@ -17,7 +17,7 @@
 11. On the plot as finally drawn, no box covers an essential mark, each lists exactly the marks that it touches, and together they hide no more than I tolerate.
 12. A list of one box gets the answer that the box gets alone.
 13. Background that a box touches is listed, like any other mark.
-14. A call never fails only because a box was outside last time.
+14. A call never fails only because a box was outside last time, and several boxes never fail only because of where they were.
 15. What's past the frame adds nothing to a line's hidden length.
 
 With several boxes, rule 3 is about the positions that are the gap apart from the earlier boxes when a box chooses, and rule 8 is about the rows that are tried.
@@ -38,9 +38,9 @@ With several boxes, rule 3 is about the positions that are the gap apart from th
 - Among equally good positions, the earlier shape wins, and then top right, top left, bottom right and bottom left.
 - A clear position that's more than half of `gap` from every mark but the background beats one that only just misses. The previous box is kept for as long as it fits and touches only background, unless that breaks rule 3.
 - When every position touches more than background, what a position hides counts 30% less at the previous box, 20% less if it keeps a corner of that box, and 10% less in a corner of the plot.
-- A legend that was outside comes back only when it would hide at most half the tolerance, or no longer has room outside, as when it would take more than `max_margin`. One of several boxes may also come back on a second try.
+- A legend that was outside comes back only when it would hide at most half the tolerance, or no longer has room outside, as when it would take more than `max_margin`. One of several boxes may also come back on a later try.
 - A legend outside is no longer than its side, and is at least one unit from the plot even if `gap` is 0. It lines up with the plot's top, or is centered above or below it, unless an essential mark makes it slide.
 - Entries fill each column before the next, and sit at the top left of their cells. A number of columns that saves no row isn't tried.
 - A box fits in what's left of the tolerance if the total so far, plus its share, is within the tolerance. They're added as floats in list order, so the reported total is never over, and shares of 0.1 and 0.2 just miss a tolerance of 0.3.
 - A box's previous position inside is taken as it is, and isn't scaled when the plot shrinks.
-- If several boxes find no room, and any was outside last time, they're placed once more as if those had no previous position, so their old side costs no less. That answer or failure is the call's. Previous positions inside still count, and a call that succeeds isn't tried again.
+- If several boxes find no room, and any was outside last time, they're placed once more as if those had no previous position, so their old side costs no less. Previous positions inside still count. If two or more boxes still find no room, a third try places them as if none had a previous position, so it doesn't test those positions. The last try's answer or failure is the call's, and a call that succeeds isn't tried again.

@@ -162,7 +162,7 @@ pub fn place_inset(
 // Places several legends and insets together, with the most important first. They share the
 // tolerance, and those that go outside share one side. Each has its own previous position, so
 // `options.previous` is ignored. If they find no room, they're placed once more as if those that
-// were outside had no previous position.
+// were outside had no previous position, and then as if none had one.
 pub fn place_all(
   plot: Rect,
   marks: [Mark],
@@ -179,7 +179,7 @@ pub fn place_all(
   claim if succeeds {
     together_rules.take_any_clear_positions(
       together_rules.placements(result.boxes),
-      item.requests_for(items),
+      together.as_tried(plot, marks, item.requests_for(items), options),
       plot,
       marks,
       options,
@@ -244,6 +244,8 @@ pub proof fn previous_positions_cause_no_failure(
   claim if place_all(plot, marks, afresh, options) succeeds {
     not (place_all(plot, marks, items, options) fails)
   }
+
+  prove identical(item.requests_for(afresh), together.without_positions(item.requests_for(items)))
 }
 
 // The extents that `place` tries for a legend, with the fewest columns first.

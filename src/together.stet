@@ -35,7 +35,10 @@ type Outcome = settled(Arrangement) | again(Round)
 // This treats every box as an inset, so none has any contents.
 pub fn place(plot: Rect, marks: [Mark], requests: [Request], options: Options) -> Arrangement
     fails NoRoomFor {
-  claim if succeeds { is_answer(result, plot, marks, requests, options) }
+  claim if succeeds {
+    is_answer(result, plot, marks, as_tried(plot, marks, requests, options), options)
+  }
+
   claim if requests.is_empty() { succeeds and result.margin is none }
   claim if requests.size == 1 {
     if first_alone(plot, marks, requests, options) is some(placed) {
@@ -48,15 +51,21 @@ pub fn place(plot: Rect, marks: [Mark], requests: [Request], options: Options) -
   claim if requests.size > 1 {
     fails
       == (has_no_room(plot, marks, requests, options)
-        and has_no_room(plot, marks, without_sides(requests), options))
+        and has_no_room(plot, marks, without_sides(requests), options)
+        and has_no_room(plot, marks, without_positions(requests), options))
   }
 
   in_rounds(plot, marks, requests, options) catch e {
-    // A box that only stays outside because it was there may have filled the row. A lone box can't
-    // be in its own way.
-    if requests.size == 1 or not requests.any(request => request.was_outside()) { fail e }
+    // A lone box can't be in its own way.
+    if requests.size == 1 { fail e }
 
-    arranged = in_rounds(plot, marks, without_sides(requests), options)
+    // A box that only stays outside because it was there may have filled the row.
+    unsided = without_sides(requests)
+    arranged = try_again(e, requests, plot, marks, unsided, options) catch second {
+      // A box that stays where it was inside may have left no room for another.
+      return try_again(second, unsided, plot, marks, without_positions(requests), options)
+    }
+
     proof sides_change_no_rule(arranged, plot, marks, requests, options)
     arranged
   }
@@ -64,6 +73,23 @@ pub fn place(plot: Rect, marks: [Mark], requests: [Request], options: Options) -
 
 pub fn without_sides(requests: [Request]) -> List<Request> {
   requests.map(request => request.forgetting_side())
+}
+
+pub fn without_positions(requests: [Request]) -> List<Request> {
+  requests.map(request => Request { extents: request.extents })
+}
+
+// The same requests would only fail in the same way, so they aren't searched for twice.
+fn try_again(
+  failure: NoRoomFor,
+  failed: [Request],
+  plot: Rect,
+  marks: [Mark],
+  requests: [Request],
+  options: Options,
+) -> Arrangement fails NoRoomFor {
+  if requests == failed { fail failure }
+  in_rounds(plot, marks, requests, options)
 }
 
 fn in_rounds(plot: Rect, marks: [Mark], requests: [Request], options: Options) -> Arrangement

@@ -231,6 +231,23 @@ spec fn has_no_room(plot: Rect, marks: [Mark], requests: [Request], options: Opt
   in_rounds(plot, marks, requests, options) fails
 }
 
+// The boxes as the try that gives the answer sees them. Only the third tests other positions
+// inside.
+pub spec fn as_tried(
+  plot: Rect,
+  marks: [Mark],
+  requests: [Request],
+  options: Options,
+) -> [Request] {
+  if requests.size > 1
+      and has_no_room(plot, marks, requests, options)
+      and has_no_room(plot, marks, without_sides(requests), options) {
+    without_positions(requests)
+  } else {
+    requests
+  }
+}
+
 // So the second try's answer keeps the rules for the boxes as they were given.
 proof fn sides_change_no_rule(
   arranged: Arrangement,
