@@ -1,9 +1,11 @@
 // Boxes that are given their last positions on each frame, as a caller sees them.
 
 import legend {
-  Arrangement, Extent, Importance, Item, Length, Margin, Mark, Options, Point, Rect, place_all,
+  Arrangement, Extent, Importance, Item, Length, Margin, Mark, NoRoomFor, Options, Point, Rect,
+  place_all,
 }
-import /src/samples { rect }
+import random
+import /src/samples { random_marks, random_options, random_request, rect }
 
 // A line through evenly spaced points, from the left of the plot to its right.
 fn series(area: Rect, heights: [Int], width: Length, importance: Importance) -> Mark {
@@ -46,4 +48,110 @@ test "a box still comes back inside when the data clears" {
   expect boxes(cleared)
     == [rect(304, 242, 494, 392), rect(42, 252, 292, 392), rect(512, 8, 632, 168)]
   expect cleared.margin is none
+}
+
+data Scene { plot: Rect, marks: List<Mark>, items: List<Item>, options: Options }
+
+// Passes each answer back until it stays, and expects that no layout is left and then shown again.
+// Returns none if the boxes find no room.
+fn Scene.settled(self) -> Arrangement? {
+  var items = copy @items, shown = List<Arrangement>()
+  loop {
+    arranged = place_all(@plot, @marks, items, @options) catch NoRoomFor(_) { return none }
+    if shown.last() == arranged { return arranged }
+
+    expect not shown.has(arranged) and shown.size < 20
+    items = passed_back(items, arranged)
+    shown.push(arranged)
+  }
+}
+
+const small: Rect = rect(0, 0, 160, 100)
+
+fn dot(x: Int, y: Int, weight: u32) -> Mark { Mark.point(Point(x, y), 1, :weight(weight)) }
+
+// With nothing to stop them, these boxes would go round three layouts.
+const ring: Scene = Scene {
+  plot: small,
+  marks: [
+    series(small, [63, 36, 37, 16, 98], 1, :essential),
+    series(small, [95, 18, 56, 68, 42], 1, :essential),
+    dot(83, 23, 3),
+    dot(76, 24, 3),
+    dot(100, 7, 2),
+    dot(140, 7, 0),
+    dot(53, 86, 2),
+    dot(32, 51, 2),
+  ],
+  items: [
+    Item.inset([Extent(54, 13), Extent(18, 40)]),
+    Item.inset([Extent(60, 32), Extent(15, 28)]),
+    Item.inset([Extent(29, 27), Extent(27, 46)]),
+    Item.inset([Extent(38, 13), Extent(47, 19)]),
+  ],
+  options: Options { tolerance: 0.1, gap: 2, steps: 1, max_margin: 0.3 },
+}
+
+// These would flip between two layouts inside, and one of the flips takes a third try.
+const crowd: Scene = Scene {
+  plot: small,
+  marks: [
+    series(small, [7, 69, 7, 92, 69], 1, :weight(5)),
+    series(small, [16, 15, 62, 9, 6], 1, :weight(5)),
+    dot(8, 79, 0),
+    dot(106, 58, 2),
+    dot(53, 92, 1),
+  ],
+  items: [
+    Item.inset([Extent(53, 39), Extent(39, 20)]),
+    Item.inset([Extent(22, 46), Extent(39, 24)]),
+    Item.inset([Extent(57, 28), Extent(60, 35)]),
+    Item.inset([Extent(38, 28), Extent(28, 36)]),
+  ],
+  options: Options { tolerance: 0.3, gap: 2, steps: 1, max_margin: 0.0 },
+}
+
+// These would flip between both inside and both outside. Inside, the first touches mark 4, and its
+// other shape is clear if it keeps an edge of that box.
+const pair: Scene = Scene {
+  plot: small,
+  marks: [
+    series(small, [79, 5, 94, 93, 78], 1, :weight(5)),
+    series(small, [77, 46, 61, 50, 82], 1, :essential),
+    dot(110, 41, 3),
+    dot(137, 33, 1),
+    dot(92, 38, 0),
+    dot(3, 30, 0),
+    dot(49, 38, 1),
+  ],
+  items: [
+    Item.inset([Extent(32, 48), Extent(60, 34)], :outside(:right)),
+    Item.inset([Extent(41, 24), Extent(35, 24)], :outside(:right)),
+  ],
+  options: Options { tolerance: 0.0, gap: 2, steps: 2 },
+}
+
+// Few random plots can flip, so these are drawn from around some that do.
+test "boxes settle on plots where they could flip" (seed: u32) {
+  var rng = random.new(seed)
+  var scene = each(ring, crowd, pair)
+  for edit item in scene.items {
+    :inset(extents) = item.measured else continue
+    item.measured = :inset(extents.map(extent => {
+      Extent(extent.width + rng.between(-3, 3), extent.height + rng.between(-3, 3))
+    }))
+  }
+
+  _ = scene.settled()
+}
+
+test "any number of boxes settle, wherever they start" (seed: u32) {
+  var rng = random.new(seed)
+  items = List.filled_by(rng.between(1, 4), _ => {
+    request = random_request(edit rng, 18)
+    Item.inset(request.extents, request.previous)
+  })
+
+  marks = random_marks(edit rng, 8)
+  _ = Scene { plot: rect(0, 0, 40, 40), marks, items, options: random_options(edit rng) }.settled()
 }
