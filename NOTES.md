@@ -2,6 +2,8 @@
 
 ## Open questions
 - Should rule 3 overlook background? A box should go where it would without the background, but SPEC.md says that it hides nothing if any tested position is completely clear, and background that it touches is listed as hidden. They clash when that place touches background and another tested position touches no mark at all, as when a box fits between grid lines. There rule 3 wins, so a coarse grid can still move a box, even from its previous position or to near the data.
+- Should boxes that are passed back keep their layout when all three tries fail? They must settle and stay, but a third try that fails is the call's failure. Those clash if the boxes only had room because of where they were before, and have none with no previous positions. Then one call succeeds, and the next fails on the same plot. The failure wins, since it was asked for in so many words. The last test in tests/settling.tests has a case, and about one tight random plot in 15,000 is like it.
+- Should rule 3 give way to rule 16? They'd clash if every layout that boxes flip between has one hiding a mark when a position in line with it is clear, and moving there leaves another with no room, even with none coming back inside. There rule 3 wins, so the boxes would go on flipping. No such plot has been found.
 
 ## Rules that must always hold
 1. A mark that I declare essential is never covered.
@@ -19,6 +21,7 @@
 13. Background that a box touches is listed, like any other mark.
 14. A call never fails only because a box was outside last time, and several boxes never fail only because of where they were.
 15. What's past the frame adds nothing to a line's hidden length.
+16. On a plot that doesn't change, boxes that are given their last positions settle, and then stay.
 
 With several boxes, rule 3 is about the positions that are the gap apart from the earlier boxes when a box chooses, and rule 8 is about the rows that are tried.
 

@@ -17,6 +17,7 @@ import ./src/options
 import ./src/outside
 import ./src/placement
 import ./src/rules
+import ./src/settle
 import ./src/taken { Taken }
 import ./src/together
 import ./src/together_rules
@@ -162,7 +163,8 @@ pub fn place_inset(
 // Places several legends and insets together, with the most important first. They share the
 // tolerance, and those that go outside share one side. Each has its own previous position, so
 // `options.previous` is ignored. If they find no room, they're placed once more as if those that
-// were outside had no previous position, and then as if none had one.
+// were outside had no previous position, and then as if none had one. Boxes that would go round the
+// same layouts forever stay in the best of them.
 pub fn place_all(
   plot: Rect,
   marks: [Mark],
@@ -201,7 +203,7 @@ pub fn place_all(
   claim fails == (together.place(plot, marks, item.requests_for(items), options) fails)
 
   requests = item.requests_for(items)
-  arranged = together.place(plot, marks, requests, options)
+  arranged = settle.place(plot, marks, requests, options)
   boxes = List.filled_by(items.size, index => {
     placed = arranged.boxes[index].placement
     PlacedItem { placement: placed, contents: item.contents_of(items[index], placed) }

@@ -6,7 +6,7 @@ import ./options { Position, Side }
 // A box to place: the extents that it may have, and where it was last time.
 pub data Request { extents: List<Extent>, previous: Position? = none }
 
-fn Request.was_outside(self) -> Bool { @previous is some(:outside(_)) }
+pub fn Request.was_outside(self) -> Bool { @previous is some(:outside(_)) }
 
 // A box that was outside has no previous position. One that was inside keeps it.
 pub fn Request.forgetting_side(self) -> Request {

@@ -92,8 +92,15 @@ fn try_again(
   in_rounds(plot, marks, requests, options)
 }
 
-fn in_rounds(plot: Rect, marks: [Mark], requests: [Request], options: Options) -> Arrangement
-    fails NoRoomFor {
+// One try. With `keeps_row`, the boxes that were outside start in the row, so none comes back.
+pub fn in_rounds(
+  plot: Rect,
+  marks: [Mark],
+  requests: [Request],
+  options: Options,
+  keeps_row: Bool = false,
+) -> Arrangement fails NoRoomFor {
+  proved require requests.size > 1 or not keeps_row
   claim if succeeds { is_answer(result, plot, marks, requests, options) }
   claim if requests.is_empty() { succeeds and result.margin is none }
   claim if requests.size == 1 {
@@ -105,6 +112,8 @@ fn in_rounds(plot: Rect, marks: [Mark], requests: [Request], options: Options) -
   }
 
   var round = Round { rest: plot, margin: none, row: List.filled(requests.size, none) }
+  if keeps_row { round = round.rejoined(plot, marks, requests, options) }
+
   loop {
     // This is why a round only has to judge the boxes inside.
     invariant round.is_sound(plot, marks, requests, options)
@@ -253,6 +262,29 @@ fn Round.joined_by(
   prove members.has(newcomer) and placed.size == members.size
   proof joining_leaves_one_fewer(@row, row, newcomer)
   Round { rest: placed[0].plot, margin: placed[0].margin, row }
+}
+
+// The round once every box that was outside last time is in the row.
+fn Round.rejoined(
+  take self,
+  plot: Rect,
+  marks: [Mark],
+  requests: [Request],
+  options: Options,
+) -> Round fails NoRoomFor {
+  proved require @is_sound(plot, marks, requests, options)
+  claim if succeeds { result.is_sound(plot, marks, requests, options) }
+
+  var round = self
+  for index, request in requests {
+    invariant round.is_sound(plot, marks, requests, options)
+
+    if request.was_outside() and round.row[index] is none {
+      round = round.joined_by(index, plot, marks, requests, options) else fail NoRoomFor { index }
+    }
+  }
+
+  round
 }
 
 // The positions of the boxes that are outside, and of this one, in list order.

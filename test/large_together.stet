@@ -31,6 +31,10 @@ fn main() {
   // The first stays outside, and leaves no room in the row for the second until it's tried again.
   crowding = [Item.inset([Extent(160, 120)], :outside(:right)), Item.inset([Extent(300, 990)])]
   check_all("two insets that need a second try", even, crowding, right, 1)
+
+  // Every box has to move, so the call looks ahead to see whether they'd then stay.
+  strays = legends.map(item => Item { ..item, previous: :inside(Rect { ..plot, right: 9 }) })
+  check_all("four legends that all move", even, strays, Options { tolerance: 0.1 }, 0)
 }
 
 fn check_all(name: Str, marks: [Mark], items: [Item], options: Options, expected_outside: Size) {

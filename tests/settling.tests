@@ -131,10 +131,58 @@ const pair: Scene = Scene {
   options: Options { tolerance: 0.0, gap: 2, steps: 2 },
 }
 
+// These would flip between two layouts, and in each of them a box has such a clear position.
+const restless: Scene = Scene {
+  plot: small,
+  marks: [
+    series(small, [86, 32, 24, 83, 13], 1, :weight(5)),
+    series(small, [99, 43, 32, 60, 44], 1, :essential),
+    series(small, [70, 17, 38, 85, 82], 1, :essential),
+    dot(123, 3, 3),
+    dot(61, 83, 2),
+  ],
+  items: [
+    Item.inset([Extent(39, 37), Extent(50, 40), Extent(21, 15), Extent(34, 20)]),
+    Item.inset([Extent(59, 13), Extent(52, 14), Extent(33, 12), Extent(35, 44)]),
+    Item.inset([Extent(57, 18), Extent(27, 50), Extent(21, 17), Extent(16, 21)]),
+    Item.inset([Extent(16, 26), Extent(57, 14), Extent(57, 13), Extent(43, 20)]),
+  ],
+  options: Options { tolerance: 0.1, gap: 2, steps: 1 },
+}
+
+test "boxes that could flip settle on the largest plot, wherever they start" {
+  on_top = three_insets.map(item => Item { ..item, previous: :outside(:top) })
+  expect Scene { plot, marks: two_lines, items: on_top, options: Options {} }.settled()
+    == place_all(plot, two_lines, three_insets)
+  expect ring.settled()?.plot == rect(0, 0, 131, 100)
+}
+
+test "boxes don't settle on the largest plot if one would hide a mark, and has a clear position" {
+  var scene = copy pair
+  if each(false, true) {
+    scene.items[0].previous = :inside(rect(64, 2, 96, 50))
+    scene.items[1].previous = :inside(rect(117, 2, 158, 26))
+  }
+
+  expect scene.settled()?.plot == rect(0, 0, 123, 100)
+}
+
+test "if boxes can stay in none of the layouts that they'd flip between, none comes back inside" {
+  expect restless.settled() == place_all(small, restless.marks, restless.items, restless.options)
+  expect restless.settled()?.margin == Margin { side: :right, size: 18 }
+}
+
+test "a dragged box stays put while the others settle" {
+  dragged = rect(19, 381, 29, 391)
+  items = three_insets + [Item.inset([Extent(10, 10)], :inside(dragged))]
+  arranged = Scene { plot, marks: two_lines, items, options: Options {} }.settled()
+  expect arranged?.plot == rect(0, 0, 512, 400) and arranged?.boxes[3].placement.box == dragged
+}
+
 // Few random plots can flip, so these are drawn from around some that do.
 test "boxes settle on plots where they could flip" (seed: u32) {
   var rng = random.new(seed)
-  var scene = each(ring, crowd, pair)
+  var scene = each(ring, crowd, pair, restless)
   for edit item in scene.items {
     :inset(extents) = item.measured else continue
     item.measured = :inset(extents.map(extent => {
@@ -154,4 +202,18 @@ test "any number of boxes settle, wherever they start" (seed: u32) {
 
   marks = random_marks(edit rng, 8)
   _ = Scene { plot: rect(0, 0, 40, 40), marks, items, options: random_options(edit rng) }.settled()
+}
+
+// NOTES.md asks the owner about this.
+test "boxes that only had room because of where they were may find none when they're passed back" {
+  marks = [series(small, [68, 94, 58, 8, 75], 1, :essential), dot(12, 13, 3), dot(110, 51, 3)]
+  options = Options { gap: 2, steps: 1, max_margin: 0.3 }
+  items = [
+    Item.inset([Extent(63, 26)], :inside(rect(112, 30, 175, 56))),
+    Item.inset([Extent(30, 34)], :inside(rect(44, 73, 74, 107))),
+  ]
+
+  arranged = place_all(small, marks, items, options)
+  expect boxes(arranged) == [rect(63, 72, 126, 98), rect(130, 0, 160, 34)]
+  expect place_all(small, marks, passed_back(items, arranged), options) fails NoRoomFor { .. }
 }
