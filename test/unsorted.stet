@@ -2,6 +2,7 @@
 // for the sorted line, and not take far longer.
 
 import legend { Extent, Legend, Mark, Placement, Point, Rect }
+import random
 
 const plot: Rect = Rect { left: 0, top: 0, right: 1600, bottom: 1000 }
 
@@ -18,6 +19,24 @@ fn main() {
       panic("the legend is at {placed.box}, with a share of {placed.hidden_share}")
     }
   }
+
+  // These have other slopes and widths, and seldom repeat a segment. In the slowest order, every
+  // segment runs from near one end to near the other.
+  var rng = random.new(1)
+  shuffled = List.filled_by(100_000, _ => rng.below(801))
+  to_and_fro = List.filled_by(100_000, i => i % 2 * 700 + rng.below(101))
+  for (order, steps) in [("shuffled", shuffled), ("to and fro", to_and_fro)] {
+    _ = check("falling, {order}", scatter(), steps.map(k => Point(2 * k, 100 + k)), 1)
+    _ = check("thick, {order}", scatter(), steps.map(k => Point(2 * k, 900 - k)), 30)
+    _ = check("level, {order}", scatter(), steps.map(k => Point(2 * k, 501)), 1)
+    _ = check("over bars, {order}", bars(), steps.map(k => Point(2 * k, 900 - k)), 2)
+  }
+}
+
+fn bars() -> List<Mark> {
+  List.filled_by(80, i => {
+    Mark.rect(Rect.between(Point(20 * i, 0), Point(20 * i + 10, 1000)), :weight(50))
+  })
 }
 
 fn scatter() -> List<Mark> {
