@@ -5,12 +5,18 @@ import ./geometry { Point, Rect, max_coordinate }
 import ./mark { Mark }
 import ./stroke { Stroke, any_touches, total_winding }
 
-// `strokes` has those of every mark. Each of `areas` has one area's edges again, to find the boxes
-// that are wholly inside it.
-pub type Obstacles { strokes: Bundles, areas: List<Area> }
+// `tiers` has the strokes of every mark. Marks that are about as slow share a tier, and the
+// quickest tier is asked first. Each of `areas` has one area's edges again, to find the boxes that
+// are wholly inside it.
+pub type Obstacles { tiers: List<Bundles>, areas: List<Area> }
 
 // `size` is the area of the rectangle around it.
 type Area { edges: Bundles, size: Int }
+
+const tier_count = 8
+
+// A tier that's being filled, and the sum of its marks' slowness.
+data Pile { strokes: List<Stroke> = [], slowness: Int = 0 }
 
 // The foreground is every mark that isn't background, so it includes the essential ones.
 pub type Selection = all | foreground | essential
@@ -25,7 +31,7 @@ fn Selection.has(self, mark: Mark) -> Bool {
 
 // What `touches` answers, with nothing skipped.
 pub spec fn Obstacles.blocks(self, box: Rect) -> Bool {
-  any_touches(@strokes.strokes(), box) or any_encloses(@areas, box.top_left())
+  (any tier in @tiers { any_touches(tier.strokes(), box) }) or any_encloses(@areas, box.top_left())
 }
 
 spec fn any_encloses(areas: [Area], point: Point) -> Bool {
@@ -39,10 +45,10 @@ pub spec fn has_touching(marks: [Mark], selection: Selection, box: Rect) -> Bool
 pub fn Obstacles.new(marks: [Mark], selection: Selection) -> Obstacles {
   claim every box: Rect { result.blocks(box) == has_touching(marks, selection, box) }
 
-  var strokes = List<Stroke>(), areas = List<Area>()
+  var piles = List.filled(tier_count, Pile {}), areas = List<Area>()
   for at, mark in marks {
     invariant every box: Rect {
-      any_touches(strokes, box) == any done in marks[..at] {
+      (any pile in piles { any_touches(pile.strokes, box) }) == any done in marks[..at] {
         selection.has(done) and any_touches(done.shape.strokes(), box)
       }
     }
@@ -60,12 +66,16 @@ pub fn Obstacles.new(marks: [Mark], selection: Selection) -> Obstacles {
       areas.push(Area { edges: Bundles(own), size: Rect.around(outline).area() })
     }
 
-    strokes.extend(own)
+    slowness = slowness_of(own)
+    edit pile = piles[min(slowness.bit_width() / 8, tier_count - 1)]
+    pile.strokes.extend(own)
+    pile.slowness = pile.slowness.saturating_add(slowness)
   }
 
-  strokes.sort_by_int(stroke => z_order(stroke.from))
+  for edit pile in piles { pile.strokes.sort_by_int(stroke => z_order(stroke.from)) }
+  piles.sort_by_int(pile => pile.slowness)
   areas.sort_by_int(area => -area.size)
-  Obstacles { strokes: Bundles(strokes), areas }
+  Obstacles { tiers: piles.map(pile => Bundles(pile.strokes)), areas }
 }
 
 pub fn Obstacles.touches(self, box: Rect) -> Bool {
@@ -76,11 +86,19 @@ pub fn Obstacles.touches(self, box: Rect) -> Bool {
   large = @areas.partition_point(area => area.size >= box.area())
   corner = box.top_left()
   @areas[..large].any(area => area.encloses(corner))
-    or @strokes.touches(box)
+    or @tiers.any(tier => tier.touches(box))
     or @areas[large..].any(area => area.encloses(corner))
 }
 
 fn Area.encloses(self, point: Point) -> Bool { @edges.winding(point) != 0 }
+
+// How slow these are to rule out. A box has to ask each stroke whose bounds it meets, and in a line
+// whose points aren't sorted, that can be nearly all of them.
+fn slowness_of(strokes: [Stroke]) -> Int {
+  var area = 0
+  for stroke in strokes { area = area.saturating_add(stroke.bounds().area()) }
+  area
+}
 
 // Interleaves the bits of x and y, so that points which sort together are mostly close together.
 fn z_order(point: Point) -> Int {
