@@ -30,7 +30,17 @@ pub type Grid {
 // Some rows or columns, from `start` up to but not including `end`.
 pub data Span { start: Boundary, end: Boundary }
 
+const no_rows: Span = Span { start: 0, end: 0 }
+
 fn Span.count(self) -> Boundary { max(@end - @start, 0) }
+
+// The run with this row added, or just the row if there'd be a gap between them.
+fn Span.reaching(self, row: Boundary) -> Span {
+  require row < max_resolution
+
+  if not @start - 1 <= row <= @end { return Span { start: row, end: row + 1 } }
+  Span { start: min(@start, row), end: max(@end, row + 1) }
+}
 
 // Makes a grid with at most `resolution` cells along each side.
 pub fn Grid.new(plot: Rect, resolution: Count) -> Grid {
@@ -72,16 +82,40 @@ fn cells_meeting(
   }
 }
 
-// The rows that a stroke may touch in one of its columns, and perhaps a few more.
-fn Grid.rows_near(self, stroke: Stroke, column: Boundary) -> Span {
-  reach = stroke.reach()
-  line = Rect.between(stroke.from, stroke.to)
-  if line.width() == 0 { return @rows_meeting(line.top - reach, line.bottom + reach) }
+// The endless strip that a stroke lies in, measured in rows from the top of the plot. It's between
+// `top` and `bottom` in column 0, and `fall` lower in each column than in the one before.
+data Band { top: F64, bottom: F64, fall: F64 }
 
-  x = @plot.left + column * @cell_width
-  first = height_at(stroke, (x - reach).clamp(line.left, line.right))
-  last = height_at(stroke, (x + @cell_width + reach).clamp(line.left, line.right))
-  @rows_meeting(min(first, last) - reach, max(first, last) + reach)
+// Rounding only ever widens it, and by so little that it seldom takes in a cell that's missed.
+fn Grid.band_of(self, stroke: Stroke) -> Band {
+  (from, to) = (stroke.from, stroke.to)
+  if from.x == to.x { return Band { top: 0.0, bottom: F64(@rows), fall: 0.0 } }
+
+  slope = F64(to.y - from.y) / F64(to.x - from.x)
+  (run, fall) = (slope * F64(@plot.left - from.x), slope * F64(@cell_width))
+  y = F64(from.y - @plot.top) + run
+  pen = F64(stroke.thickness) / 2.0 * (1.0 + slope * slope).sqrt()
+  depth = pen + 1e-4 + 1e-13 * (pen + run.abs() + fall.abs() * F64(@columns))
+  height = F64(@cell_height)
+  Band {
+    top: (y + min(fall, 0.0) - depth) / height,
+    bottom: (y + max(fall, 0.0) + depth) / height,
+    fall: fall / height,
+  }
+}
+
+fn Band.is_within(self, rows: Span, column: Boundary) -> Bool {
+  drop = @fall * F64(column)
+  F64(rows.start) <= @top + drop and @bottom + drop < F64(rows.end)
+}
+
+// Those of `rows` that the band meets in this column.
+fn Band.rows_in(self, column: Boundary, rows: Span) -> Span {
+  drop = @fall * F64(column)
+  Span {
+    start: max((@top + drop).to_int_clamped(0, max_resolution), rows.start),
+    end: min((@bottom + drop + 1.0).to_int_clamped(0, max_resolution), rows.end),
+  }
 }
 
 // The cells that one shape touches. It's reused for each shape, so that tracing a small one takes
@@ -90,18 +124,31 @@ pub type Footprint {
   pub readonly grid: Grid,
   pub readonly cells: List<Int>,
   is_touched: List<Bool>,
+  // For each column, a run of its rows that are all touched. A line that keeps going over the same
+  // ground has nothing to add within it.
+  runs: List<Span>,
 }
+  claim @runs.size == @grid.columns
   claim @is_touched.size == @grid.columns * @grid.rows
   claim every cell in @cells { 0 <= cell < @is_touched.size }
 
 pub fn Footprint.new(grid: Grid) -> Footprint {
   size = grid.columns * grid.rows
-  Footprint { grid, cells: [], is_touched: List.filled(size, false) }
+  Footprint {
+    grid,
+    cells: [],
+    is_touched: List.filled(size, false),
+    runs: List.filled(grid.columns, no_rows),
+  }
 }
 
 // Replaces `cells` with those that the shape touches, each listed once.
 pub fn Footprint.trace(edit self, shape: Shape) {
-  for cell in @cells { @is_touched[cell] = false }
+  for cell in @cells {
+    @is_touched[cell] = false
+    @runs[cell / @grid.rows] = no_rows
+  }
+
   @cells.clear()
 
   for index in 0..shape.stroke_count() { @add_stroke(shape.stroke(index)) }
@@ -111,13 +158,20 @@ pub fn Footprint.trace(edit self, shape: Shape) {
 }
 
 fn Footprint.add_stroke(edit self, stroke: Stroke) {
-  bounds = stroke.bounds()
+  // A cell's edges are at whole numbers, so half a unit of width can't reach one more.
+  around = Rect.between(stroke.from, stroke.to).grown(stroke.thickness / 2)
+  bounds = around.overlap(@grid.plot) else return
   columns = @grid.columns_meeting(bounds.left, bounds.right)
+  all_rows = @grid.rows_meeting(bounds.top, bounds.bottom)
+  band = @grid.band_of(stroke)
   for column in columns.start..columns.end {
-    rows = @grid.rows_near(stroke, column)
+    if band.is_within(@runs[column], column) { continue }
+
+    rows = band.rows_in(column, all_rows)
     for row in rows.start..rows.end {
       cell = column * @grid.rows + row
       if not @is_touched[cell] and stroke.touches(@grid.cell(column, row)) { @add_cell(cell) }
+      if @is_touched[cell] { @runs[column] = @runs[column].reaching(row) }
     }
   }
 }
