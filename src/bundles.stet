@@ -47,7 +47,7 @@ pub fn Bundles.touches(self, box: Rect) -> Bool {
 fn Bundle.touches(self, box: Rect) -> Bool {
   claim result == any_touches(@strokes, box)
 
-  @bounds.meets(box) and @strokes.any(stroke => stroke.touches(box))
+  @bounds.meets(box) and @strokes.any(stroke => stroke.may_touch(box) and stroke.touches(box))
 }
 
 // Adds up an amount for each stroke whose bounds meet the box.

@@ -42,6 +42,27 @@ pub fn Stroke.touches(self, box: Rect) -> Bool {
     or box.corners().any(corner => @side_reaches(corner))
 }
 
+// Quickly rules out most strokes that miss the box, even long ones that slant past it.
+pub fn Stroke.may_touch(self, box: Rect) -> Bool {
+  claim result or not @touches(box) by { touching_is_near_the_line(self, box) }
+
+  @bounds().meets(box) and @line_is_near(box)
+}
+
+// Whether a square pen would meet the box, if the segment went on forever.
+fn Stroke.line_is_near(self, box: Rect) -> Bool {
+  (dx, dy) = (@to.x - @from.x, @to.y - @from.y)
+  (top, bottom) = (dx * (box.top - @from.y), dx * (box.bottom - @from.y))
+  (left, right) = (dy * (box.left - @from.x), dy * (box.right - @from.x))
+  min(top, bottom) - max(left, right) <= @leeway()
+    and max(top, bottom) - min(left, right) >= -@leeway()
+}
+
+// How far such a pen reaches from the segment's line, times the segment's length.
+fn Stroke.leeway(self) -> Int {
+  @reach() * ((@to.x - @from.x).abs() + (@to.y - @from.y).abs())
+}
+
 // What this edge adds to its outline's winding number around a point: 1 if it passes above the
 // point going right, and -1 going left. The ray goes up because a plot's areas mostly run from left
 // to right, so that few of their edges are above any one point.

@@ -279,3 +279,72 @@ proof fn end_faces_a_side(stroke: Stroke, end: Point, box: Rect) {
   closest = box.closest_to(end)
   algebra.straight_offset(end.x - closest.x, end.y - closest.y, stroke.thickness)
 }
+
+// So `may_touch` never rules out a stroke that touches.
+proof fn touching_is_near_the_line(stroke: Stroke, box: Rect) {
+  claim if stroke.touches(box) { stroke.line_is_near(box) }
+
+  if not stroke.touches(box) { return }
+
+  if stroke.end_reaches(stroke.from, box) {
+    end_is_near_the_line(stroke, stroke.from, box)
+  } else if stroke.end_reaches(stroke.to, box) {
+    end_is_near_the_line(stroke, stroke.to, box)
+  } else if stroke.crosses(box) {
+    crossing_is_near_the_line(stroke, box)
+  } else if box.corners().first_where(corner => stroke.side_reaches(corner)) is some(corner) {
+    corner_is_near_the_line(stroke, box, corner)
+  }
+}
+
+proof fn corner_is_near_the_line(stroke: Stroke, box: Rect, corner: Point) {
+  require box.has(corner), stroke.side_reaches(corner)
+  claim stroke.line_is_near(box)
+
+  (a, b) = (stroke.from, stroke.to)
+  (across, scale) = (stroke.across(corner), squared_distance(a, b))
+  algebra.square_pen_reaches_as_far(
+    b.x - a.x,
+    b.y - a.y,
+    across,
+    scale,
+    stroke.thickness,
+    stroke.reach(),
+  )
+  line_is_near_between(stroke, box, corner, corner)
+}
+
+proof fn end_is_near_the_line(stroke: Stroke, end: Point, box: Rect) {
+  require end == stroke.from or end == stroke.to, stroke.end_reaches(end, box)
+  claim stroke.line_is_near(box)
+
+  closest = box.closest_to(end)
+  (dx, dy) = (stroke.to.x - stroke.from.x, stroke.to.y - stroke.from.y)
+  (x, y) = (closest.x - end.x, closest.y - end.y)
+  algebra.nearer(x, y, x, y, stroke.thickness)
+  algebra.within_square_pen(dx, dy, x, y, stroke.reach())
+  prove stroke.across(closest) == dx * y - dy * x
+  line_is_near_between(stroke, box, closest, closest)
+}
+
+proof fn crossing_is_near_the_line(stroke: Stroke, box: Rect) {
+  require stroke.crosses(box)
+  claim stroke.line_is_near(box)
+
+  low = box.corners().first_where(corner => stroke.across(corner) <= 0) else return
+  high = box.corners().first_where(corner => stroke.across(corner) >= 0) else return
+  line_is_near_between(stroke, box, low, high)
+}
+
+proof fn line_is_near_between(stroke: Stroke, box: Rect, low: Point, high: Point) {
+  require box.has(low), stroke.across(low) <= stroke.leeway()
+  require box.has(high), stroke.across(high) >= -stroke.leeway()
+  claim stroke.line_is_near(box)
+
+  a = stroke.from
+  (dx, dy) = (stroke.to.x - a.x, stroke.to.y - a.y)
+  algebra.product_is_between(dx, box.top - a.y, low.y - a.y, box.bottom - a.y)
+  algebra.product_is_between(dx, box.top - a.y, high.y - a.y, box.bottom - a.y)
+  algebra.product_is_between(dy, box.left - a.x, low.x - a.x, box.right - a.x)
+  algebra.product_is_between(dy, box.left - a.x, high.x - a.x, box.right - a.x)
+}
