@@ -179,9 +179,9 @@ pub fn place_all(
   }
 
   claim if succeeds {
-    together_rules.take_any_clear_positions(
+    together.take_clear_positions_as_tried(
       together_rules.placements(result.boxes),
-      together.as_tried(plot, marks, item.requests_for(items), options),
+      item.requests_for(items),
       plot,
       marks,
       options,

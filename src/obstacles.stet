@@ -11,7 +11,7 @@ import ./stroke { Stroke, any_touches, total_winding }
 pub type Obstacles { tiers: List<Bundles>, areas: List<Area> }
 
 // `size` is the area of the rectangle around it.
-type Area { edges: Bundles, size: Int }
+type Area { edges: Bundles, size: Int } where size >= 0
 
 const tier_count = 8
 

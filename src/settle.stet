@@ -6,18 +6,24 @@ import ./geometry { Rect }
 import ./mark { Mark }
 import ./obstacles { Obstacles }
 import ./options { Options }
-import ./placement { Arrangement, Placement }
+import ./placement { Arrangement }
 import ./row { Request }
 import ./taken { Taken }
-import ./together { NoRoomFor, as_tried, have_shapes, is_answer }
-import ./together_rules { are_kept, placements, take_any_clear_positions, takes_any_clear_position }
+import ./together { NoRoomFor, have_shapes, is_answer, take_clear_positions_as_tried }
+import ./together_rules { are_kept, placements, take_any_clear_positions }
+
+type Loss = (Int, Int)
 
 // This is the answer of `together.place`, unless passing that back would lead to endless flipping.
 pub fn place(plot: Rect, marks: [Mark], requests: [Request], options: Options) -> Arrangement
     fails NoRoomFor {
   claim fails == (together.place(plot, marks, requests, options) fails)
   claim if succeeds {
-    is_answer(result, plot, marks, as_tried(plot, marks, requests, options), options)
+    are_kept(result, plot, marks, options) and have_shapes(result.boxes, requests)
+  }
+
+  claim if succeeds {
+    take_clear_positions_as_tried(placements(result.boxes), requests, plot, marks, options)
   }
 
   claim if succeeds and requests.size < 2 {
@@ -32,20 +38,56 @@ pub fn place(plot: Rect, marks: [Mark], requests: [Request], options: Options) -
   if passed_back(next, requests) == requests { return next }
 
   lap = lap_after(next, plot, marks, requests, options) else return next
-  stable =
-    lap.filter(layout => can_stay(layout, plot, marks, passed_back(layout, requests), options))
+  instead_of_flipping(lap, plot, marks, requests, options) else next
+}
 
-  // If no box comes back inside, the row can only grow, so that ends the flipping too.
-  best = stable.min_by(loss) else {
-    return together.in_rounds(plot, marks, requests, options, keeps_row: true) catch NoRoomFor(_) {
-      next
-    }
+// What to show in place of the next layout, if anything, when the boxes are headed round this lap.
+fn instead_of_flipping(
+  lap: [Arrangement],
+  plot: Rect,
+  marks: [Mark],
+  requests: [Request],
+  options: Options,
+) -> Arrangement? {
+  proved require requests.size > 1, are_sound(lap, plot, marks, requests, options)
+  claim if result is some(arranged) { is_answer(arranged, plot, marks, requests, options) }
+
+  var best: Loss? = none, here: Arrangement? = none
+  for layout in lap {
+    invariant if here is some(kept) { is_answer(kept, plot, marks, requests, options) }
+
+    moved = passed_back(layout, requests)
+    if not can_stay(layout, plot, marks, moved, options) { continue }
+
+    best = min(loss(layout), best else loss(layout))
+    if moved == requests { here = layout }
   }
 
-  // The boxes go on round until they reach the best layout, or one that's as good.
-  stable.first_where(layout => {
-    passed_back(layout, requests) == requests and loss(layout) == loss(best)
-  }) else next
+  // The boxes go on round until they reach a layout that's as good as any that they can stay in.
+  if here is some(kept) and loss(kept) == best { return kept }
+  if best is not none { return none }
+
+  // If no box comes back inside, the row can only grow, so that ends the flipping too.
+  together.in_rounds(plot, marks, requests, options, keeps_row: true) catch NoRoomFor(_) {
+    return none
+  }
+}
+
+// Lower is better: a larger plot, and then fewer boxes outside.
+fn loss(layout: Arrangement) -> Loss {
+  (-layout.plot.area(), layout.boxes.count(each => each.placement.margin is not none))
+}
+
+spec fn are_sound(
+  layouts: [Arrangement],
+  plot: Rect,
+  marks: [Mark],
+  requests: [Request],
+  options: Options,
+) -> Bool {
+  every layout in layouts {
+    are_kept(layout, plot, marks, options) and have_shapes(layout.boxes, requests)
+  }
 }
 
 // The layouts that the boxes would end up going round, if each answer from `next` on were passed
@@ -58,14 +100,12 @@ fn lap_after(
   options: Options,
 ) -> List<Arrangement>? {
   proved require are_kept(next, plot, marks, options), have_shapes(next.boxes, requests)
-  claim if result is some(lap) {
-    every layout in lap {
-      are_kept(layout, plot, marks, options) and have_shapes(layout.boxes, requests)
-    }
-  }
+  claim if result is some(lap) { are_sound(lap, plot, marks, requests, options) }
 
   var shown: List<Arrangement> = [next]
   loop {
+    invariant are_sound(shown, plot, marks, requests, options)
+
     // There are only so many layouts, and a list only holds so many.
     decreases (1 << 48) - shown.size
 
@@ -76,6 +116,7 @@ fn lap_after(
       return if at == last { none } else { copy shown[at..] }
     }
 
+    prove have_shapes(following.boxes, requests)
     shown.push(following)
   }
 }
@@ -86,11 +127,6 @@ fn passed_back(layout: Arrangement, requests: [Request]) -> List<Request> {
   List.filled_by(requests.size, at => {
     Request { extents: requests[at].extents, previous: layout.boxes[at].placement.position() }
   })
-}
-
-// Lower is better: a larger plot, and then fewer boxes outside.
-fn loss(layout: Arrangement) -> (Int, Int) {
-  (-layout.plot.area(), layout.boxes.count(each => each.placement.margin is not none))
 }
 
 // A box's own edges add to the positions that are tested, and it may not hide a mark if one of

@@ -36,7 +36,11 @@ type Outcome = settled(Arrangement) | again(Round)
 pub fn place(plot: Rect, marks: [Mark], requests: [Request], options: Options) -> Arrangement
     fails NoRoomFor {
   claim if succeeds {
-    is_answer(result, plot, marks, as_tried(plot, marks, requests, options), options)
+    are_kept(result, plot, marks, options) and have_shapes(result.boxes, requests)
+  }
+
+  claim if succeeds {
+    take_clear_positions_as_tried(placements(result.boxes), requests, plot, marks, options)
   }
 
   claim if requests.is_empty() { succeeds and result.margin is none }

@@ -231,21 +231,20 @@ spec fn has_no_room(plot: Rect, marks: [Mark], requests: [Request], options: Opt
   in_rounds(plot, marks, requests, options) fails
 }
 
-// The boxes as the try that gives the answer sees them. Only the third tests other positions
-// inside.
-pub spec fn as_tried(
+// Each box hides nothing if a tested position is clear. Only a third try tests other positions than
+// those of the boxes as they were given.
+pub spec fn take_clear_positions_as_tried(
+  placed: [Placement],
+  requests: [Request],
   plot: Rect,
   marks: [Mark],
-  requests: [Request],
   options: Options,
-) -> [Request] {
-  if requests.size > 1
+) -> Bool {
+  take_any_clear_positions(placed, requests, plot, marks, options)
+    or (requests.size > 1
       and has_no_room(plot, marks, requests, options)
-      and has_no_room(plot, marks, without_sides(requests), options) {
-    without_positions(requests)
-  } else {
-    requests
-  }
+      and has_no_room(plot, marks, without_sides(requests), options)
+      and take_any_clear_positions(placed, without_positions(requests), plot, marks, options))
 }
 
 // So the second try's answer keeps the rules for the boxes as they were given.
