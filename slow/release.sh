@@ -1,6 +1,7 @@
 #!/bin/sh
-# Releases each of README.md's examples as a user would, in a new tool that adds the package, and
-# checks that it prints what its comments show. Run it from the project's top. Each takes minutes.
+# Releases every_call.stet and each of README.md's examples as a user would, in a new tool that adds
+# the package, and checks that it prints what its comments show. Run it from the project's top, after
+# changing any claim or proof. Each release takes minutes.
 #
 # `stet add` leaves out proofs/, so a release has to find every proof again. `--fresh` keeps this
 # machine's cache from helping.
@@ -24,6 +25,11 @@ release() {
   out/program > printed
   diff expected printed
 }
+
+sed 's|^import legend|import plots/legend|' slow/every_call.stet | (release every_call)
+
+# That covers the claims that its calls rely on. This covers all the others.
+(cd "$work/every_call" && rm -rf proofs && stet prove deps --fresh --thorough)
 
 for number in $(seq "$(grep -c '^```stet$' README.md)"); do
   awk -v wanted="$number" '/^```/ { on = $0 == "```stet" && ++seen == wanted; next } on' README.md |
