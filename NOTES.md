@@ -22,6 +22,7 @@
 14. A call never fails only because a box was outside last time, and several boxes never fail only because of where they were.
 15. What's past the frame adds nothing to a line's hidden length.
 16. On a plot that doesn't change, boxes that are given their last positions settle, and then stay.
+17. A program that uses any of the calls can be released with nothing but what adding the package gives it.
 
 With several boxes, rule 3 is about the positions that are the gap apart from the earlier boxes when a box chooses, and rule 8 is about the rows that are tried.
 

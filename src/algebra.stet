@@ -79,7 +79,7 @@ pub spec fn is_under_pen(
   4 * squared(x * scale - dx * part, y * scale - dy * part) <= (width * scale) * (width * scale)
 }
 
-spec fn is_beside(dx: Int, dy: Int, x: Int, y: Int, width: Int) -> Bool {
+pub spec fn is_beside(dx: Int, dy: Int, x: Int, y: Int, width: Int) -> Bool {
   across = dx * y - dy * x
   0 < dx * x + dy * y < squared(dx, dy) and 4 * across * across <= width * width * squared(dx, dy)
 }

@@ -168,10 +168,27 @@ proof fn pen_on_corner(stroke: Stroke, box: Rect, corner: Point, part: Int, scal
 
   (a, b) = (stroke.from, stroke.to)
   (dx, dy) = (b.x - a.x, b.y - a.y)
+
+  // Without this step the search is so long that it only succeeds from a saved proof, and a program
+  // that adds the package doesn't get those.
+  offset_from_pen(stroke, corner, part, scale)
+
   algebra.covered_point(dx, dy, corner.x - a.x, corner.y - a.y, stroke.thickness, part, scale)
   end_is_near(stroke, a, box, corner)
   end_is_near(stroke, b, box, corner)
+
+  // This step keeps the search short too.
+  side_reaches_what_is_beside(stroke, corner)
+
   prove stroke.end_reaches(a, box) or stroke.end_reaches(b, box) or stroke.side_reaches(corner)
+}
+
+proof fn side_reaches_what_is_beside(stroke: Stroke, point: Point) {
+  spec a = stroke.from
+  spec b = stroke.to
+  claim if algebra.is_beside(b.x - a.x, b.y - a.y, point.x - a.x, point.y - a.y, stroke.thickness) {
+    stroke.side_reaches(point)
+  }
 }
 
 proof fn end_is_near(stroke: Stroke, end: Point, box: Rect, point: Point) {
