@@ -1,7 +1,6 @@
 # Notes
 
 ## Open questions
-- Should rule 3 overlook background? A box should go where it would without the background, but SPEC.md says that it hides nothing if any tested position is completely clear, and background that it touches is listed as hidden. They clash when that place touches background and another tested position touches no mark at all, as when a box fits between grid lines. There rule 3 wins, so a coarse grid can still move a box, even from its previous position or to near the data.
 - Should boxes that are passed back keep their layout when all three tries fail? They must settle and stay, but a third try that fails is the call's failure. Those clash if the boxes only had room because of where they were before, and have none with no previous positions. Then one call succeeds, and the next fails on the same plot. The failure wins, since it was asked for in so many words. The last test in tests/settling.tests has a case, and about one tight random plot in 15,000 is like it.
 - Should rule 3 give way to rule 16? They'd clash if every layout that boxes flip between has one hiding a mark when a position in line with it is clear, and moving there leaves another with no room, even with none coming back inside. There rule 3 wins, so the boxes would go on flipping. No such plot has been found.
 
@@ -24,7 +23,7 @@
 16. On a plot that doesn't change, boxes that are given their last positions settle, and then stay.
 17. A program that uses any of the calls can be released with nothing but what adding the package gives it.
 
-With several boxes, rule 3 is about the positions that are the gap apart from the earlier boxes when a box chooses, and rule 8 is about the rows that are tried.
+Rule 3 counts background, so a position that touches a grid line isn't completely clear. With several boxes, it's about the positions that are the gap apart from the earlier boxes when a box chooses, and rule 8 is about the rows that are tried.
 
 ## Other rules that a user would notice
 - Marks aren't clipped to the plot unless the caller sets `is_clipped`. Without it, an essential line that runs far off the plot can cause `NoRoom`.

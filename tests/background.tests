@@ -79,7 +79,6 @@ test "outside, a position that misses the background still wins a tie" {
   expect place(plot, marks, key, options).0.box == rect(648, 0, 872, 44)
 }
 
-// NOTES.md asks the owner about these two.
 test "if a position is completely clear, a legend hides no background, even where it was" {
   expect outcome([upright(560)]) == (top_left, [])
   expect outcome([upright(560)], :inside(top_right)) == (rect(440, 8, 552, 88), [])
