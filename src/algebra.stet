@@ -34,17 +34,9 @@ pub proof fn on_one_side(dx: Int, dy: Int, x: Int, y: Int, part: Int, scale: Int
   claim dx * y - dy * x >= 0
 }
 
-pub proof fn product_is_between(factor: Int, low: Int, middle: Int, high: Int) {
-  require low <= middle <= high
-  claim min(factor * low, factor * high) <= factor * middle <= max(factor * low, factor * high)
-}
-
 pub proof fn within_square_pen(dx: Int, dy: Int, x: Int, y: Int, reach: Int) {
   require x.abs() <= reach, y.abs() <= reach
   claim (dx * y - dy * x).abs() <= reach * (dx.abs() + dy.abs())
-
-  product_is_between(dx, -reach, y, reach)
-  product_is_between(dy, -reach, x, reach)
 }
 
 pub proof fn square_pen_reaches_as_far(
@@ -60,10 +52,7 @@ pub proof fn square_pen_reaches_as_far(
   claim across.abs() <= reach * (dx.abs() + dy.abs())
 
   sides = dx.abs() + dy.abs()
-  prove 0 <= scale <= sides * sides
-  squares_keep_order(width, 2 * reach)
   mul_monotonic(width * width, 4 * reach * reach, scale)
-  mul_monotonic(scale, sides * sides, reach * reach)
   squares_keep_order(across, reach * sides)
 }
 

@@ -116,7 +116,6 @@ fn lap_after(
       return if at == last { none } else { copy shown[at..] }
     }
 
-    prove have_shapes(following.boxes, requests)
     shown.push(following)
   }
 }

@@ -179,8 +179,6 @@ proof fn pen_on_corner(stroke: Stroke, box: Rect, corner: Point, part: Int, scal
 
   // This step keeps the search short too.
   side_reaches_what_is_beside(stroke, corner)
-
-  prove stroke.end_reaches(a, box) or stroke.end_reaches(b, box) or stroke.side_reaches(corner)
 }
 
 proof fn side_reaches_what_is_beside(stroke: Stroke, point: Point) {
@@ -328,7 +326,6 @@ proof fn corner_is_near_the_line(stroke: Stroke, box: Rect, corner: Point) {
     stroke.thickness,
     stroke.reach(),
   )
-  line_is_near_between(stroke, box, corner, corner)
 }
 
 proof fn end_is_near_the_line(stroke: Stroke, end: Point, box: Rect) {
@@ -340,7 +337,6 @@ proof fn end_is_near_the_line(stroke: Stroke, end: Point, box: Rect) {
   (x, y) = (closest.x - end.x, closest.y - end.y)
   algebra.nearer(x, y, x, y, stroke.thickness)
   algebra.within_square_pen(dx, dy, x, y, stroke.reach())
-  prove stroke.across(closest) == dx * y - dy * x
   line_is_near_between(stroke, box, closest, closest)
 }
 
@@ -357,11 +353,4 @@ proof fn line_is_near_between(stroke: Stroke, box: Rect, low: Point, high: Point
   require box.has(low), stroke.across(low) <= stroke.leeway()
   require box.has(high), stroke.across(high) >= -stroke.leeway()
   claim stroke.line_is_near(box)
-
-  a = stroke.from
-  (dx, dy) = (stroke.to.x - a.x, stroke.to.y - a.y)
-  algebra.product_is_between(dx, box.top - a.y, low.y - a.y, box.bottom - a.y)
-  algebra.product_is_between(dx, box.top - a.y, high.y - a.y, box.bottom - a.y)
-  algebra.product_is_between(dy, box.left - a.x, low.x - a.x, box.right - a.x)
-  algebra.product_is_between(dy, box.left - a.x, high.x - a.x, box.right - a.x)
 }

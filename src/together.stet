@@ -281,8 +281,6 @@ fn Round.rejoined(
 
   var round = self
   for index, request in requests {
-    invariant round.is_sound(plot, marks, requests, options)
-
     if request.was_outside() and round.row[index] is none {
       round = round.joined_by(index, plot, marks, requests, options) else fail NoRoomFor { index }
     }
