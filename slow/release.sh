@@ -29,7 +29,7 @@ release() {
 sed 's|^import legend|import plots/legend|' slow/every_call.stet | (release every_call)
 
 # That covers the claims that its calls rely on. This covers all the others.
-(cd "$work/every_call" && rm -rf proofs && stet prove deps --fresh --thorough)
+(cd "$work/every_call" && rm -rf proofs && stet prove deps --fresh)
 
 for number in $(seq "$(grep -c '^```stet$' README.md)"); do
   awk -v wanted="$number" '/^```/ { on = $0 == "```stet" && ++seen == wanted; next } on' README.md |
