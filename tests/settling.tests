@@ -204,7 +204,7 @@ test "any number of boxes settle, wherever they start" (seed: u32) {
   _ = Scene { plot: rect(0, 0, 40, 40), marks, items, options: random_options(edit rng) }.settled()
 }
 
-// NOTES.md asks the owner about this.
+// If all three tries fail, the call fails. That's one of the two exceptions to settling.
 test "boxes that only had room because of where they were may find none when they're passed back" {
   marks = [series(small, [68, 94, 58, 8, 75], 1, :essential), dot(12, 13, 3), dot(110, 51, 3)]
   options = Options { gap: 2, steps: 1, max_margin: 0.3 }
