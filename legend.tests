@@ -1,6 +1,9 @@
 import random { Rng }
 import ./src/model
-import ./src/samples { random_box, random_marks, random_options, random_request, rect }
+import ./src/samples {
+  chart, chart_legend, filling, random_box, random_marks, random_options, random_request, rect,
+  small,
+}
 import ./src/scales { Scales }
 
 const plot: Rect = rect(0, 0, 400, 300)
@@ -60,17 +63,14 @@ test "a legend outside spares an essential mark that's past the frame, and lists
   expect place_inset(plot, weighted, insets, right).hidden == [1]
 }
 
-const wide: Rect = rect(0, 0, 640, 400)
-
-// The first mark fills the wide plot, so that nothing fits inside.
+// The first mark fills the chart, so that nothing fits inside.
 fn crowded(others: [Mark]) -> List<Mark> {
-  full: List<Mark> = [Mark.rect(wide, :weight(1000))]
+  full: List<Mark> = [filling]
   full + others
 }
 
-// The legend's shapes are 112 by 80, 224 by 44 and 448 by 26.
 fn place_crowded(others: [Mark], options: Options = Options {}) -> Placement {
-  place(wide, crowded(others), Legend { entries: List.filled(4, Extent(100, 14)) }, options).0
+  place(chart, crowded(others), chart_legend, options).0
 }
 
 fn on_the_right(spare: Length = 0) -> Options {
@@ -91,14 +91,14 @@ test "of two shapes that cost the same, the one that touches nothing wins" {
 }
 
 test "the plot gives up at most half, unless the caller allows more" {
-  half = place_inset(wide, crowded([]), [Extent(312, 300)])
+  half = place_inset(chart, crowded([]), [Extent(312, 300)])
   expect half.box == rect(328, 0, 640, 300) and half.margin == Margin { side: :right, size: 320 }
-  expect place_inset(wide, crowded([]), [Extent(313, 300)]) fails NoRoom {}
-  expect place(wide, crowded([]), Legend {
+  expect place_inset(chart, crowded([]), [Extent(313, 300)]) fails NoRoom {}
+  expect place(chart, crowded([]), Legend {
     entries: List.filled(100, Extent(100, 14)),
   }) fails NoRoom {}
 
-  more = place_inset(wide, crowded([]), [Extent(313, 300)], Options { max_margin: 1.0 })
+  more = place_inset(chart, crowded([]), [Extent(313, 300)], Options { max_margin: 1.0 })
   expect more.box == rect(327, 0, 640, 300) and more.margin == Margin { side: :right, size: 321 }
 }
 
@@ -120,7 +120,7 @@ test "a blocked legend slides to the nearest stop that's free" {
 
 test "of two stops that are equally near, the left one wins" {
   marks = crowded([Mark.point(Point(320, 0), 10, :essential)])
-  placed = place_inset(wide, marks, [Extent(256, 30)])
+  placed = place_inset(chart, marks, [Extent(256, 30)])
   expect placed.box == rect(54, 0, 310, 30) and placed.margin == Margin { side: :top, size: 38 }
 }
 
@@ -201,7 +201,6 @@ test "the search doesn't give up while a corner is tolerable" {
 
 test "random plots keep the rules, as the model judges them" (seed: u32) {
   var rng = random.new(seed)
-  small = rect(0, 0, 40, 40)
   marks = random_marks(edit rng, 25)
   extents = List.filled_by(rng.between(1, 3), _ => Extent(rng.below(35), rng.below(35)))
   options = random_options(edit rng)
@@ -234,7 +233,6 @@ test "random plots keep the rules, as the model judges them" (seed: u32) {
 
 test "with enough weighings, it stays inside if any tested position is tolerable" (seed: u32) {
   var rng = random.new(seed)
-  small = rect(0, 0, 40, 40)
   marks = random_marks(edit rng, 6) + [Mark.rect(small, :weight(1))]
   extents = [Extent(rng.below(20), rng.below(20))]
   options = Options { ..random_options(edit rng), previous: none, weighings: 25 }
@@ -268,18 +266,14 @@ test "while the plot is unchanged, a clear legend doesn't move" (seed: u32) {
   var rng = random.new(seed)
   marks = random_marks(edit rng, 8)
   extents = [Extent(5, 12), Extent(14, 4)]
-  first = place_inset(rect(0, 0, 40, 40), marks, extents, Options { steps: 5 })
-  again = place_inset(rect(0, 0, 40, 40), marks, extents, Options {
-    steps: 5,
-    previous: first.position(),
-  })
+  first = place_inset(small, marks, extents, Options { steps: 5 })
+  again = place_inset(small, marks, extents, Options { steps: 5, previous: first.position() })
 
   if first.hidden.is_empty() { expect again == first }
 }
 
 test "a list of one box gets the answer that the box gets alone" (seed: u32) {
   var rng = random.new(seed)
-  small = rect(0, 0, 40, 40)
   marks = random_marks(edit rng, 25)
   only = random_request(edit rng, 25)
   options = Options { ..random_options(edit rng), is_clipped: rng.chance(0.2) }
@@ -303,7 +297,6 @@ test "a list of one box gets the answer that the box gets alone" (seed: u32) {
 
 test "a call never fails only because a box was outside last time" (seed: u32) {
   var rng = random.new(seed)
-  small = rect(0, 0, 40, 40)
   marks = random_marks(edit rng, 4) + [Mark.rect(small, :weight(20))]
   options = Options { ..random_options(edit rng), tolerance: each(0.02, 0.05, 0.1, 0.2) }
   items = List.filled_by(rng.between(1, 4), _ => Item.inset(random_request(edit rng, 20).extents))
@@ -319,7 +312,6 @@ test "a call never fails only because a box was outside last time" (seed: u32) {
 
 test "several boxes never fail only because of where they were last time" (seed: u32) {
   var rng = random.new(seed)
-  small = rect(0, 0, 40, 40)
   marks = random_marks(edit rng, 4)
   options = random_options(edit rng)
   requests = List.filled_by(rng.between(2, 4), _ => random_request(edit rng, 24))

@@ -2,11 +2,11 @@ import random
 import ./geometry { max_coordinate }
 import ./mark { Mark }
 import ./model
-import ./samples { random_box, random_mark, random_point, rect }
+import ./samples { random_box, random_mark, random_point, rect, small }
 
-const plot: Rect = rect(0, 0, 40, 40)
-
-fn share(shape: Shape, box: Rect) -> F64 { F64(Gauge(shape, plot).portion_under(box)) / F64(whole) }
+fn share(shape: Shape, box: Rect) -> F64 {
+  F64(Gauge(shape, small).portion_under(box)) / F64(whole)
+}
 
 test "a disc is measured by the area of it that shows" {
   expect share(:point(Point(20, 20), 9), rect(0, 0, 20, 20)).is_near(0.25, 1e-9)
@@ -41,11 +41,11 @@ test "a portion is never less than the model's, and for a disc or a line it's th
   var rng = random.new(seed)
   for _ in 0..10 {
     mark = random_mark(edit rng)
-    box = random_box(edit rng).grown(rng.below(9)).overlap(plot) else plot
-    expect Gauge(mark.shape, plot).touches(box) == model.touches(mark, box)
+    box = random_box(edit rng).grown(rng.below(9)).overlap(small) else small
+    expect Gauge(mark.shape, small).touches(box) == model.touches(mark, box)
     if not model.touches(mark, box) { continue }
 
-    (least, most) = model.portion_hidden(mark, plot, box)
+    (least, most) = model.portion_hidden(mark, small, box)
     expect share(mark.shape, box) >= least
     if mark.shape is not :area(_) { expect share(mark.shape, box) <= most }
   }
@@ -53,7 +53,7 @@ test "a portion is never less than the model's, and for a disc or a line it's th
 
 test "what's past the frame adds nothing to a line's hidden length" (seed: u32) {
   var rng = random.new(seed)
-  box = random_box(edit rng).grown(rng.below(20)).overlap(plot) else plot
+  box = random_box(edit rng).grown(rng.below(20)).overlap(small) else small
   width = rng.below(30)
 
   // The line starts in the plot, leaves it at one side, and then wanders about beyond that side.
@@ -65,24 +65,24 @@ test "what's past the frame adds nothing to a line's hidden length" (seed: u32) 
 
 fn past_side(side: Int, point: Point, distance: Int) -> Point {
   match side {
-    0 => Point(plot.left - distance, point.y)
-    1 => Point(point.x, plot.top - distance)
-    2 => Point(plot.right + distance, point.y)
-    else => Point(point.x, plot.bottom + distance)
+    0 => Point(small.left - distance, point.y)
+    1 => Point(point.x, small.top - distance)
+    2 => Point(small.right + distance, point.y)
+    else => Point(point.x, small.bottom + distance)
   }
 }
 
 test "rounding hardly changes a portion at the end of the coordinates" (seed: u32) {
   var rng = random.new(seed)
   shape = random_mark(edit rng).shape
-  box = random_box(edit rng).overlap(plot) else plot
+  box = random_box(edit rng).overlap(small) else small
   far_shape: Shape = match shape {
     :point(center, radius) => :point(far_off(center), radius)
     :line(points, width) => :line(points.map(far_off), width)
     :area(outline) => :area(outline.map(far_off))
   }
 
-  portion = Gauge(far_shape, far_rect(plot)).portion_under(far_rect(box))
+  portion = Gauge(far_shape, far_rect(small)).portion_under(far_rect(box))
   expect (F64(portion) / F64(whole) - share(shape, box)).abs() < 1e-4
 }
 

@@ -1,7 +1,7 @@
 import random { Rng }
 import ./geometry { Point, max_coordinate }
 import ./mark { Mark }
-import ./samples { random_box, random_marks, rect }
+import ./samples { random_box, random_marks, rect, small }
 
 test "the last cells end where the plot does" {
   grid = Grid(rect(10, 20, 20, 23), 4)
@@ -11,7 +11,7 @@ test "the last cells end where the plot does" {
 
 test "an area whose edges are all far away fills the grid" {
   far = max_coordinate
-  var footprint = Footprint(Grid(rect(0, 0, 40, 40), 4))
+  var footprint = Footprint(Grid(small, 4))
   footprint.trace(:area([Point(-far, -far), Point(far, -far), Point(0, far)]))
   expect footprint.cells.size == 16
 }

@@ -1,6 +1,6 @@
 import random
 import ./geometry { Point }
-import ./samples { random_box, random_marks, rect }
+import ./samples { random_box, random_marks, rect, small }
 
 const plot: Rect = rect(0, 0, 400, 300)
 const tall: Extent = Extent(60, 80)
@@ -96,12 +96,12 @@ test "over an even background, a corner wins" {
 
 test "where the map's cells fall doesn't draw a small legend from a corner, or from where it was" {
   large = rect(0, 0, 1600, 1000)
-  (background, small) = (Mark.rect(large, :weight(1)), Extent(122, 26))
-  expect place(large, [background], [small], Options {})?.box == rect(1470, 8, 1592, 34)
+  (shade, tiny) = (Mark.rect(large, :weight(1)), Extent(122, 26))
+  expect place(large, [shade], [tiny], Options {})?.box == rect(1470, 8, 1592, 34)
 
   previous = rect(650, 501, 772, 527)
-  marks = [background, Mark.point(Point(700, 497), 3, :weight(1))]
-  expect place(large, marks, [small], Options { previous: :inside(previous) })?.box == previous
+  marks = [shade, Mark.point(Point(700, 497), 3, :weight(1))]
+  expect place(large, marks, [tiny], Options { previous: :inside(previous) })?.box == previous
 }
 
 test "a heavy mark that's only near a position doesn't make the legend hide another" {
@@ -164,7 +164,6 @@ test "a box may hide just what the earlier ones left of the tolerance" {
 
 test "no position that has to be weighed beats the chosen one" (seed: u32) {
   var rng = random.new(seed)
-  small = rect(0, 0, 40, 40)
   marks = random_marks(edit rng, 12) + [Mark.rect(small, :weight(each(0, 1)))]
   extents = [Extent(6, 14), Extent(18, 5)]
   options = Options {

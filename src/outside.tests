@@ -1,6 +1,6 @@
 import random
 import ./outside_model
-import ./samples { random_marks, rect }
+import ./samples { random_marks, rect, small }
 
 const plot: Rect = rect(0, 0, 400, 300)
 
@@ -88,7 +88,8 @@ test "what's cut off at the frame isn't in the way" {
   expect place(plot, marks, [Extent(60, 80)], Options { is_clipped: true })?.hidden == []
 }
 
-fn random_options(edit rng: random.Rng) -> Options {
+// These always allow a side, and often give it many stops to slide to.
+fn random_sliding_options(edit rng: random.Rng) -> Options {
   Options {
     gap: rng.below(4),
     steps: [1, 2, 3, 7, 20, 64][rng.below(6)],
@@ -103,17 +104,17 @@ fn random_options(edit rng: random.Rng) -> Options {
 
 test "the legend goes where the model says" (seed: u32) {
   var rng = random.new(seed)
-  small = rect(rng.between(-3, 3), rng.between(-3, 3), 40, 40)
+  shifted = Rect { ..small, left: rng.between(-3, 3), top: rng.between(-3, 3) }
   marks = random_marks(edit rng, 12)
   extents = List.filled_by(rng.between(1, 3), _ => Extent(rng.below(30), rng.below(30)))
-  options = random_options(edit rng)
-  expect place(small, marks, extents, options)
-    == outside_model.place(small, marks, extents, options)
+  options = random_sliding_options(edit rng)
+  expect place(shifted, marks, extents, options)
+    == outside_model.place(shifted, marks, extents, options)
 }
 
 test "a row goes where the model says" (seed: u32) {
   var rng = random.new(seed)
-  small = rect(rng.between(-3, 3), rng.between(-3, 3), 40, 40)
+  shifted = Rect { ..small, left: rng.between(-3, 3), top: rng.between(-3, 3) }
   marks = random_marks(edit rng, 12)
   requests = List.filled_by(rng.between(2, 4), _ => Request {
     // With so few sizes, there are many ties.
@@ -121,14 +122,13 @@ test "a row goes where the model says" (seed: u32) {
     previous: if rng.chance(0.3) { :outside(Side.all[rng.below(4)]) } else { none },
   })
 
-  options = random_options(edit rng)
-  expect place_row(small, marks, requests, options)
-    == outside_model.place_row(small, marks, requests, options)
+  options = random_sliding_options(edit rng)
+  expect place_row(shifted, marks, requests, options)
+    == outside_model.place_row(shifted, marks, requests, options)
 }
 
 test "while ordinary marks come and go, the plot keeps its size" (seed: u32) {
   var rng = random.new(seed)
-  small = rect(0, 0, 40, 40)
   extents = List.filled_by(3, _ => Extent(rng.below(18), rng.below(18)))
   first = place(small, random_weighted_marks(edit rng), extents, Options { gap: 1 })
   options = Options { gap: 1, previous: first?.position() }

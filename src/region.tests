@@ -1,9 +1,7 @@
 import random
 import ./geometry { Point, max_coordinate }
 import ./model
-import ./samples { random_box, random_point, rect }
-
-const plot: Rect = rect(0, 0, 40, 40)
+import ./samples { random_box, random_point, rect, small }
 
 fn region(outline: [Point], frame: Rect) -> Region {
   edges = List.filled_by(outline.size, i => Stroke {
@@ -16,7 +14,7 @@ fn region(outline: [Point], frame: Rect) -> Region {
 }
 
 test "a triangle is measured exactly, even where the plot cuts it off" {
-  triangle = region([Point(0, 0), Point(60, 0), Point(0, 60)], plot)
+  triangle = region([Point(0, 0), Point(60, 0), Point(0, 60)], small)
   expect triangle.least_area.is_near(1400.0, 1e-9)
   expect triangle.most_under(rect(25, 25, 40, 40)).is_near(50.0, 1e-9)
 }
@@ -24,11 +22,11 @@ test "a triangle is measured exactly, even where the plot cuts it off" {
 test "both halves of a bow tie count, and what's wound around twice counts once" {
   (outline, area): (List<Point>, F64) = each(
     ([Point(0, 0), Point(40, 40), Point(40, 0), Point(0, 40)], 800.0),
-    (plot.corners()[..] + plot.corners()[..], 1600.0),
+    (small.corners()[..] + small.corners()[..], 1600.0),
   )
 
-  expect region(outline, plot).least_area.is_near(area, 1e-9)
-  expect region(outline, plot).most_under(plot).is_near(area, 1e-9)
+  expect region(outline, small).least_area.is_near(area, 1e-9)
+  expect region(outline, small).most_under(small).is_near(area, 1e-9)
 }
 
 test "a sliver across all the coordinates is measured to within a millionth" {
@@ -44,17 +42,17 @@ test "an outline that doesn't cross itself is measured exactly" (seed: u32) {
   outline.extend([Point(44, 46), Point(-5, 46)])
   if rng.chance(0.5) { outline = outline.map(point => Point(point.y, point.x)) }
 
-  box = random_box(edit rng).overlap(plot) else plot
-  expect (region(outline, plot).least_area - model.area_in(outline, plot)).abs() < 1e-6
-  expect (region(outline, plot).most_under(box) - model.area_in(outline, box)).abs() < 1e-6
+  box = random_box(edit rng).overlap(small) else small
+  expect (region(outline, small).least_area - model.area_in(outline, small)).abs() < 1e-6
+  expect (region(outline, small).most_under(box) - model.area_in(outline, box)).abs() < 1e-6
 }
 
 test "any outline is measured closely, and errs on the safe side" (seed: u32) {
   var rng = random.new(seed)
   outline = List.filled_by(rng.between(1, 9), _ => random_point(edit rng))
-  box = random_box(edit rng).overlap(plot) else plot
-  expect -1e-6 < model.area_in(outline, plot) - region(outline, plot).least_area < 48.0
-  expect -1e-6 < region(outline, plot).most_under(box) - model.area_in(outline, box) < 48.0
+  box = random_box(edit rng).overlap(small) else small
+  expect -1e-6 < model.area_in(outline, small) - region(outline, small).least_area < 48.0
+  expect -1e-6 < region(outline, small).most_under(box) - model.area_in(outline, box) < 48.0
 }
 
 test "an outline with too many pieces to cut at every corner still errs on the safe side" {

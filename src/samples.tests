@@ -1,14 +1,30 @@
-// Inputs for tests. The random ones are small, so that things often only just touch.
+// Inputs and helpers that the tests share.
 
 import random { Rng }
 import ./geometry { Coordinate, Extent, Length, Point, Rect }
+import ./layout { Legend }
 import ./mark { Importance, Mark }
 import ./options { Options, Outside, Position, Side }
+import ./placement { Arrangement }
 import ./row { Request }
 
 pub fn rect(left: Coordinate, top: Coordinate, right: Coordinate, bottom: Coordinate) -> Rect {
   Rect { left, top, right, bottom }
 }
+
+// The plot that most worked examples use.
+pub const chart: Rect = rect(0, 0, 640, 400)
+
+// It fills the chart, so that no position inside is clear.
+pub const filling: Mark = Mark.rect(chart, :weight(1000))
+
+// The legend that goes with the chart. Its shapes are 112 by 80, 224 by 44 and 448 by 26.
+pub const chart_legend: Legend = Legend { entries: List.filled(4, Extent(100, 14)) }
+
+pub fn boxes(arranged: Arrangement) -> List<Rect> { arranged.boxes.map(each => each.placement.box) }
+
+// The plot for the random inputs below. They're small, so that things often only just touch.
+pub const small: Rect = rect(0, 0, 40, 40)
 
 pub fn random_point(edit rng: Rng) -> Point { Point(rng.between(-10, 50), rng.between(-10, 50)) }
 
@@ -40,11 +56,11 @@ pub fn random_marks(edit rng: Rng, most: Size) -> List<Mark> {
 // Adds lines of weight 0 across the small plot, anywhere in the list.
 pub fn add_random_grid(edit rng: Rng, edit marks: List<Mark>) {
   for _ in 0..rng.below(12) {
-    at = rng.between(0, 40)
+    at = rng.between(0, small.right)
     ends = if rng.chance(0.5) {
-      [Point(at, 0), Point(at, 40)]
+      [Point(at, 0), Point(at, small.bottom)]
     } else {
-      [Point(0, at), Point(40, at)]
+      [Point(0, at), Point(small.right, at)]
     }
 
     marks.insert(rng.between(0, marks.size), Mark.line(ends, 1, :weight(0)))

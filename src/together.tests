@@ -1,9 +1,7 @@
 import random { Rng }
 import ./model
-import ./samples { add_random_grid, random_marks, random_options, random_request, rect }
+import ./samples { add_random_grid, random_marks, random_options, random_request, rect, small }
 import ./together_model { Answer }
-
-const small: Rect = rect(0, 0, 40, 40)
 
 // With a mark that fills the plot, nowhere is clear, so more boxes go outside.
 fn random_case(seed: u32) -> (List<Mark>, List<Request>, Options) {

@@ -5,17 +5,15 @@ import legend {
   place, place_all, place_inset, tested_positions,
 }
 import random
-import /src/samples { add_random_grid, random_marks, random_options, random_request, rect }
+import /src/samples {
+  add_random_grid, chart, chart_legend, filling, random_marks, random_options, random_request, rect,
+  small,
+}
 import /src/together_model { touched }
 
-const plot: Rect = rect(0, 0, 640, 400)
 const top_left: Rect = rect(8, 8, 120, 88)
 const top_right: Rect = rect(520, 8, 632, 88)
 const block: Mark = Mark.rect(rect(500, 88, 640, 400), :weight(5))
-const full: Mark = Mark.rect(plot, :weight(1000))
-
-// Its shapes are 112 by 80, 224 by 44 and 448 by 26.
-const key: Legend = Legend { entries: List.filled(4, Extent(100, 14)) }
 
 fn upright(x: Int) -> Mark { Mark.line([Point(x, 0), Point(x, 400)], 1, :weight(0)) }
 fn level(y: Int) -> Mark { Mark.line([Point(0, y), Point(640, y)], 1, :weight(0)) }
@@ -28,7 +26,7 @@ fn on_grid(others: [Mark]) -> List<Mark> {
 
 // Where the legend goes, and what it lists.
 fn outcome(marks: [Mark], previous: Position? = none) -> (Rect, List<Int>) {
-  (placed, _) = place(plot, marks, key, Options { previous })
+  (placed, _) = place(chart, marks, chart_legend, Options { previous })
   expect placed.hidden_share == 0.0
   (placed.box, placed.hidden)
 }
@@ -53,18 +51,18 @@ test "over a grid, a legend keeps its previous position until the data touches i
 }
 
 test "a grid changes nothing on a full plot" {
-  inset = place_inset(plot, on_grid([full]), [Extent(64, 50)])
+  inset = place_inset(chart, on_grid([filling]), [Extent(64, 50)])
   expect inset.box == rect(568, 8, 632, 58) and inset.hidden == [10, 18]
   expect inset.hidden_share.is_near(0.0125, 1e-9)
 
-  (placed, _) = place(plot, on_grid([full]), key)
+  (placed, _) = place(chart, on_grid([filling]), chart_legend)
   expect placed.box == rect(96, 0, 544, 26) and placed.hidden == []
   expect placed.margin == Margin { side: :top, size: 34 }
 }
 
 test "over a grid, several boxes keep their distance too" {
   marks = on_grid([Mark.point(Point(570, 92), 3, :essential)])
-  arranged = place_all(plot, marks, [Item.legend(key), Item.inset([Extent(200, 120)])])
+  arranged = place_all(chart, marks, [Item.legend(chart_legend), Item.inset([Extent(200, 120)])])
   expect arranged.boxes.map(each => (each.placement.box, each.placement.hidden))
     == [(top_left, [1, 10]), (rect(432, 272, 632, 392), [6, 7, 15, 16])]
 }
@@ -75,8 +73,8 @@ test "a legend keeps no distance from background" {
 
 test "outside, a position that misses the background still wins a tie" {
   options = Options { outside: [Outside { side: :right, spare: 240 }] }
-  marks = [full, Mark.point(Point(640, 70), 10, :weight(0))]
-  expect place(plot, marks, key, options).0.box == rect(648, 0, 872, 44)
+  marks = [filling, Mark.point(Point(640, 70), 10, :weight(0))]
+  expect place(chart, marks, chart_legend, options).0.box == rect(648, 0, 872, 44)
 }
 
 test "if a position is completely clear, a legend hides no background, even where it was" {
@@ -96,7 +94,6 @@ test "inside, a box goes where it would without the background, unless it could 
   seed: u32,
 ) {
   var rng = random.new(seed)
-  small = rect(0, 0, 40, 40)
   var marks = random_marks(edit rng, 12)
   add_random_grid(edit rng, edit marks)
   extents = random_request(edit rng, 20).extents

@@ -4,46 +4,40 @@ import legend {
   Arrangement, Extent, Item, Legend, Length, Margin, Mark, NoRoomFor, Options, Outside, Point,
   Position, Rect, place_all,
 }
-import /src/samples { rect }
+import /src/samples { boxes, chart, chart_legend, filling, rect }
 
-const plot: Rect = rect(0, 0, 640, 400)
-const full: List<Mark> = [Mark.rect(plot, :weight(1000))]
+const full: List<Mark> = [filling]
 
-// Its shapes are 112 by 80, 224 by 44 and 448 by 26.
-fn key(previous: Position? = none) -> Item {
-  Item.legend(Legend { entries: List.filled(4, Extent(100, 14)) }, previous)
-}
+fn key(previous: Position? = none) -> Item { Item.legend(chart_legend, previous) }
 
 fn inset(width: Length, height: Length, previous: Position? = none) -> Item {
   Item.inset([Extent(width, height)], previous)
 }
 
-fn boxes(arranged: Arrangement) -> List<Rect> { arranged.boxes.map(each => each.placement.box) }
-
 test "an empty list leaves the full plot" {
-  expect place_all(plot, full, [])
-    == Arrangement { plot, margin: none, hidden_share: 0.0, boxes: [] }
+  expect place_all(chart, full, [])
+    == Arrangement { plot: chart, margin: none, hidden_share: 0.0, boxes: [] }
 }
 
 test "boxes choose in order, each with its own previous position" {
   ignored = Options { previous: each(none, :inside(rect(8, 312, 120, 392))) }
-  expect boxes(place_all(plot, [], [key(), inset(200, 120)], ignored))
+  expect boxes(place_all(chart, [], [key(), inset(200, 120)], ignored))
     == [rect(520, 8, 632, 88), rect(8, 8, 208, 128)]
-  expect boxes(place_all(plot, [], [key(:inside(rect(8, 8, 120, 88))), inset(200, 120)], ignored))
+  expect boxes(place_all(chart, [], [key(:inside(rect(8, 8, 120, 88))), inset(200, 120)], ignored))
     == [rect(8, 8, 120, 88), rect(432, 8, 632, 128)]
 }
 
 test "a legend has its entries, and an inset has none" {
-  arranged = place_all(plot, [], [inset(200, 120), key()])
+  arranged = place_all(chart, [], [inset(200, 120), key()])
   expect arranged.boxes[0].contents is none
   expect arranged.boxes[1].contents?.entries[3] == rect(14, 68, 114, 82)
 }
 
 test "two boxes inside may be just the gap apart, and no closer" {
   options = Options { outside: [] }
-  expect boxes(place_all(plot, [], [inset(308, 384), inset(308, 384)], options))
+  expect boxes(place_all(chart, [], [inset(308, 384), inset(308, 384)], options))
     == [rect(324, 8, 632, 392), rect(8, 8, 316, 392)]
-  expect place_all(plot, [], [inset(308, 384), inset(309, 384)], options) fails NoRoomFor {
+  expect place_all(chart, [], [inset(308, 384), inset(309, 384)], options) fails NoRoomFor {
     index: 1,
   }
 }
@@ -52,9 +46,9 @@ expect NoRoomFor { index: 1 }.text().contains("box 1")
 
 test "once a box goes outside, the others choose again among the scaled marks" {
   dot = [Mark.point(Point(480, 40), 4, :essential)]
-  expect boxes(place_all(plot, dot, [key()])) == [rect(520, 8, 632, 88)]
+  expect boxes(place_all(chart, dot, [key()])) == [rect(520, 8, 632, 88)]
 
-  arranged = place_all(plot, dot, [key(), inset(192, 390)])
+  arranged = place_all(chart, dot, [key(), inset(192, 390)])
   expect boxes(arranged) == [rect(8, 8, 120, 88), rect(448, 0, 640, 390)]
   expect arranged.plot == rect(0, 0, 440, 400)
   expect arranged.boxes.map(each => each.placement.position())
@@ -62,99 +56,100 @@ test "once a box goes outside, the others choose again among the scaled marks" {
 }
 
 test "the boxes outside share a row, and the thickest sets the margin" {
-  legends = place_all(plot, full, [key(), key()])
+  legends = place_all(chart, full, [key(), key()])
   expect boxes(legends) == [rect(92, 0, 316, 44), rect(324, 0, 548, 44)]
   expect legends.margin == Margin { side: :top, size: 52 }
-  expect place_all(plot, full, [key(), key()], Options { max_margin: 0.1 }) fails NoRoomFor {
+  expect place_all(chart, full, [key(), key()], Options { max_margin: 0.1 }) fails NoRoomFor {
     index: 1,
   }
 
-  mixed = place_all(plot, full, [key(), inset(150, 40)])
+  mixed = place_all(chart, full, [key(), inset(150, 40)])
   expect boxes(mixed) == [rect(17, 14, 465, 40), rect(473, 0, 623, 40)]
   expect mixed.margin == Margin { side: :top, size: 48 }
 }
 
 test "the tolerance is shared, and shares are weighed in the plot that's left" {
   insets = [inset(64, 50), inset(64, 50)]
-  arranged = place_all(plot, full, insets)
+  arranged = place_all(chart, full, insets)
   first = arranged.boxes[0].placement
   expect boxes(arranged) == [rect(496, 8, 560, 58), rect(576, 0, 640, 50)]
   expect arranged.plot == rect(0, 0, 568, 400) and first.hidden == [0]
   expect first.hidden_share.is_near(0.01408, 1e-5) and arranged.hidden_share == first.hidden_share
 
-  tolerant = place_all(plot, full, insets, Options { tolerance: 0.03 })
+  tolerant = place_all(chart, full, insets, Options { tolerance: 0.03 })
   expect boxes(tolerant) == [rect(568, 8, 632, 58), rect(8, 8, 72, 58)]
   expect tolerant.hidden_share.is_near(0.025, 1e-6)
 }
 
 test "a box that hides too much of the smaller plot follows, and takes its own place in the row" {
-  arranged = place_all(plot, full, [inset(80, 60), inset(80, 60)])
+  arranged = place_all(chart, full, [inset(80, 60), inset(80, 60)])
   expect boxes(arranged) == [rect(560, 0, 640, 60), rect(560, 68, 640, 128)]
   expect arranged.margin == Margin { side: :right, size: 88 }
 }
 
 test "an earlier box is named if it's the one that can't follow" {
-  expect place_all(plot, full, [inset(80, 60), inset(80, 390)]) fails NoRoomFor { index: 0 }
+  expect place_all(chart, full, [inset(80, 60), inset(80, 390)]) fails NoRoomFor { index: 0 }
 }
 
 test "a row slides as one, but not for a mark that only reaches between its boxes" {
   (y, radius, top) = each((15, 10, 25), (84, 8, 0))
   marks = full + [Mark.point(Point(640, y), radius, :essential)]
-  arranged = place_all(plot, marks, [key(), key()], Options { outside: [Outside { side: :right }] })
+  arranged =
+    place_all(chart, marks, [key(), key()], Options { outside: [Outside { side: :right }] })
   expect boxes(arranged) == [rect(528, top, 640, top + 80), rect(528, top + 88, 640, top + 168)]
   expect arranged.boxes.all(each => each.placement.hidden == [])
 }
 
 test "a box that was outside only comes back at half of what's left, or if it can't join" {
   insets = [inset(64, 50), inset(64, 50, :outside(:top))]
-  stayed = place_all(plot, full, insets, Options { tolerance: 0.03 })
+  stayed = place_all(chart, full, insets, Options { tolerance: 0.03 })
   expect boxes(stayed) == [rect(568, 66, 632, 116), rect(288, 0, 352, 50)]
   expect stayed.margin == Margin { side: :top, size: 58 }
 
   options = each(Options { tolerance: 0.04 }, Options { tolerance: 0.03, max_margin: 0.1 })
-  expect boxes(place_all(plot, full, insets, options))
+  expect boxes(place_all(chart, full, insets, options))
     == [rect(568, 8, 632, 58), rect(8, 8, 72, 58)]
 }
 
 test "a box that was outside comes back if it would leave a later one with no room" {
-  arranged = place_all(plot, full, [inset(64, 50, :outside(:right)), inset(192, 390)])
+  arranged = place_all(chart, full, [inset(64, 50, :outside(:right)), inset(192, 390)])
   expect boxes(arranged) == [rect(368, 8, 432, 58), rect(448, 0, 640, 390)]
   expect arranged.margin == Margin { side: :right, size: 200 }
   expect arranged.hidden_share.is_near(0.01818, 1e-5)
-  expect arranged == place_all(plot, full, [inset(64, 50), inset(192, 390)])
+  expect arranged == place_all(chart, full, [inset(64, 50), inset(192, 390)])
 }
 
 test "a box that was outside stays there if the later one fits beside it" {
-  arranged = place_all(plot, full, [inset(64, 50, :outside(:right)), inset(192, 300)])
+  arranged = place_all(chart, full, [inset(64, 50, :outside(:right)), inset(192, 300)])
   expect boxes(arranged) == [rect(448, 0, 512, 50), rect(448, 58, 640, 358)]
 }
 
 test "if the second try fails too, its box is the one that's named" {
   items = [inset(64, 50, :outside(:right)), inset(192, 390), inset(700, 500)]
-  expect place_all(plot, full, items) fails NoRoomFor { index: 2 }
+  expect place_all(chart, full, items) fails NoRoomFor { index: 2 }
 }
 
 test "a previous position inside still counts on the second try" {
   before = rect(100, 200, 110, 210)
   items = [inset(64, 50, :outside(:right)), inset(192, 390), inset(10, 10, :inside(before))]
-  expect boxes(place_all(plot, full, items))
+  expect boxes(place_all(chart, full, items))
     == [rect(368, 8, 432, 58), rect(448, 0, 640, 390), before]
 }
 
 const middle: Rect = rect(264, 160, 376, 240)
 
 test "a dragged box gives up its position if that would leave a later one with no room" {
-  arranged = place_all(plot, [], [inset(112, 80, :inside(middle)), inset(320, 200)])
+  arranged = place_all(chart, [], [inset(112, 80, :inside(middle)), inset(320, 200)])
   expect boxes(arranged) == [rect(520, 8, 632, 88), rect(8, 8, 328, 208)]
   expect arranged.margin is none
 }
 
 test "if there's no room even without previous positions, that try's box is named" {
   items = [inset(112, 80, :inside(middle)), inset(320, 200), inset(700, 500)]
-  expect place_all(plot, [], items) fails NoRoomFor { index: 2 }
+  expect place_all(chart, [], items) fails NoRoomFor { index: 2 }
 }
 
 test "a dragged box stays put if the later one has room" {
-  expect boxes(place_all(plot, [], [inset(112, 80, :inside(middle)), inset(200, 120)]))
+  expect boxes(place_all(chart, [], [inset(112, 80, :inside(middle)), inset(200, 120)]))
     == [middle, rect(432, 8, 632, 128)]
 }

@@ -5,7 +5,7 @@ import legend {
   place_all,
 }
 import random
-import /src/samples { random_marks, random_options, random_request, rect }
+import /src/samples { boxes, chart, random_marks, random_options, random_request, rect, small }
 
 // A line through evenly spaced points, from the left of the plot to its right.
 fn series(area: Rect, heights: [Int], width: Length, importance: Importance) -> Mark {
@@ -13,38 +13,35 @@ fn series(area: Rect, heights: [Int], width: Length, importance: Importance) -> 
   Mark.line(List.filled_by(heights.size, i => Point(i * step, heights[i])), width, importance)
 }
 
-fn boxes(arranged: Arrangement) -> List<Rect> { arranged.boxes.map(each => each.placement.box) }
-
 fn passed_back(items: [Item], arranged: Arrangement) -> List<Item> {
   List.filled_by(items.size, at => {
     Item { ..items[at], previous: arranged.boxes[at].placement.position() }
   })
 }
 
-const plot: Rect = rect(0, 0, 640, 400)
-
 const two_lines: List<Mark> = [
-  series(plot, [350, 40, 140, 120, 250], 2, :essential),
-  series(plot, [40, 180, 160, 190, 160], 2, :essential),
+  series(chart, [350, 40, 140, 120, 250], 2, :essential),
+  series(chart, [40, 180, 160, 190, 160], 2, :essential),
 ]
 
 const three_insets: List<Item> =
   [Extent(190, 150), Extent(250, 140), Extent(120, 160)].map(extent => Item.inset([extent]))
 
 test "three insets that could flip between two layouts keep the first" {
-  first = place_all(plot, two_lines, three_insets)
+  first = place_all(chart, two_lines, three_insets)
   expect boxes(first) == [rect(304, 242, 494, 392), rect(42, 252, 292, 392), rect(520, 0, 640, 160)]
   expect first.margin == Margin { side: :right, size: 128 }
 
   var last = copy first
   for _ in 0..10 {
-    last = place_all(plot, two_lines, passed_back(three_insets, last))
+    last = place_all(chart, two_lines, passed_back(three_insets, last))
     expect last == first
   }
 }
 
 test "a box still comes back inside when the data clears" {
-  cleared = place_all(plot, [], passed_back(three_insets, place_all(plot, two_lines, three_insets)))
+  cleared =
+    place_all(chart, [], passed_back(three_insets, place_all(chart, two_lines, three_insets)))
   expect boxes(cleared)
     == [rect(304, 242, 494, 392), rect(42, 252, 292, 392), rect(512, 8, 632, 168)]
   expect cleared.margin is none
@@ -66,16 +63,16 @@ fn Scene.settled(self) -> Arrangement? {
   }
 }
 
-const small: Rect = rect(0, 0, 160, 100)
+const tight: Rect = rect(0, 0, 160, 100)
 
 fn dot(x: Int, y: Int, weight: u32) -> Mark { Mark.point(Point(x, y), 1, :weight(weight)) }
 
 // With nothing to stop them, these boxes would go round three layouts.
 const ring: Scene = Scene {
-  plot: small,
+  plot: tight,
   marks: [
-    series(small, [63, 36, 37, 16, 98], 1, :essential),
-    series(small, [95, 18, 56, 68, 42], 1, :essential),
+    series(tight, [63, 36, 37, 16, 98], 1, :essential),
+    series(tight, [95, 18, 56, 68, 42], 1, :essential),
     dot(83, 23, 3),
     dot(76, 24, 3),
     dot(100, 7, 2),
@@ -94,10 +91,10 @@ const ring: Scene = Scene {
 
 // These would flip between two layouts inside, and one of the flips takes a third try.
 const crowd: Scene = Scene {
-  plot: small,
+  plot: tight,
   marks: [
-    series(small, [7, 69, 7, 92, 69], 1, :weight(5)),
-    series(small, [16, 15, 62, 9, 6], 1, :weight(5)),
+    series(tight, [7, 69, 7, 92, 69], 1, :weight(5)),
+    series(tight, [16, 15, 62, 9, 6], 1, :weight(5)),
     dot(8, 79, 0),
     dot(106, 58, 2),
     dot(53, 92, 1),
@@ -114,10 +111,10 @@ const crowd: Scene = Scene {
 // These would flip between both inside and both outside. Inside, the first touches mark 4, and its
 // other shape is clear if it keeps an edge of that box.
 const pair: Scene = Scene {
-  plot: small,
+  plot: tight,
   marks: [
-    series(small, [79, 5, 94, 93, 78], 1, :weight(5)),
-    series(small, [77, 46, 61, 50, 82], 1, :essential),
+    series(tight, [79, 5, 94, 93, 78], 1, :weight(5)),
+    series(tight, [77, 46, 61, 50, 82], 1, :essential),
     dot(110, 41, 3),
     dot(137, 33, 1),
     dot(92, 38, 0),
@@ -133,11 +130,11 @@ const pair: Scene = Scene {
 
 // These would flip between two layouts, and in each of them a box has such a clear position.
 const restless: Scene = Scene {
-  plot: small,
+  plot: tight,
   marks: [
-    series(small, [86, 32, 24, 83, 13], 1, :weight(5)),
-    series(small, [99, 43, 32, 60, 44], 1, :essential),
-    series(small, [70, 17, 38, 85, 82], 1, :essential),
+    series(tight, [86, 32, 24, 83, 13], 1, :weight(5)),
+    series(tight, [99, 43, 32, 60, 44], 1, :essential),
+    series(tight, [70, 17, 38, 85, 82], 1, :essential),
     dot(123, 3, 3),
     dot(61, 83, 2),
   ],
@@ -152,8 +149,8 @@ const restless: Scene = Scene {
 
 test "boxes that could flip settle on the largest plot, wherever they start" {
   on_top = three_insets.map(item => Item { ..item, previous: :outside(:top) })
-  expect Scene { plot, marks: two_lines, items: on_top, options: Options {} }.settled()
-    == place_all(plot, two_lines, three_insets)
+  expect Scene { plot: chart, marks: two_lines, items: on_top, options: Options {} }.settled()
+    == place_all(chart, two_lines, three_insets)
   expect ring.settled()?.plot == rect(0, 0, 131, 100)
 }
 
@@ -168,14 +165,14 @@ test "boxes don't settle on the largest plot if one would hide a mark, and has a
 }
 
 test "if boxes can stay in none of the layouts that they'd flip between, none comes back inside" {
-  expect restless.settled() == place_all(small, restless.marks, restless.items, restless.options)
+  expect restless.settled() == place_all(tight, restless.marks, restless.items, restless.options)
   expect restless.settled()?.margin == Margin { side: :right, size: 18 }
 }
 
 test "a dragged box stays put while the others settle" {
   dragged = rect(19, 381, 29, 391)
   items = three_insets + [Item.inset([Extent(10, 10)], :inside(dragged))]
-  arranged = Scene { plot, marks: two_lines, items, options: Options {} }.settled()
+  arranged = Scene { plot: chart, marks: two_lines, items, options: Options {} }.settled()
   expect arranged?.plot == rect(0, 0, 512, 400) and arranged?.boxes[3].placement.box == dragged
 }
 
@@ -201,19 +198,19 @@ test "any number of boxes settle, wherever they start" (seed: u32) {
   })
 
   marks = random_marks(edit rng, 8)
-  _ = Scene { plot: rect(0, 0, 40, 40), marks, items, options: random_options(edit rng) }.settled()
+  _ = Scene { plot: small, marks, items, options: random_options(edit rng) }.settled()
 }
 
 // If all three tries fail, the call fails. That's one of the two exceptions to settling.
 test "boxes that only had room because of where they were may find none when they're passed back" {
-  marks = [series(small, [68, 94, 58, 8, 75], 1, :essential), dot(12, 13, 3), dot(110, 51, 3)]
+  marks = [series(tight, [68, 94, 58, 8, 75], 1, :essential), dot(12, 13, 3), dot(110, 51, 3)]
   options = Options { gap: 2, steps: 1, max_margin: 0.3 }
   items = [
     Item.inset([Extent(63, 26)], :inside(rect(112, 30, 175, 56))),
     Item.inset([Extent(30, 34)], :inside(rect(44, 73, 74, 107))),
   ]
 
-  arranged = place_all(small, marks, items, options)
+  arranged = place_all(tight, marks, items, options)
   expect boxes(arranged) == [rect(63, 72, 126, 98), rect(130, 0, 160, 34)]
-  expect place_all(small, marks, passed_back(items, arranged), options) fails NoRoomFor { .. }
+  expect place_all(tight, marks, passed_back(items, arranged), options) fails NoRoomFor { .. }
 }
