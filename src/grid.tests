@@ -26,7 +26,7 @@ test "a footprint is exactly the cells that its mark touches" (seed: u32) {
   }
 }
 
-test "so is that of a line of any size, through the corners of cells or just past them" (
+test "a line of any size has an exact footprint, through or just past the corners of cells" (
   seed: u32,
 ) {
   var rng = random.new(seed)

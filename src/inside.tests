@@ -88,7 +88,7 @@ test "any weight is hidden rather than an essential mark" {
   expect place(plot, marks, [tall], Options { steps: 1, tolerance: 1.0 })?.hidden == [3]
 }
 
-test "over an even background, a corner wins" {
+test "over a mark that fills the plot, with or without a weight, a corner wins" {
   marks = [Mark.rect(plot, :weight(each(0, 1)))]
   placement = place(plot, marks, [tall], Options { tolerance: 1.0 }) else panic("it fits")
   expect candidates.standing(placement.box, plot, Options {}) == :corner

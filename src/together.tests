@@ -1,6 +1,6 @@
-import random { Rng }
+import random
 import ./model
-import ./samples { add_random_grid, random_marks, random_options, random_request, rect, small }
+import ./samples { add_random_grid, random_marks, random_options, random_request, small }
 import ./together_model { Answer }
 
 // With a mark that fills the plot, nowhere is clear, so more boxes go outside.

@@ -1,8 +1,8 @@
 // Marks of weight 0, such as grid lines, as a caller sees them.
 
 import legend {
-  Extent, Item, Legend, Margin, Mark, NoRoom, Options, Outside, Placement, Point, Position, Rect,
-  place, place_all, place_inset, tested_positions,
+  Extent, Item, Margin, Mark, NoRoom, Options, Outside, Placement, Point, Position, Rect, place,
+  place_all, place_inset, tested_positions,
 }
 import random
 import /src/samples {

@@ -1,10 +1,14 @@
 // Several boxes on one plot, as a caller sees them.
 
 import legend {
-  Arrangement, Extent, Item, Legend, Length, Margin, Mark, NoRoomFor, Options, Outside, Point,
-  Position, Rect, place_all,
+  Arrangement, Extent, Item, Legend, Length, Margin, Mark, Measured, NoRoom, NoRoomFor, Options,
+  Outside, PlacedItem, Point, Position, Rect, Side, place, place_all, place_inset,
 }
-import /src/samples { boxes, chart, chart_legend, filling, rect }
+import random
+import /src/samples {
+  boxes, chart, chart_legend, filling, random_box, random_marks, random_options, random_request,
+  rect, small,
+}
 
 const full: List<Mark> = [filling]
 
@@ -152,4 +156,66 @@ test "if there's no room even without previous positions, that try's box is name
 test "a dragged box stays put if the later one has room" {
   expect boxes(place_all(chart, [], [inset(112, 80, :inside(middle)), inset(200, 120)]))
     == [middle, rect(432, 8, 632, 128)]
+}
+
+test "a list of one box gets the answer that the box gets alone" (seed: u32) {
+  var rng = random.new(seed)
+  marks = random_marks(edit rng, 25)
+  only = random_request(edit rng, 25)
+  options = Options { ..random_options(edit rng), is_clipped: rng.chance(0.2) }
+  own = Options { ..options, previous: only.previous }
+  measured = Legend { entries: only.extents, padding: 1, column_gap: 1, row_gap: 1 }
+  one = each(Item.inset(only.extents, only.previous), Item.legend(measured, only.previous))
+
+  alone = place_alone(small, marks, one.measured, own) catch NoRoom(_) {
+    expect place_all(small, marks, [one], options) fails NoRoomFor { index: 0 }
+    return
+  }
+
+  placed = alone.placement
+  expect place_all(small, marks, [one], options) == Arrangement {
+    plot: placed.plot,
+    margin: placed.margin,
+    hidden_share: placed.hidden_share,
+    boxes: [alone],
+  }
+}
+
+test "a call never fails only because a box was outside last time" (seed: u32) {
+  var rng = random.new(seed)
+  marks = random_marks(edit rng, 4) + [Mark.rect(small, :weight(20))]
+  options = Options { ..random_options(edit rng), tolerance: each(0.02, 0.05, 0.1, 0.2) }
+  items = List.filled_by(rng.between(1, 4), _ => Item.inset(random_request(edit rng, 20).extents))
+  _ = place_all(small, marks, items, options) catch NoRoomFor(_) { return }
+
+  previous: Position = :outside(each(Side.all))
+  moved = items.map(item => if rng.chance(0.7) { Item { ..item, previous } } else { item })
+  expect place_all(small, marks, moved, options).boxes.size == items.size
+  if items is [only] {
+    _ = place_alone(small, marks, only.measured, Options { ..options, previous })
+  }
+}
+
+test "several boxes never fail only because of where they were last time" (seed: u32) {
+  var rng = random.new(seed)
+  marks = random_marks(edit rng, 4)
+  options = random_options(edit rng)
+  requests = List.filled_by(rng.between(2, 4), _ => random_request(edit rng, 24))
+  afresh = requests.map(request => Item.inset(request.extents))
+  _ = place_all(small, marks, afresh, options) catch NoRoomFor(_) { return }
+
+  var items = requests.map(request => Item.inset(request.extents, request.previous))
+  expect place_all(small, marks, items, options).boxes.size == items.size
+  for edit item in items { item.previous = :inside(random_box(edit rng)) }
+  expect place_all(small, marks, items, options).boxes.size == items.size
+}
+
+fn place_alone(area: Rect, marks: [Mark], measured: Measured, options: Options) -> PlacedItem {
+  match measured {
+    :inset(extents) => PlacedItem { placement: place_inset(area, marks, extents, options) }
+    :legend(given) => {
+      (placed, contents) = place(area, marks, given, options)
+      PlacedItem { placement: placed, contents }
+    }
+  }
 }
