@@ -81,6 +81,13 @@ test "the plot gives up no more to miss an ordinary mark" {
   expect placed.box == rect(96, 0, 544, 26) and placed.hidden == [1]
 }
 
+test "a legend outside may cover a heavy mark, which it lists with a share of 0" {
+  label = Mark.rect(rect(650, 10, 720, 24), :weight(1_000_000))
+  placed = place_crowded([label], Options { ..on_the_right(spare: 130), tolerance: 0.0 })
+  expect placed.box == rect(648, 0, 760, 80) and placed.margin == Margin { side: :right, size: 0 }
+  expect placed.hidden == [1] and placed.hidden_share == 0.0
+}
+
 test "of two shapes that cost the same, the one that touches nothing wins" {
   placed = place_crowded([Mark.point(Point(640, 70), 10, :weight(1))], on_the_right(spare: 240))
   expect placed.margin == Margin { side: :right, size: 0 }
@@ -145,6 +152,22 @@ test "there's no room if every stop is blocked, unless the marks are clipped" {
 
   placed = place_crowded(edge, Options { ..on_the_right(), is_clipped: true })
   expect placed.box == rect(528, 0, 640, 80) and placed.hidden == []
+}
+
+// The outline goes clockwise round the chart, along a slit, and then round the hole.
+fn area_with(hole: [Point]) -> Mark {
+  Mark.area(chart.corners()[..] + [chart.top_left()] + hole + [hole[0]], :essential)
+}
+
+test "a legend stays in an area's hole, unless the outline goes round that the same way" {
+  (a, b, c, d) = (Point(200, 100), Point(200, 300), Point(440, 300), Point(440, 100))
+  middle = rect(264, 160, 376, 240)
+  options = Options { previous: :inside(middle) }
+  (stayed, _) = place(chart, [area_with([a, b, c, d])], chart_legend, options)
+  expect stayed.box == middle and stayed.hidden == []
+
+  (left, _) = place(chart, [area_with([a, d, c, b])], chart_legend, options)
+  expect left.box == rect(96, 0, 544, 26) and left.margin == Margin { side: :top, size: 34 }
 }
 
 test "there's no room in a tiny plot, or for an inset with no shapes" {

@@ -37,6 +37,15 @@ test "a legend has its entries, and an inset has none" {
   expect arranged.boxes[1].contents?.entries[3] == rect(14, 68, 114, 82)
 }
 
+test "a legend's title is laid out too, and an inset with no extents has no room" {
+  titled = Item.legend(Legend { ..chart_legend, title: Extent(150, 16) })
+  arranged = place_all(chart, [], [titled, inset(200, 120)])
+  expect boxes(arranged) == [rect(470, 8, 632, 108), rect(8, 8, 208, 128)]
+  expect arranged.boxes[0].contents?.title == rect(476, 14, 626, 30)
+  expect arranged.boxes[0].contents?.entries[0] == rect(476, 34, 576, 48)
+  expect place_all(chart, [], [titled, Item.inset([])]) fails NoRoomFor { index: 1 }
+}
+
 test "two boxes inside may be just the gap apart, and no closer" {
   options = Options { outside: [] }
   expect boxes(place_all(chart, [], [inset(308, 384), inset(308, 384)], options))
@@ -72,6 +81,33 @@ test "the boxes outside share a row, and the thickest sets the margin" {
   expect mixed.margin == Margin { side: :top, size: 48 }
 }
 
+test "a row at the bottom goes past the axis, and uses the spare room first" {
+  below = Options { outside: [Outside { side: :bottom, axis: 30, spare: 10 }] }
+  arranged = place_all(chart, full, [key(), inset(150, 40)], below)
+  expect boxes(arranged) == [rect(17, 400, 465, 426), rect(473, 400, 623, 440)]
+  expect arranged.margin == Margin { side: :bottom, size: 38 }
+  expect arranged.plot == rect(0, 0, 640, 362)
+}
+
+test "a row on the left goes past the axis of a plot that has negative coordinates" {
+  centered = rect(-320, -200, 320, 200)
+  left = Options { outside: [Outside { side: :left, axis: 30 }] }
+  arranged = place_all(centered, [Mark.rect(centered, :weight(1000))], [key(), key()], left)
+  expect boxes(arranged) == [rect(-350, -200, -238, -120), rect(-350, -112, -238, -32)]
+  expect arranged.margin == Margin { side: :left, size: 120 }
+  expect arranged.plot == rect(-200, -200, 320, 200)
+}
+
+test "a row has no room if every stop is blocked, unless the marks are clipped" {
+  marks = full + [Mark.line([Point(640, 0), Point(640, 400)], 20, :essential)]
+  right = Options { outside: [Outside { side: :right }] }
+  expect place_all(chart, marks, [key(), key()], right) fails NoRoomFor { index: 0 }
+
+  clipped = place_all(chart, marks, [key(), key()], Options { ..right, is_clipped: true })
+  expect boxes(clipped) == [rect(528, 0, 640, 80), rect(528, 88, 640, 168)]
+  expect clipped.boxes.all(each => each.placement.hidden == [])
+}
+
 test "the tolerance is shared, and shares are weighed in the plot that's left" {
   insets = [inset(64, 50), inset(64, 50)]
   arranged = place_all(chart, full, insets)
@@ -93,6 +129,21 @@ test "a box that hides too much of the smaller plot follows, and takes its own p
 
 test "an earlier box is named if it's the one that can't follow" {
   expect place_all(chart, full, [inset(80, 60), inset(80, 390)]) fails NoRoomFor { index: 0 }
+}
+
+test "a higher tolerance can make the call fail, by keeping an earlier box inside" {
+  insets = [inset(80, 80), inset(400, 10)]
+  right = Options { outside: [Outside { side: :right }] }
+  strict = place_all(chart, full, insets, Options { ..right, tolerance: 0.02 })
+  expect boxes(strict) == [rect(560, 0, 640, 80), rect(144, 8, 544, 18)]
+  expect strict.margin == Margin { side: :right, size: 88 }
+
+  between = Options { ..right, tolerance: 0.03 }
+  expect place_all(chart, full, insets, between) fails NoRoomFor { index: 1 }
+
+  tolerant = place_all(chart, full, insets, Options { ..right, tolerance: 0.05 })
+  expect boxes(tolerant) == [rect(552, 8, 632, 88), rect(8, 8, 408, 18)]
+  expect tolerant.margin is none
 }
 
 test "a row slides as one, but not for a mark that only reaches between its boxes" {
