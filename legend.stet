@@ -7,6 +7,7 @@ pub module
 
 must not panic
 
+import ./src/alone
 import ./src/candidates
 import ./src/geometry
 import ./src/inside
@@ -16,11 +17,12 @@ import ./src/mark
 import ./src/options
 import ./src/outside
 import ./src/placement
+import ./src/rounds
 import ./src/rules
 import ./src/settle
 import ./src/taken { Taken }
-import ./src/together
 import ./src/together_rules
+import ./src/tries
 
 pub type Coordinate = geometry.Coordinate
 pub type Length = geometry.Length
@@ -45,7 +47,7 @@ pub type Measured = item.Measured
 pub type Item = item.Item
 pub type PlacedItem = placement.PlacedItem
 pub type Arrangement = placement.Arrangement
-pub type NoRoomFor = together.NoRoomFor
+pub type NoRoomFor = rounds.NoRoomFor
 
 // Nothing clear enough was found inside the plot. On each side that's allowed, each shape either
 // doesn't fit within the side and `max_margin`, or would cover an essential mark wherever it slid.
@@ -139,7 +141,7 @@ pub fn place_inset(
   }
 
   // `place_all` claims the same answer for a list of one.
-  claim if together.alone(plot, marks, extents, options) is some(placed) {
+  claim if alone.answer(plot, marks, extents, options) is some(placed) {
     succeeds and identical(result, placed)
   } else {
     fails
@@ -149,10 +151,10 @@ pub fn place_inset(
 
   // A legend that hides nothing always comes back. This step keeps the proof of that quick.
   prove if best_inside is some(best) and best.hidden_share == 0.0 {
-    not together.prefers_outside(best_inside, options, Taken {})
+    not alone.prefers_outside(best_inside, options, Taken {})
   }
 
-  if together.prefers_outside(best_inside, options, Taken {})
+  if alone.prefers_outside(best_inside, options, Taken {})
       and outside.place(plot, marks, extents, options) is some(placed) {
     return placed
   }
@@ -179,7 +181,7 @@ pub fn place_all(
   }
 
   claim if succeeds {
-    together.take_clear_positions_as_tried(
+    tries.take_clear_positions_as_tried(
       together_rules.placements(result.boxes),
       item.requests_for(items),
       plot,
@@ -193,17 +195,17 @@ pub fn place_all(
   // A list of one gets the answer that `place_inset` claims too.
   claim if items.size == 1 {
     own = Options { ..options, previous: items[0].previous }
-    if together.alone(plot, marks, item.request_for(items[0]).extents, own) is some(placed) {
+    if alone.answer(plot, marks, item.request_for(items[0]).extents, own) is some(placed) {
       succeeds and identical(result.boxes[0].placement, placed)
     } else {
       fails
     }
   }
 
-  claim fails == (together.place(plot, marks, item.requests_for(items), options) fails)
+  claim fails == (tries.place_with_retries(plot, marks, item.requests_for(items), options) fails)
 
   requests = item.requests_for(items)
-  arranged = settle.place(plot, marks, requests, options)
+  arranged = settle.place_looking_ahead(plot, marks, requests, options)
   boxes = List.filled_by(items.size, index => {
     placed = arranged.boxes[index].placement
     PlacedItem { placement: placed, contents: item.contents_of(items[index], placed) }
@@ -230,7 +232,7 @@ pub proof fn being_outside_causes_no_failure(
     not (place_all(plot, marks, items, options) fails)
   }
 
-  prove identical(item.requests_for(afresh), together.without_sides(item.requests_for(items)))
+  prove identical(item.requests_for(afresh), tries.without_sides(item.requests_for(items)))
 }
 
 // If several boxes have room with no previous positions, they have room wherever they were.
@@ -247,7 +249,7 @@ pub proof fn previous_positions_cause_no_failure(
     not (place_all(plot, marks, items, options) fails)
   }
 
-  prove identical(item.requests_for(afresh), together.without_positions(item.requests_for(items)))
+  prove identical(item.requests_for(afresh), tries.without_positions(item.requests_for(items)))
 }
 
 // The extents that `place` tries for a legend, with the fewest columns first.

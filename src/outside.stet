@@ -1,6 +1,6 @@
 // Puts a row of boxes beside the plot, which shrinks to make room for them.
 
-part outside_laws, alone_laws
+part outside_laws, row_of_one_laws
 
 import ./geometry { Coordinate, Extent, Length, Rect, max_coordinate }
 import ./mark { Mark }

@@ -7,17 +7,22 @@ import ./mark { Mark }
 import ./obstacles { Obstacles }
 import ./options { Options }
 import ./placement { Arrangement }
+import ./rounds { NoRoomFor, have_shapes, is_answer }
 import ./row { Request }
 import ./taken { Taken }
-import ./together { NoRoomFor, have_shapes, is_answer, take_clear_positions_as_tried }
 import ./together_rules { are_kept, placements, take_any_clear_positions }
+import ./tries { place_with_retries, take_clear_positions_as_tried }
 
 type Loss = (Int, Int)
 
-// This is the answer of `together.place`, unless passing that back would lead to endless flipping.
-pub fn place(plot: Rect, marks: [Mark], requests: [Request], options: Options) -> Arrangement
-    fails NoRoomFor {
-  claim fails == (together.place(plot, marks, requests, options) fails)
+// The answer of `place_with_retries`, unless passing that back would lead to endless flipping.
+pub fn place_looking_ahead(
+  plot: Rect,
+  marks: [Mark],
+  requests: [Request],
+  options: Options,
+) -> Arrangement fails NoRoomFor {
+  claim fails == (place_with_retries(plot, marks, requests, options) fails)
   claim if succeeds {
     are_kept(result, plot, marks, options) and have_shapes(result.boxes, requests)
   }
@@ -27,10 +32,10 @@ pub fn place(plot: Rect, marks: [Mark], requests: [Request], options: Options) -
   }
 
   claim if succeeds and requests.size < 2 {
-    identical(result, together.place(plot, marks, requests, options))
+    identical(result, place_with_retries(plot, marks, requests, options))
   }
 
-  next = together.place(plot, marks, requests, options)
+  next = place_with_retries(plot, marks, requests, options)
 
   // A lone box only moves to do better, and a box with no previous position can't be led back to
   // it.
@@ -68,7 +73,7 @@ fn instead_of_flipping(
   if best is not none { return none }
 
   // If no box comes back inside, the row can only grow, so that ends the flipping too.
-  together.in_rounds(plot, marks, requests, options, keeps_row: true) catch NoRoomFor(_) {
+  rounds.try_once(plot, marks, requests, options, keeps_row: true) catch NoRoomFor(_) {
     return none
   }
 }
@@ -111,7 +116,7 @@ fn lap_after(
 
     last = shown.size - 1
     moved = passed_back(shown[last], requests)
-    following = together.place(plot, marks, moved, options) catch NoRoomFor(_) { return none }
+    following = place_with_retries(plot, marks, moved, options) catch NoRoomFor(_) { return none }
     if shown.find(following) is some(at) {
       return if at == last { none } else { copy shown[at..] }
     }

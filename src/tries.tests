@@ -16,7 +16,10 @@ fn random_case(seed: u32) -> (List<Mark>, List<Request>, Options) {
 }
 
 fn answer(marks: [Mark], requests: [Request], options: Options) -> Answer {
-  arranged = place(small, marks, requests, options) catch e { return :no_room_for(e.index) }
+  arranged = place_with_retries(small, marks, requests, options) catch e {
+    return :no_room_for(e.index)
+  }
+
   :placed(arranged.boxes.map(each => each.placement))
 }
 
@@ -29,7 +32,7 @@ test "with enough weighings, the boxes go where the model says" (seed: u32) {
 test "on the plot as it's drawn, the boxes keep the rules" (seed: u32) {
   (marks, requests, usual) = random_case(seed)
   options = Options { ..usual, weighings: each(1, 100) }
-  arranged = place(small, marks, requests, options) catch NoRoomFor(_) { return }
+  arranged = place_with_retries(small, marks, requests, options) catch NoRoomFor(_) { return }
   placed = arranged.boxes.map(box => box.placement)
   drawn = marks.map(mark => model.squeezed(mark, small, arranged.plot))
 

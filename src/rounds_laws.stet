@@ -1,6 +1,6 @@
 // Terms and lemmas for the claims about the rounds in which several boxes choose.
 
-part of together
+part of rounds
 
 spec fn Round.inside_count(self) -> Int { @row.count(member => member is none) }
 
@@ -183,24 +183,14 @@ proof fn joining_leaves_one_fewer(before: [Placement?], after: [Placement?], new
   }
 }
 
-// The answer for a box by itself.
-pub spec fn alone(plot: Rect, marks: [Mark], extents: [Extent], options: Options) -> Placement? {
-  best = inside.place(plot, marks, extents, options)
-  if prefers_outside(best, options, Taken {}) {
-    outside.place(plot, marks, extents, options) else best
-  } else {
-    best
-  }
-}
-
-spec fn first_alone(
+pub spec fn first_alone(
   plot: Rect,
   marks: [Mark],
   requests: [Request],
   options: Options,
 ) -> Placement? {
   only = try requests.first()
-  alone(plot, marks, only.extents, Options { ..options, previous: only.previous })
+  alone.answer(plot, marks, only.extents, Options { ..options, previous: only.previous })
 }
 
 // The only box is still to choose, in the full plot, or else is outside just where it would go
@@ -224,38 +214,4 @@ proof fn the_full_plot_moves_no_mark(marks: [Mark], plot: Rect) {
   claim identical(marks.map(mark => mark.redrawn(plot, plot)), marks)
 
   prove every mark in marks { identical(mark.redrawn(plot, plot), mark) }
-}
-
-// One try fails.
-spec fn has_no_room(plot: Rect, marks: [Mark], requests: [Request], options: Options) -> Bool {
-  in_rounds(plot, marks, requests, options) fails
-}
-
-// Each box hides nothing if a tested position is clear. Only a third try tests other positions than
-// those of the boxes as they were given.
-pub spec fn take_clear_positions_as_tried(
-  placed: [Placement],
-  requests: [Request],
-  plot: Rect,
-  marks: [Mark],
-  options: Options,
-) -> Bool {
-  take_any_clear_positions(placed, requests, plot, marks, options)
-    or (requests.size > 1
-      and has_no_room(plot, marks, requests, options)
-      and has_no_room(plot, marks, without_sides(requests), options)
-      and take_any_clear_positions(placed, without_positions(requests), plot, marks, options))
-}
-
-// So the second try's answer keeps the rules for the boxes as they were given.
-proof fn sides_change_no_rule(
-  arranged: Arrangement,
-  plot: Rect,
-  marks: [Mark],
-  requests: [Request],
-  options: Options,
-) {
-  require requests.size <= 1 << 48
-  require is_answer(arranged, plot, marks, without_sides(requests), options)
-  claim is_answer(arranged, plot, marks, requests, options)
 }

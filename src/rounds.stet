@@ -1,8 +1,9 @@
-// Places several boxes on one plot. They choose in rounds, and a round starts again whenever a box
-// joins those outside, since that can change the plot under all the others.
+// One try at placing several boxes on a plot. They choose in rounds, and a round starts again
+// whenever a box joins those outside, since that can change the plot under all the others.
 
-part together_laws
+part rounds_laws
 
+import ./alone
 import ./geometry { Extent, Rect }
 import ./inside
 import ./mark { Mark }
@@ -32,72 +33,8 @@ data Round { rest: Rect, margin: Margin?, row: List<Placement?> }
 
 type Outcome = settled(Arrangement) | again(Round)
 
-// This treats every box as an inset, so none has any contents.
-pub fn place(plot: Rect, marks: [Mark], requests: [Request], options: Options) -> Arrangement
-    fails NoRoomFor {
-  claim if succeeds {
-    are_kept(result, plot, marks, options) and have_shapes(result.boxes, requests)
-  }
-
-  claim if succeeds {
-    take_clear_positions_as_tried(placements(result.boxes), requests, plot, marks, options)
-  }
-
-  claim if requests.is_empty() { succeeds and result.margin is none }
-  claim if requests.size == 1 {
-    if first_alone(plot, marks, requests, options) is some(placed) {
-      succeeds and identical(result.boxes[0].placement, placed)
-    } else {
-      fails
-    }
-  }
-
-  claim if requests.size > 1 {
-    fails
-      == (has_no_room(plot, marks, requests, options)
-        and has_no_room(plot, marks, without_sides(requests), options)
-        and has_no_room(plot, marks, without_positions(requests), options))
-  }
-
-  in_rounds(plot, marks, requests, options) catch e {
-    // A lone box can't be in its own way.
-    if requests.size == 1 { fail e }
-
-    // A box that only stays outside because it was there may have filled the row.
-    unsided = without_sides(requests)
-    arranged = try_again(e, requests, plot, marks, unsided, options) catch second {
-      // A box that stays where it was inside may have left no room for another.
-      return try_again(second, unsided, plot, marks, without_positions(requests), options)
-    }
-
-    proof sides_change_no_rule(arranged, plot, marks, requests, options)
-    arranged
-  }
-}
-
-pub fn without_sides(requests: [Request]) -> List<Request> {
-  requests.map(request => request.forgetting_side())
-}
-
-pub fn without_positions(requests: [Request]) -> List<Request> {
-  requests.map(request => Request { extents: request.extents })
-}
-
-// The same requests would only fail in the same way, so they aren't searched for twice.
-fn try_again(
-  failure: NoRoomFor,
-  failed: [Request],
-  plot: Rect,
-  marks: [Mark],
-  requests: [Request],
-  options: Options,
-) -> Arrangement fails NoRoomFor {
-  if requests == failed { fail failure }
-  in_rounds(plot, marks, requests, options)
-}
-
 // One try. With `keeps_row`, the boxes that were outside start in the row, so none comes back.
-pub fn in_rounds(
+pub fn try_once(
   plot: Rect,
   marks: [Mark],
   requests: [Request],
@@ -205,7 +142,7 @@ fn Round.play(self, plot: Rect, marks: [Mark], requests: [Request], options: Opt
       identical(best, inside.place(plot, marks, request.extents, own))
     }
 
-    if prefers_outside(best, own, taken)
+    if alone.prefers_outside(best, own, taken)
         and @joined_by(index, plot, marks, requests, own) is some(next) {
       return :again(next)
     }
@@ -224,13 +161,6 @@ fn Round.play(self, plot: Rect, marks: [Mark], requests: [Request], options: Opt
   }
 
   :settled(Arrangement { plot: @rest, margin: @margin, hidden_share: taken.share, boxes })
-}
-
-// A box that was outside only comes back at half of the tolerance that's left. Otherwise, data that
-// hovers at the tolerance would send it in and out on each frame.
-pub fn prefers_outside(best_inside: Placement?, options: Options, taken: Taken) -> Bool {
-  best = best_inside else return true
-  options.previous is some(:outside(_)) and not taken.can_hide(2.0 * best.hidden_share, options)
 }
 
 // The next round, once this box is in the row. Returns none if there's no room for it there.

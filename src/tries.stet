@@ -1,0 +1,111 @@
+// Tries up to three times to place several boxes, forgetting more of where they were each time.
+
+import ./geometry { Rect }
+import ./mark { Mark }
+import ./options { Options }
+import ./placement { Arrangement, Placement }
+import ./rounds { NoRoomFor, first_alone, have_shapes, is_answer, try_once }
+import ./row { Request }
+import ./together_rules { are_kept, placements, take_any_clear_positions }
+
+// This treats every box as an inset, so none has any contents.
+pub fn place_with_retries(
+  plot: Rect,
+  marks: [Mark],
+  requests: [Request],
+  options: Options,
+) -> Arrangement fails NoRoomFor {
+  claim if succeeds {
+    are_kept(result, plot, marks, options) and have_shapes(result.boxes, requests)
+  }
+
+  claim if succeeds {
+    take_clear_positions_as_tried(placements(result.boxes), requests, plot, marks, options)
+  }
+
+  claim if requests.is_empty() { succeeds and result.margin is none }
+  claim if requests.size == 1 {
+    if first_alone(plot, marks, requests, options) is some(placed) {
+      succeeds and identical(result.boxes[0].placement, placed)
+    } else {
+      fails
+    }
+  }
+
+  claim if requests.size > 1 {
+    fails
+      == (has_no_room(plot, marks, requests, options)
+        and has_no_room(plot, marks, without_sides(requests), options)
+        and has_no_room(plot, marks, without_positions(requests), options))
+  }
+
+  try_once(plot, marks, requests, options) catch e {
+    // A lone box can't be in its own way.
+    if requests.size == 1 { fail e }
+
+    // A box that only stays outside because it was there may have filled the row.
+    unsided = without_sides(requests)
+    arranged = try_again(e, requests, plot, marks, unsided, options) catch second {
+      // A box that stays where it was inside may have left no room for another.
+      return try_again(second, unsided, plot, marks, without_positions(requests), options)
+    }
+
+    proof sides_change_no_rule(arranged, plot, marks, requests, options)
+    arranged
+  }
+}
+
+pub fn without_sides(requests: [Request]) -> List<Request> {
+  requests.map(request => request.forgetting_side())
+}
+
+pub fn without_positions(requests: [Request]) -> List<Request> {
+  requests.map(request => Request { extents: request.extents })
+}
+
+// The same requests would only fail in the same way, so they aren't searched for twice.
+fn try_again(
+  failure: NoRoomFor,
+  failed: [Request],
+  plot: Rect,
+  marks: [Mark],
+  requests: [Request],
+  options: Options,
+) -> Arrangement fails NoRoomFor {
+  if requests == failed { fail failure }
+  try_once(plot, marks, requests, options)
+}
+
+// One try fails.
+spec fn has_no_room(plot: Rect, marks: [Mark], requests: [Request], options: Options) -> Bool {
+  try_once(plot, marks, requests, options) fails
+}
+
+// Each box hides nothing if a tested position is clear. Only a third try tests other positions than
+// those of the boxes as they were given.
+pub spec fn take_clear_positions_as_tried(
+  placed: [Placement],
+  requests: [Request],
+  plot: Rect,
+  marks: [Mark],
+  options: Options,
+) -> Bool {
+  take_any_clear_positions(placed, requests, plot, marks, options)
+    or (requests.size > 1
+      and has_no_room(plot, marks, requests, options)
+      and has_no_room(plot, marks, without_sides(requests), options)
+      and take_any_clear_positions(placed, without_positions(requests), plot, marks, options))
+}
+
+// So the second try's answer keeps the rules for the boxes as they were given.
+proof fn sides_change_no_rule(
+  arranged: Arrangement,
+  plot: Rect,
+  marks: [Mark],
+  requests: [Request],
+  options: Options,
+) {
+  require requests.size <= 1 << 48
+  require is_answer(arranged, plot, marks, without_sides(requests), options)
+  claim is_answer(arranged, plot, marks, requests, options)
+}
