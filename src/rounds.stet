@@ -31,17 +31,11 @@ pub NoRoomFor is Shown {
 // outside.
 data Round { rest: Rect, margin: Margin?, row: List<Placement?> }
 
-type Outcome = settled(Arrangement) | again(Round)
+type Outcome = finished(Arrangement) | again(Round)
 
-// One try. With `keeps_row`, the boxes that were outside start in the row, so none comes back.
-pub fn try_once(
-  plot: Rect,
-  marks: [Mark],
-  requests: [Request],
-  options: Options,
-  keeps_row: Bool = false,
-) -> Arrangement fails NoRoomFor {
-  proved require requests.size > 1 or not keeps_row
+// Every box starts inside. This treats each as an inset, so none has any contents.
+pub fn try_once(plot: Rect, marks: [Mark], requests: [Request], options: Options) -> Arrangement
+    fails NoRoomFor {
   claim if succeeds { is_answer(result, plot, marks, requests, options) }
   claim if requests.is_empty() { succeeds and result.margin is none }
   claim if requests.size == 1 {
@@ -52,19 +46,63 @@ pub fn try_once(
     }
   }
 
-  var round = Round { rest: plot, margin: none, row: List.filled(requests.size, none) }
-  if keeps_row { round = round.rejoined(plot, marks, requests, options) }
+  Round(plot, requests.size).play_to_the_end(plot, marks, requests, options)
+}
 
+// The boxes that were outside last time start in the row, so none of them comes back.
+pub fn try_keeping_row(
+  plot: Rect,
+  marks: [Mark],
+  requests: [Request],
+  options: Options,
+) -> Arrangement fails NoRoomFor {
+  claim if succeeds { is_answer(result, plot, marks, requests, options) }
+
+  var round = Round(plot, requests.size)
+  for index, request in requests {
+    if request.was_outside() and round.row[index] is none {
+      round = round.joined_by(index, plot, marks, requests, options) else fail NoRoomFor { index }
+    }
+  }
+
+  round.play_to_the_end(plot, marks, requests, options)
+}
+
+// The first round, in which no box is outside.
+fn Round.new(plot: Rect, box_count: Size) -> Round {
+  Round { rest: plot, margin: none, row: List.filled(box_count, none) }
+}
+
+fn Round.play_to_the_end(
+  self,
+  plot: Rect,
+  marks: [Mark],
+  requests: [Request],
+  options: Options,
+) -> Arrangement fails NoRoomFor {
+  proved require @is_sound(plot, marks, requests, options)
+  spec is_alone = @follows_alone(plot, marks, requests, options)
+  claim if succeeds { is_answer(result, plot, marks, requests, options) }
+  claim if requests.is_empty() { succeeds and result.margin == @margin }
+  claim if is_alone {
+    if first_alone(plot, marks, requests, options) is some(placed) {
+      succeeds and identical(result.boxes[0].placement, placed)
+    } else {
+      fails
+    }
+  }
+
+  var round = copy self
   loop {
     // This is why a round only has to judge the boxes inside.
     invariant round.is_sound(plot, marks, requests, options)
 
-    invariant if requests.is_empty() { round.margin is none }
-    invariant if requests.size == 1 { round.follows_alone(plot, marks, requests, options) }
+    invariant if requests.is_empty() { round.margin == @margin }
+    invariant if is_alone { round.follows_alone(plot, marks, requests, options) }
     decreases round.inside_count()
 
     match round.play(plot, marks, requests, options) {
-      :settled(arranged) => return arranged
+      :finished(arranged) => return arranged
       :again(next) => round = next
     }
   }
@@ -95,14 +133,14 @@ fn Round.play(self, plot: Rect, marks: [Mark], requests: [Request], options: Opt
   proved require @is_sound(plot, marks, requests, options)
   claim if succeeds {
     match result {
-      :settled(arranged) => is_answer(arranged, plot, marks, requests, options)
+      :finished(arranged) => is_answer(arranged, plot, marks, requests, options)
       :again(next) =>
         next.is_sound(plot, marks, requests, options) and next.inside_count() < @inside_count()
     }
   }
 
   claim if requests.is_empty() {
-    succeeds and result is :settled(arranged) and arranged.margin == @margin
+    succeeds and result is :finished(arranged) and arranged.margin == @margin
   }
 
   claim if @follows_alone(plot, marks, requests, options) {
@@ -111,7 +149,7 @@ fn Round.play(self, plot: Rect, marks: [Mark], requests: [Request], options: Opt
       expected is none
     } else {
       match result {
-        :settled(arranged) =>
+        :finished(arranged) =>
           expected is some(placed) and identical(arranged.boxes[0].placement, placed)
         :again(next) => next.follows_alone(plot, marks, requests, options)
       }
@@ -160,7 +198,7 @@ fn Round.play(self, plot: Rect, marks: [Mark], requests: [Request], options: Opt
     boxes.push(PlacedItem { placement })
   }
 
-  :settled(Arrangement { plot: @rest, margin: @margin, hidden_share: taken.share, boxes })
+  :finished(Arrangement { plot: @rest, margin: @margin, hidden_share: taken.share, boxes })
 }
 
 // The next round, once this box is in the row. Returns none if there's no room for it there.
@@ -196,27 +234,6 @@ fn Round.joined_by(
   prove members.has(newcomer) and placed.size == members.size
   proof joining_leaves_one_fewer(@row, row, newcomer)
   Round { rest: placed[0].plot, margin: placed[0].margin, row }
-}
-
-// The round once every box that was outside last time is in the row.
-fn Round.rejoined(
-  take self,
-  plot: Rect,
-  marks: [Mark],
-  requests: [Request],
-  options: Options,
-) -> Round fails NoRoomFor {
-  proved require @is_sound(plot, marks, requests, options)
-  claim if succeeds { result.is_sound(plot, marks, requests, options) }
-
-  var round = self
-  for index, request in requests {
-    if request.was_outside() and round.row[index] is none {
-      round = round.joined_by(index, plot, marks, requests, options) else fail NoRoomFor { index }
-    }
-  }
-
-  round
 }
 
 // The positions of the boxes that are outside, and of this one, in list order.

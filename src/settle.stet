@@ -54,7 +54,7 @@ fn instead_of_flipping(
   requests: [Request],
   options: Options,
 ) -> Arrangement? {
-  proved require requests.size > 1, are_sound(lap, plot, marks, requests, options)
+  proved require are_sound(lap, plot, marks, requests, options)
   claim if result is some(arranged) { is_answer(arranged, plot, marks, requests, options) }
 
   var best: Loss? = none, here: Arrangement? = none
@@ -73,9 +73,7 @@ fn instead_of_flipping(
   if best is not none { return none }
 
   // If no box comes back inside, the row can only grow, so that ends the flipping too.
-  rounds.try_once(plot, marks, requests, options, keeps_row: true) catch NoRoomFor(_) {
-    return none
-  }
+  rounds.try_keeping_row(plot, marks, requests, options) catch NoRoomFor(_) { return none }
 }
 
 // Lower is better: a larger plot, and then fewer boxes outside.

@@ -8,7 +8,7 @@ import ./rounds { NoRoomFor, first_alone, have_shapes, is_answer, try_once }
 import ./row { Request }
 import ./together_rules { are_kept, placements, take_any_clear_positions }
 
-// This treats every box as an inset, so none has any contents.
+// Gives the answer of the first try that finds room, or else the failure of the last.
 pub fn place_with_retries(
   plot: Rect,
   marks: [Mark],
@@ -39,20 +39,28 @@ pub fn place_with_retries(
         and has_no_room(plot, marks, without_positions(requests), options))
   }
 
-  try_once(plot, marks, requests, options) catch e {
-    // A lone box can't be in its own way.
-    if requests.size == 1 { fail e }
+  // A lone box can't be in its own way.
+  if requests.size == 1 { return try_once(plot, marks, requests, options) }
 
-    // A box that only stays outside because it was there may have filled the row.
-    unsided = without_sides(requests)
-    arranged = try_again(e, requests, plot, marks, unsided, options) catch second {
-      // A box that stays where it was inside may have left no room for another.
-      return try_again(second, unsided, plot, marks, without_positions(requests), options)
-    }
-
-    proof sides_change_no_rule(arranged, plot, marks, requests, options)
-    arranged
+  // A try is skipped if the next one has the same requests, since they'd end the same way.
+  unsided = without_sides(requests)
+  if requests != unsided and try_or_none(plot, marks, requests, options) is some(first) {
+    return first
   }
+
+  // A box that only stays outside because it was there may have filled the row.
+  afresh = without_positions(requests)
+  proof sides_change_no_rule(plot, marks, requests, options)
+  if unsided != afresh and try_or_none(plot, marks, unsided, options) is some(second) {
+    return second
+  }
+
+  // A box that stays where it was inside may have left no room for another.
+  try_once(plot, marks, afresh, options)
+}
+
+fn try_or_none(plot: Rect, marks: [Mark], requests: [Request], options: Options) -> Arrangement? {
+  try_once(plot, marks, requests, options) catch NoRoomFor(_) { return none }
 }
 
 pub fn without_sides(requests: [Request]) -> List<Request> {
@@ -61,19 +69,6 @@ pub fn without_sides(requests: [Request]) -> List<Request> {
 
 pub fn without_positions(requests: [Request]) -> List<Request> {
   requests.map(request => Request { extents: request.extents })
-}
-
-// The same requests would only fail in the same way, so they aren't searched for twice.
-fn try_again(
-  failure: NoRoomFor,
-  failed: [Request],
-  plot: Rect,
-  marks: [Mark],
-  requests: [Request],
-  options: Options,
-) -> Arrangement fails NoRoomFor {
-  if requests == failed { fail failure }
-  try_once(plot, marks, requests, options)
 }
 
 // One try fails.
@@ -98,14 +93,11 @@ pub spec fn take_clear_positions_as_tried(
 }
 
 // So the second try's answer keeps the rules for the boxes as they were given.
-proof fn sides_change_no_rule(
-  arranged: Arrangement,
-  plot: Rect,
-  marks: [Mark],
-  requests: [Request],
-  options: Options,
-) {
+proof fn sides_change_no_rule(plot: Rect, marks: [Mark], requests: [Request], options: Options) {
   require requests.size <= 1 << 48
-  require is_answer(arranged, plot, marks, without_sides(requests), options)
-  claim is_answer(arranged, plot, marks, requests, options)
+  claim every arranged: Arrangement {
+    if is_answer(arranged, plot, marks, without_sides(requests), options) {
+      is_answer(arranged, plot, marks, requests, options)
+    }
+  }
 }
