@@ -7,13 +7,22 @@ import ./mark { Mark }
 import ./obstacles { Obstacles }
 import ./options { Options }
 import ./placement { Arrangement }
-import ./rounds { NoRoomFor, have_shapes, is_answer }
+import ./rounds { NoRoomFor, have_shapes, is_answer, try_keeping_row }
 import ./row { Request }
 import ./taken { Taken }
 import ./together_rules { are_kept, placements, take_any_clear_positions }
 import ./tries { place_with_retries, take_clear_positions_as_tried }
 
 type Loss = (Int, Int)
+
+// What to do about boxes that are headed round a lap of layouts.
+type Remedy =
+  // They're already in a layout that's as good as any that they can stay in.
+  | stay_in(Arrangement)
+  // They'll come to such a layout further round.
+  | go_on_round
+  // They can stay in none. If no box comes back inside, the row can only grow, which ends it too.
+  | keep_the_row
 
 // The answer of `place_with_retries`, unless passing that back would lead to endless flipping.
 pub fn place_looking_ahead(
@@ -43,19 +52,22 @@ pub fn place_looking_ahead(
   if passed_back(next, requests) == requests { return next }
 
   lap = lap_after(next, plot, marks, requests, options) else return next
-  instead_of_flipping(lap, plot, marks, requests, options) else next
+  match remedy_for(lap, plot, marks, requests, options) {
+    :stay_in(layout) => layout
+    :go_on_round => next
+    :keep_the_row => try_keeping_row(plot, marks, requests, options) catch NoRoomFor(_) { next }
+  }
 }
 
-// What to show in place of the next layout, if anything, when the boxes are headed round this lap.
-fn instead_of_flipping(
+fn remedy_for(
   lap: [Arrangement],
   plot: Rect,
   marks: [Mark],
   requests: [Request],
   options: Options,
-) -> Arrangement? {
+) -> Remedy {
   proved require are_sound(lap, plot, marks, requests, options)
-  claim if result is some(arranged) { is_answer(arranged, plot, marks, requests, options) }
+  claim if result is :stay_in(layout) { is_answer(layout, plot, marks, requests, options) }
 
   var best: Loss? = none, here: Arrangement? = none
   for layout in lap {
@@ -68,12 +80,8 @@ fn instead_of_flipping(
     if moved == requests { here = layout }
   }
 
-  // The boxes go on round until they reach a layout that's as good as any that they can stay in.
-  if here is some(kept) and loss(kept) == best { return kept }
-  if best is not none { return none }
-
-  // If no box comes back inside, the row can only grow, so that ends the flipping too.
-  rounds.try_keeping_row(plot, marks, requests, options) catch NoRoomFor(_) { return none }
+  if here is some(kept) and loss(kept) == best { return :stay_in(kept) }
+  if best is none { :keep_the_row } else { :go_on_round }
 }
 
 // Lower is better: a larger plot, and then fewer boxes outside.
