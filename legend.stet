@@ -17,6 +17,7 @@ import ./src/mark
 import ./src/options
 import ./src/outside
 import ./src/placement
+import ./src/request { without_positions, without_sides }
 import ./src/rounds
 import ./src/rules
 import ./src/settle
@@ -232,7 +233,7 @@ pub proof fn being_outside_causes_no_failure(
     not (place_all(plot, marks, items, options) fails)
   }
 
-  prove identical(item.requests_for(afresh), tries.without_sides(item.requests_for(items)))
+  prove identical(item.requests_for(afresh), without_sides(item.requests_for(items)))
 }
 
 // If several boxes have room with no previous positions, they have room wherever they were.
@@ -249,7 +250,7 @@ pub proof fn previous_positions_cause_no_failure(
     not (place_all(plot, marks, items, options) fails)
   }
 
-  prove identical(item.requests_for(afresh), tries.without_positions(item.requests_for(items)))
+  prove identical(item.requests_for(afresh), without_positions(item.requests_for(items)))
 }
 
 // The extents that `place` tries for a legend, with the fewest columns first.

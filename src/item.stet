@@ -4,7 +4,7 @@ import ./geometry { Extent }
 import ./layout { Contents, Legend }
 import ./options { Position }
 import ./placement { PlacedItem, Placement }
-import ./row { Request }
+import ./request { Request }
 import ./rules
 
 // An inset may have any of its extents.

@@ -7,7 +7,8 @@ import ./mark { Mark }
 import ./offer { Offer }
 import ./options { Options, Outside, Side }
 import ./placement { Margin, Placement }
-import ./row { Request, Row, rows }
+import ./request { Request }
+import ./row { Row, rows }
 import ./rules
 import ./slide
 import ./together_rules

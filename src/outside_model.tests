@@ -5,7 +5,7 @@ import ./mark { Mark }
 import ./model
 import ./options { Options, Outside, Side }
 import ./placement { Margin, Placement }
-import ./row { Request }
+import ./request { Request }
 import ./samples { rect }
 
 // One of a box's shapes, and its size away from a side and along it.

@@ -10,7 +10,7 @@ import ./mark { Mark }
 import ./options { Options }
 import ./outside
 import ./placement { Arrangement, Margin, PlacedItem, Placement }
-import ./row { Request }
+import ./request { Request }
 import ./rules
 import ./taken { Taken }
 import ./together_rules {

@@ -1,17 +1,8 @@
 // Lines several boxes up along a side of the plot, so that they can be placed there as one.
 
 import ./geometry { Extent, Length, Rect }
-import ./options { Position, Side }
-
-// A box to place: the extents that it may have, and where it was last time.
-pub data Request { extents: List<Extent>, previous: Position? = none }
-
-pub fn Request.was_outside(self) -> Bool { @previous is some(:outside(_)) }
-
-// A box that was outside has no previous position. One that was inside keeps it.
-pub fn Request.forgetting_side(self) -> Request {
-  Request { extents: @extents, previous: if @was_outside() { none } else { @previous } }
-}
+import ./options { Side }
+import ./request { Request }
 
 // There's a slot for each box, in order. `extent` is that of the frame around them all.
 pub type Row { pub readonly extent: Extent, pub readonly slots: List<Slot> }

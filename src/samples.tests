@@ -6,7 +6,7 @@ import ./layout { Legend }
 import ./mark { Importance, Mark }
 import ./options { Options, Outside, Position, Side }
 import ./placement { Arrangement }
-import ./row { Request }
+import ./request { Request }
 
 pub fn rect(left: Coordinate, top: Coordinate, right: Coordinate, bottom: Coordinate) -> Rect {
   Rect { left, top, right, bottom }

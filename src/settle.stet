@@ -7,8 +7,8 @@ import ./mark { Mark }
 import ./obstacles { Obstacles }
 import ./options { Options }
 import ./placement { Arrangement }
+import ./request { Request }
 import ./rounds { NoRoomFor, have_shapes, is_answer, try_keeping_row }
-import ./row { Request }
 import ./taken { Taken }
 import ./together_rules { are_kept, placements, take_any_clear_positions }
 import ./tries { place_with_retries, take_clear_positions_as_tried }

@@ -8,7 +8,7 @@ import ./model
 import ./options { Options }
 import ./outside_model
 import ./placement { Placement }
-import ./row { Request }
+import ./request { Request }
 import ./scales { Scales }
 
 pub type Answer = placed(List<Placement>) | no_room_for(Int)

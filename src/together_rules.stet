@@ -4,7 +4,7 @@ import ./geometry { Rect }
 import ./mark { Mark }
 import ./options { Options, Outside }
 import ./placement { Arrangement, Margin, PlacedItem, Placement }
-import ./row { Request }
+import ./request { Request }
 import ./rules { inner_edge, outer_edge }
 
 pub spec fn are_kept(arranged: Arrangement, plot: Rect, marks: [Mark], options: Options) -> Bool {

@@ -4,8 +4,8 @@ import ./geometry { Rect }
 import ./mark { Mark }
 import ./options { Options }
 import ./placement { Arrangement, Placement }
+import ./request { Request, without_positions, without_sides }
 import ./rounds { NoRoomFor, first_alone, have_shapes, is_answer, try_once }
-import ./row { Request }
 import ./together_rules { are_kept, placements, take_any_clear_positions }
 
 // Gives the answer of the first try that finds room, or else the failure of the last.
@@ -61,14 +61,6 @@ pub fn place_with_retries(
 
 fn try_or_none(plot: Rect, marks: [Mark], requests: [Request], options: Options) -> Arrangement? {
   try_once(plot, marks, requests, options) catch NoRoomFor(_) { return none }
-}
-
-pub fn without_sides(requests: [Request]) -> List<Request> {
-  requests.map(request => request.forgetting_side())
-}
-
-pub fn without_positions(requests: [Request]) -> List<Request> {
-  requests.map(request => Request { extents: request.extents })
 }
 
 // One try fails.
