@@ -14,10 +14,10 @@ import ./src/inside
 import ./src/item
 import ./src/layout
 import ./src/mark
-import ./src/options
+import ./src/options { SharedOptions }
 import ./src/outside
 import ./src/placement
-import ./src/request { without_positions, without_sides }
+import ./src/request { Request, without_positions, without_sides }
 import ./src/rounds
 import ./src/rules
 import ./src/settle
@@ -69,7 +69,10 @@ pub fn place(
   options: Options = Options {},
 ) -> (Placement, Contents) fails NoRoom {
   claim terminates
-  claim if succeeds { rules.are_kept(result.0, plot, marks, options) }
+  claim if succeeds {
+    rules.are_kept(result.0, plot, marks, SharedOptions(options))
+  }
+
   claim if succeeds { rules.is_laid_out(result.1, legend, result.0.box) }
   claim if any box in tested_positions(plot, shapes(legend), options) {
     rules.is_clear(box, marks)
@@ -83,22 +86,30 @@ pub fn place(
     tested = tested_positions(plot, shapes(legend), options)
     succeeds
       and result.0.margin is none
-      and rules.keeps_off_the_data(result.0.box, tested, marks, options)
+      and rules.keeps_off_the_data(result.0.box, tested, marks, options.previous, options.gap)
       and result.0.hidden_share == 0.0
   }
 
   claim if succeeds and result.0.margin is not none {
-    rules.is_cheapest(result.0, plot, marks, shapes(legend), options)
+    request = Request { extents: shapes(legend), previous: options.previous }
+    rules.is_cheapest(result.0, plot, marks, request, SharedOptions(options))
   }
 
   // It only gives up on the inside when it has to, and only fails if nothing fits outside either.
   claim if fails {
-    rules.has_no_room_outside(plot, marks, shapes(legend), options)
+    rules.has_no_room_outside(plot, marks, shapes(legend), SharedOptions(options))
   }
 
   claim if fails or (result.0.margin is not none and options.previous is not some(:outside(_))) {
     tested = tested_positions(plot, shapes(legend), options)
-    rules.has_no_room_inside(tested, plot, marks, options, Taken {})
+    rules.has_no_room_inside(
+      tested,
+      plot,
+      marks,
+      options.previous,
+      SharedOptions(options),
+      Taken {},
+    )
   }
 
   layouts = layout.layouts(legend)
@@ -113,8 +124,9 @@ pub fn place_inset(
   extents: [Extent],
   options: Options = Options {},
 ) -> Placement fails NoRoom {
+  spec only = Request { extents, previous: options.previous }
   claim terminates
-  claim if succeeds { rules.are_kept(result, plot, marks, options) }
+  claim if succeeds { rules.are_kept(result, plot, marks, SharedOptions(options)) }
   claim if succeeds { extents.get(result.shape) == result.box.extent() }
   claim if any box in tested_positions(plot, extents, options) { rules.is_clear(box, marks) } {
     succeeds and result.margin is none and result.hidden.is_empty()
@@ -126,37 +138,49 @@ pub fn place_inset(
     tested = tested_positions(plot, extents, options)
     succeeds
       and result.margin is none
-      and rules.keeps_off_the_data(result.box, tested, marks, options)
+      and rules.keeps_off_the_data(result.box, tested, marks, options.previous, options.gap)
       and result.hidden_share == 0.0
   }
 
   claim if succeeds and result.margin is not none {
-    rules.is_cheapest(result, plot, marks, extents, options)
+    rules.is_cheapest(result, plot, marks, only, SharedOptions(options))
   }
 
   // It only gives up on the inside when it has to, and only fails if nothing fits outside either.
-  claim if fails { rules.has_no_room_outside(plot, marks, extents, options) }
+  claim if fails {
+    rules.has_no_room_outside(plot, marks, extents, SharedOptions(options))
+  }
+
   claim if fails or (result.margin is not none and options.previous is not some(:outside(_))) {
     tested = tested_positions(plot, extents, options)
-    rules.has_no_room_inside(tested, plot, marks, options, Taken {})
+    rules.has_no_room_inside(
+      tested,
+      plot,
+      marks,
+      options.previous,
+      SharedOptions(options),
+      Taken {},
+    )
   }
 
   // `place_all` claims the same answer for a list of one.
-  claim if alone.answer(plot, marks, extents, options) is some(placed) {
+  claim if alone.answer(plot, marks, only, SharedOptions(options)) is some(placed) {
     succeeds and identical(result, placed)
   } else {
     fails
   }
 
-  best_inside = inside.place(plot, marks, extents, options)
+  request = Request { extents, previous: options.previous }
+  shared = SharedOptions(options)
+  best_inside = inside.place(plot, marks, request, shared)
 
   // A legend that hides nothing always comes back. This step keeps the proof of that quick.
   prove if best_inside is some(best) and best.hidden_share == 0.0 {
-    not alone.prefers_outside(best_inside, options, Taken {})
+    not alone.prefers_outside(best_inside, request, shared, Taken {})
   }
 
-  if alone.prefers_outside(best_inside, options, Taken {})
-      and outside.place(plot, marks, extents, options) is some(placed) {
+  if alone.prefers_outside(best_inside, request, shared, Taken {})
+      and outside.place(plot, marks, request, shared) is some(placed) {
     return placed
   }
 
@@ -175,7 +199,10 @@ pub fn place_all(
   options: Options = Options {},
 ) -> Arrangement fails NoRoomFor {
   claim terminates
-  claim if succeeds { together_rules.are_kept(result, plot, marks, options) }
+  claim if succeeds {
+    together_rules.are_kept(result, plot, marks, SharedOptions(options))
+  }
+
   claim if succeeds {
     result.boxes.size == items.size
       and every at, placed in result.boxes { item.is_drawn_as(items[at], placed) }
@@ -187,7 +214,7 @@ pub fn place_all(
       item.requests_for(items),
       plot,
       marks,
-      options,
+      SharedOptions(options),
     )
   }
 
@@ -195,18 +222,24 @@ pub fn place_all(
 
   // A list of one gets the answer that `place_inset` claims too.
   claim if items.size == 1 {
-    own = Options { ..options, previous: items[0].previous }
-    if alone.answer(plot, marks, item.request_for(items[0]).extents, own) is some(placed) {
+    if alone.answer(plot, marks, item.request_for(items[0]), SharedOptions(options))
+        is some(placed) {
       succeeds and identical(result.boxes[0].placement, placed)
     } else {
       fails
     }
   }
 
-  claim fails == (tries.place_with_retries(plot, marks, item.requests_for(items), options) fails)
+  claim fails
+    == (tries.place_with_retries(
+      plot,
+      marks,
+      item.requests_for(items),
+      SharedOptions(options),
+    ) fails)
 
   requests = item.requests_for(items)
-  arranged = settle.place_looking_ahead(plot, marks, requests, options)
+  arranged = settle.place_looking_ahead(plot, marks, requests, SharedOptions(options))
   boxes = List.filled_by(items.size, index => {
     placed = arranged.boxes[index].placement
     PlacedItem { placement: placed, contents: item.contents_of(items[index], placed) }
@@ -267,12 +300,22 @@ pub fn tested_positions(
   }
 
   claim every box: Rect {
-    if rules.must_be_tested(box, plot, extents, options) { result.has(box) }
+    if rules.must_be_tested(
+      box,
+      plot,
+      Request { extents, previous: options.previous },
+      options.gap,
+    ) {
+      result.has(box)
+    }
   }
 
   claim every box: Rect {
-    result.has(box) == (extents.has(box.extent()) and rules.is_tested(box, plot, options))
+    result.has(box)
+      == (extents.has(box.extent())
+        and rules.is_tested(box, plot, options.previous, SharedOptions(options)))
   }
 
-  candidates.ranked(plot, extents, options).map(candidate => candidate.box)
+  request = Request { extents, previous: options.previous }
+  candidates.ranked(plot, request, SharedOptions(options)).map(candidate => candidate.box)
 }

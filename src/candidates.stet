@@ -1,7 +1,8 @@
 // The positions inside a plot that are tested, and which of them are preferred.
 
-import ./geometry { Extent, Rect, max_coordinate }
-import ./options { Options, Steps }
+import ./geometry { Extent, Length, Rect, max_coordinate }
+import ./options { Position, SharedOptions, Steps }
+import ./request { Request }
 import ./rules
 
 // `shape` is a position in the list of extents.
@@ -16,62 +17,75 @@ pub table Standing | factor: F64 {
 }
 
 // Every position of every shape that fits, with the most preferred first.
-pub fn ranked(plot: Rect, extents: [Extent], options: Options) -> List<Candidate> {
+pub fn ranked(plot: Rect, request: Request, options: SharedOptions) -> List<Candidate> {
   claim every candidate in result {
     rules.fits_inside(candidate.box, plot, options.gap)
-      and extents.get(candidate.shape) == candidate.box.extent()
+      and request.extents.get(candidate.shape) == candidate.box.extent()
   }
 
   claim every box: Rect {
-    if rules.must_be_tested(box, plot, extents, options) {
+    if rules.must_be_tested(box, plot, request, options.gap) {
       any candidate in result { candidate.box == box }
     }
   }
 
-  claim every candidate in result { rules.is_tested(candidate.box, plot, options) }
+  claim every candidate in result {
+    rules.is_tested(candidate.box, plot, request.previous, options)
+  }
+
   claim every box: Rect {
-    if extents.has(box.extent()) and rules.is_tested(box, plot, options) {
+    if request.extents.has(box.extent()) and rules.is_tested(box, plot, request.previous, options) {
       any candidate in result { candidate.box == box }
     }
   }
 
   var found = List<Candidate>()
-  for shape, extent in extents {
-    found.append(positions(plot, extent, options).map(box => Candidate { shape, box }))
+  for shape, extent in request.extents {
+    boxes = positions(plot, extent, request.previous, options)
+    found.append(boxes.map(box => Candidate { shape, box }))
   }
 
   // Ties keep their order: the earlier shape, then the higher box, then the one on the right.
-  found.sort_by_int(candidate => rank(candidate.box, plot, options))
+  found.sort_by_int(candidate => rank(candidate.box, plot, request.previous))
   found
 }
 
 // This sorts any candidates back into the order that `ranked` gives them.
-pub fn Candidate.precedence(self, plot: Rect, options: Options) -> (Int, Int, Int, Int) {
-  (rank(@box, plot, options), @shape, @box.top, -@box.left)
+pub fn Candidate.precedence(self, plot: Rect, previous: Position?) -> (Int, Int, Int, Int) {
+  (rank(@box, plot, previous), @shape, @box.top, -@box.left)
 }
 
 // The positions of one shape, a row at a time from the top right.
-fn positions(plot: Rect, extent: Extent, options: Options) -> List<Rect> {
+fn positions(
+  plot: Rect,
+  extent: Extent,
+  previous: Position?,
+  options: SharedOptions,
+) -> List<Rect> {
   claim every box in result {
     rules.fits_inside(box, plot, options.gap) and box.extent() == extent
   }
 
   claim every box: Rect {
-    if box.extent() == extent and rules.is_key_position(box, plot, options) { result.has(box) }
+    if box.extent() == extent and rules.is_key_position(box, plot, previous, options.gap) {
+      result.has(box)
+    }
   }
 
   claim every box: Rect {
-    if box.extent() == extent { result.has(box) == rules.is_tested(box, plot, options) }
+    if box.extent() == extent {
+      result.has(box) == rules.is_tested(box, plot, previous, options)
+    }
   }
 
   gap = options.gap
   var lefts = stops(plot.left + gap, plot.right - gap - extent.width, options.steps)
   var tops = stops(plot.top + gap, plot.bottom - gap - extent.height, options.steps)
-  if options.previous is some(:inside(previous)) {
-    add_stop(edit lefts, previous.left)
-    add_stop(edit lefts, previous.right - extent.width)
-    add_stop(edit tops, previous.top)
-    add_stop(edit tops, previous.bottom - extent.height)
+  if previous is some(:inside(was)) {
+    add_stop(edit lefts, was.left)
+    add_stop(edit lefts, was.right - extent.width)
+    add_stop(edit tops, was.top)
+    add_stop(edit tops, was.bottom - extent.height)
   }
 
   boxes_at(lefts, tops, extent)
@@ -162,8 +176,8 @@ fn add_stop(edit known: List<Int>, extra: Int) {
 
 // Lower is better. Moving an edge costs more than it can gain by nearing a corner, so the previous
 // box always comes first.
-fn rank(box: Rect, plot: Rect, options: Options) -> Int {
-  moved = if options.previous is some(:inside(previous)) { movement(previous, box) } else { 0 }
+fn rank(box: Rect, plot: Rect, previous: Position?) -> Int {
+  moved = if previous is some(:inside(was)) { movement(was, box) } else { 0 }
   distance_from_corner(box, plot) + 3 * moved
 }
 
@@ -187,12 +201,12 @@ fn distances_from_edges(box: Rect, plot: Rect) -> (Int, Int) {
   )
 }
 
-pub fn standing(box: Rect, plot: Rect, options: Options) -> Standing {
-  if options.previous is some(:inside(previous)) {
-    if box == previous { return :unmoved }
-    if any i in 0..4 { box.corners()[i] == previous.corners()[i] } { return :resized }
+pub fn standing(box: Rect, plot: Rect, previous: Position?, gap: Length) -> Standing {
+  if previous is some(:inside(was)) {
+    if box == was { return :unmoved }
+    if any i in 0..4 { box.corners()[i] == was.corners()[i] } { return :resized }
   }
 
   (across, down) = distances_from_edges(box, plot)
-  if across == options.gap and down == options.gap { :corner } else { :elsewhere }
+  if across == gap and down == gap { :corner } else { :elsewhere }
 }

@@ -5,12 +5,13 @@
 part inside_laws
 
 import ./candidates { Candidate }
-import ./geometry { Extent, Rect }
+import ./geometry { Length, Rect }
 import ./mark { Mark, touched_by }
 import ./obstacles { Obstacles }
 import ./occupancy { Occupancy }
-import ./options { Options }
+import ./options { Position, SharedOptions }
 import ./placement { Placement }
+import ./request { Request }
 import ./rules
 import ./scales { Scales }
 import ./taken { Taken }
@@ -23,8 +24,8 @@ data Weighed { candidate: Candidate, share: F64 }
 pub fn place(
   plot: Rect,
   marks: [Mark],
-  extents: [Extent],
-  options: Options,
+  request: Request,
+  options: SharedOptions,
   taken: Taken = Taken {},
 ) -> Placement? {
   proved require taken.share <= options.tolerance
@@ -32,38 +33,38 @@ pub fn place(
     placed.margin is none and rules.sits_inside(placed, plot, marks, options)
   }
 
-  claim if result is some(placed) { extents.get(placed.shape) == placed.box.extent() }
+  claim if result is some(placed) { request.extents.get(placed.shape) == placed.box.extent() }
   claim if result is some(placed) {
     taken.leaves_room_for(placed.box, options) and taken.can_hide(placed.hidden_share, options)
   }
 
-  claim if any tested in vacancies(plot, extents, options, taken) {
+  claim if any tested in vacancies(plot, request, options, taken) {
     rules.is_clear(tested.box, marks)
   } {
     result is some(placed) and placed.hidden.is_empty() and placed.hidden_share == 0.0
   }
 
   claim if result is some(placed) and not placed.hidden.is_empty() {
-    rules.has_no_clear_position(plot, marks, extents, options, taken)
+    rules.has_no_clear_position(plot, marks, request, options, taken)
   }
 
-  claim if any tested in vacancies(plot, extents, options, taken) {
+  claim if any tested in vacancies(plot, request, options, taken) {
     rules.touches_only_background(tested.box, marks)
   } {
-    tested = vacancies(plot, extents, options, taken).map(candidate => candidate.box)
+    tested = vacancies(plot, request, options, taken).map(candidate => candidate.box)
     result is some(placed)
-      and rules.keeps_off_the_data(placed.box, tested, marks, options)
+      and rules.keeps_off_the_data(placed.box, tested, marks, request.previous, options.gap)
       and placed.hidden_share == 0.0
   }
 
   claim if result is none {
-    tested = vacancies(plot, extents, options, taken).map(candidate => candidate.box)
-    rules.has_no_room_inside(tested, plot, marks, options, taken)
+    tested = vacancies(plot, request, options, taken).map(candidate => candidate.box)
+    rules.has_no_room_inside(tested, plot, marks, request.previous, options, taken)
   }
 
-  ranked = vacancies(plot, extents, options, taken)
-  chosen =
-    try (best_clear(ranked, marks, options) else least_hiding(ranked, plot, marks, options, taken))
+  ranked = vacancies(plot, request, options, taken)
+  clear = best_clear(ranked, marks, request.previous, options.gap)
+  chosen = try (clear else least_hiding(ranked, plot, marks, request.previous, options, taken))
   Candidate { shape, box } = chosen.candidate
   proof weight_rules.background_adds_nothing(box, plot, marks)
   hidden = touched_by(marks, box)
@@ -71,16 +72,21 @@ pub fn place(
 }
 
 // The tested positions that the earlier boxes leave room for, with the most preferred first.
-fn vacancies(plot: Rect, extents: [Extent], options: Options, taken: Taken) -> List<Candidate> {
-  claim if taken.boxes.is_empty() { result == candidates.ranked(plot, extents, options) }
+fn vacancies(
+  plot: Rect,
+  request: Request,
+  options: SharedOptions,
+  taken: Taken,
+) -> List<Candidate> {
+  claim if taken.boxes.is_empty() { result == candidates.ranked(plot, request, options) }
 
-  var ranked = candidates.ranked(plot, extents, options)
+  var ranked = candidates.ranked(plot, request, options)
   ranked.retain(candidate => taken.leaves_room_for(candidate.box, options))
   ranked
 }
 
 // The best position that touches nothing but background.
-fn best_clear(ranked: [Candidate], marks: [Mark], options: Options) -> Weighed? {
+fn best_clear(ranked: [Candidate], marks: [Mark], previous: Position?, gap: Length) -> Weighed? {
   claim (result is not none)
     == any candidate in ranked { rules.touches_only_background(candidate.box, marks) }
   claim if any candidate in ranked { rules.is_clear(candidate.box, marks) } {
@@ -90,12 +96,12 @@ fn best_clear(ranked: [Candidate], marks: [Mark], options: Options) -> Weighed? 
   claim if result is some(best) {
     tested = ranked.map(candidate => candidate.box)
     ranked.has(best.candidate)
-      and rules.keeps_off_the_data(best.candidate.box, tested, marks, options)
+      and rules.keeps_off_the_data(best.candidate.box, tested, marks, previous, gap)
       and best.share == 0.0
   }
 
   foreground = Obstacles(marks, :foreground)
-  usual = try best_missing(foreground, ranked, options, _ => true)
+  usual = try best_missing(foreground, ranked, previous, gap, _ => true)
   if not marks.any(mark => mark.is_background() and mark.touches(usual.box)) {
     return Weighed { candidate: usual, share: 0.0 }
   }
@@ -103,14 +109,15 @@ fn best_clear(ranked: [Candidate], marks: [Mark], options: Options) -> Weighed? 
   // If any position is completely clear, the box has to hide nothing, not even background. A miss
   // is slower to establish than a touch, so this asks about all the marks at once.
   everything = Obstacles(marks, :all)
-  clear = best_missing(foreground, ranked, options, box => not everything.touches(box))
+  clear = best_missing(foreground, ranked, previous, gap, box => not everything.touches(box))
   Weighed { candidate: clear else usual, share: 0.0 }
 }
 
 fn best_missing(
   obstacles: Obstacles,
   ranked: [Candidate],
-  options: Options,
+  previous: Position?,
+  gap: Length,
   is_allowed: pure fn(Rect) -> Bool,
 ) -> Candidate? {
   first = try ranked.find_where(each => is_allowed(each.box) and not obstacles.touches(each.box))
@@ -118,7 +125,7 @@ fn best_missing(
   // A legend that only just misses a mark looks as if it touches it, but that's no reason to move.
   roomy = ranked[first..].first_where(candidate => {
     box = candidate.box
-    room = if options.previous == :inside(box) { 0 } else { options.gap / 2 }
+    room = if previous == :inside(box) { 0 } else { gap / 2 }
     is_allowed(box) and not obstacles.touches(box.grown(room)) and not obstacles.touches(box)
   })
 
@@ -129,7 +136,8 @@ fn least_hiding(
   ranked: [Candidate],
   plot: Rect,
   marks: [Mark],
-  options: Options,
+  previous: Position?,
+  options: SharedOptions,
   taken: Taken,
 ) -> Weighed? {
   proved require every candidate in ranked { plot.contains(candidate.box) }
@@ -139,19 +147,20 @@ fn least_hiding(
 
   claim if result is none {
     tested = ranked.map(candidate => candidate.box)
-    rules.has_no_room_inside(tested, plot, marks, options, taken)
+    rules.has_no_room_inside(tested, plot, marks, previous, options, taken)
   }
 
-  proposed = proposals(ranked, plot, Occupancy(plot, marks), options, taken)
+  proposed = proposals(ranked, plot, Occupancy(plot, marks), previous, options, taken)
   proof order_changes_no_count(ranked, proposed, plot, marks, options, taken)
-  best_tolerable(proposed, plot, marks, options, taken)
+  best_tolerable(proposed, plot, marks, previous, options, taken)
 }
 
 fn best_tolerable(
   proposed: [Candidate],
   plot: Rect,
   marks: [Mark],
-  options: Options,
+  previous: Position?,
+  options: SharedOptions,
   taken: Taken,
 ) -> Weighed? {
   proved require every candidate in proposed { plot.contains(candidate.box) }
@@ -162,7 +171,7 @@ fn best_tolerable(
   claim if result is none {
     refusals(proposed, plot, marks, options, taken)
         >= min(sparing(proposed, marks), options.weighings)
-      and corners_are_refused(proposed, plot, marks, options, taken)
+      and corners_are_refused(proposed, plot, marks, previous, options, taken)
   }
 
   essentials = Obstacles(marks, :essential)
@@ -176,13 +185,13 @@ fn best_tolerable(
     }
 
     invariant if tolerable.is_empty() {
-      corners_are_refused(proposed[..at], plot, marks, options, taken)
+      corners_are_refused(proposed[..at], plot, marks, previous, options, taken)
         and min(sparing(proposed[..at], marks), options.weighings) <= weighings
         and weighings <= refusals(proposed[..at], plot, marks, options, taken)
     }
 
     candidate = proposed[at]
-    is_preferred = candidates.standing(candidate.box, plot, options) is not :elsewhere
+    is_preferred = candidates.standing(candidate.box, plot, previous, options.gap) is not :elsewhere
     if weighings >= options.weighings and not is_preferred { continue }
     if essentials.touches(candidate.box) { continue }
 
@@ -191,7 +200,9 @@ fn best_tolerable(
     if taken.can_hide(share, options) { tolerable.push(Weighed { candidate, share }) }
   }
 
-  tolerable.min_by(each => (each.cost(plot, options), each.candidate.precedence(plot, options)))
+  tolerable.min_by(each => {
+    (each.cost(plot, previous, options.gap), each.candidate.precedence(plot, previous))
+  })
 }
 
 // Every position, starting with the best of those that the map puts within the tolerance.
@@ -199,7 +210,8 @@ fn proposals(
   ranked: [Candidate],
   plot: Rect,
   map: Occupancy,
-  options: Options,
+  previous: Position?,
+  options: SharedOptions,
   taken: Taken,
 ) -> List<Candidate> {
   claim is_permutation(result, ranked)
@@ -208,13 +220,13 @@ fn proposals(
     ranked.map(candidate => Weighed { candidate, share: map.share_under(candidate.box) })
   spec unsorted = estimates
   prove unsorted.map(weighed => weighed.candidate) == ranked
-  estimates.sort_by(
-    weighed => (not taken.can_hide(weighed.share, options), weighed.cost(plot, options))
-  )
+  estimates.sort_by(weighed => {
+    (not taken.can_hide(weighed.share, options), weighed.cost(plot, previous, options.gap))
+  })
 
   estimates.map(weighed => weighed.candidate)
 }
 
-fn Weighed.cost(self, plot: Rect, options: Options) -> F64 {
-  @share * candidates.standing(@candidate.box, plot, options).factor
+fn Weighed.cost(self, plot: Rect, previous: Position?, gap: Length) -> F64 {
+  @share * candidates.standing(@candidate.box, plot, previous, gap).factor
 }

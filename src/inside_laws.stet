@@ -6,7 +6,7 @@ spec fn Weighed.is_tolerable(
   self,
   plot: Rect,
   marks: [Mark],
-  options: Options,
+  options: SharedOptions,
   taken: Taken,
 ) -> Bool {
   rules.spares_essentials(@candidate.box, marks)
@@ -22,7 +22,7 @@ spec fn refusals(
   proposed: [Candidate],
   plot: Rect,
   marks: [Mark],
-  options: Options,
+  options: SharedOptions,
   taken: Taken,
 ) -> Int {
   proposed.count(each => {
@@ -35,11 +35,13 @@ spec fn corners_are_refused(
   proposed: [Candidate],
   plot: Rect,
   marks: [Mark],
-  options: Options,
+  previous: Position?,
+  options: SharedOptions,
   taken: Taken,
 ) -> Bool {
   every each in proposed {
-    if rules.is_key_position(each.box, plot, options) and rules.spares_essentials(each.box, marks) {
+    if rules.is_key_position(each.box, plot, previous, options.gap)
+        and rules.spares_essentials(each.box, marks) {
       rules.may_hide_too_much(each.box, plot, marks, options, taken)
     }
   }
@@ -50,7 +52,7 @@ proof fn order_changes_no_count(
   proposed: [Candidate],
   plot: Rect,
   marks: [Mark],
-  options: Options,
+  options: SharedOptions,
   taken: Taken,
 ) {
   require is_permutation(proposed, ranked)

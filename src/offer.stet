@@ -2,7 +2,7 @@
 
 import ./geometry { Rect }
 import ./mark { Mark }
-import ./options { Options }
+import ./options { SharedOptions }
 import ./placement { Margin, Placement }
 import ./row { Row }
 import ./rules
@@ -18,7 +18,13 @@ pub spec fn Offer.as_one(self) -> Placement {
 
 // The row could move along its side to this frame, which is its usual position or a stop, and each
 // of its boxes would spare the essential marks there.
-pub spec fn Offer.is_free(self, frame: Rect, plot: Rect, marks: [Mark], options: Options) -> Bool {
+pub spec fn Offer.is_free(
+  self,
+  frame: Rect,
+  plot: Rect,
+  marks: [Mark],
+  options: SharedOptions,
+) -> Bool {
   side = @margin.side
   rules.is_in_line(frame, @frame, side)
     and (rules.drift(frame, plot, side) == 0 or rules.is_at_stop(frame, plot, side, options.steps))
@@ -31,7 +37,7 @@ pub spec fn Offer.is_nearest_free(
   frame: Rect,
   plot: Rect,
   marks: [Mark],
-  options: Options,
+  options: SharedOptions,
 ) -> Bool {
   opaque
   side = @margin.side
@@ -42,7 +48,7 @@ pub spec fn Offer.is_nearest_free(
   }
 }
 
-pub spec fn Offer.is_blocked(self, plot: Rect, marks: [Mark], options: Options) -> Bool {
+pub spec fn Offer.is_blocked(self, plot: Rect, marks: [Mark], options: SharedOptions) -> Bool {
   opaque
   every frame: Rect { not @is_free(frame, plot, marks, options) }
 }

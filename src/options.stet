@@ -54,5 +54,41 @@ pub data Options {
   max_margin: Share = 0.5,
 }
 
+// The options that are the same for every box. The search is only given these, so the one place
+// where it can find a previous position is the box's own Request.
+pub data SharedOptions {
+  tolerance: Share,
+  gap: Length,
+  steps: Steps,
+  outside: List<Outside>,
+  weighings: Weighings,
+  is_clipped: Bool,
+  max_margin: Share,
+}
+
+pub fn SharedOptions.new(options: Options) -> SharedOptions {
+  // Only `previous` is left out. If an option is added and isn't passed on, this fails.
+  claim identical(options, Options {
+    tolerance: result.tolerance,
+    gap: result.gap,
+    steps: result.steps,
+    outside: result.outside,
+    previous: options.previous,
+    weighings: result.weighings,
+    is_clipped: result.is_clipped,
+    max_margin: result.max_margin,
+  })
+
+  SharedOptions {
+    tolerance: options.tolerance,
+    gap: options.gap,
+    steps: options.steps,
+    outside: options.outside,
+    weighings: options.weighings,
+    is_clipped: options.is_clipped,
+    max_margin: options.max_margin,
+  }
+}
+
 // The space between two boxes, or between the plot and a box outside. With none, they would touch.
-internal fn Options.spacing(self) -> Length { max(@gap, 1) }
+internal fn SharedOptions.spacing(self) -> Length { max(@gap, 1) }

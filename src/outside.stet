@@ -5,7 +5,7 @@ part outside_laws, row_of_one_laws
 import ./geometry { Coordinate, Extent, Length, Rect, max_coordinate }
 import ./mark { Mark }
 import ./offer { Offer }
-import ./options { Options, Outside, Side }
+import ./options { Outside, SharedOptions, Side }
 import ./placement { Margin, Placement }
 import ./request { Request }
 import ./row { Row, rows }
@@ -14,28 +14,26 @@ import ./slide
 import ./together_rules
 
 // Places a legend by itself, as a row of one.
-pub fn place(plot: Rect, marks: [Mark], extents: [Extent], options: Options) -> Placement? {
+pub fn place(plot: Rect, marks: [Mark], request: Request, options: SharedOptions) -> Placement? {
   claim if result is some(placed) {
     rules.hold_outside(placed, plot, marks, options)
-      and extents.get(placed.shape) == placed.box.extent()
+      and request.extents.get(placed.shape) == placed.box.extent()
   }
 
-  claim if result is some(placed) { rules.is_cheapest(placed, plot, marks, extents, options) }
-  claim if result is none { rules.has_no_room_outside(plot, marks, extents, options) }
-  claim identical(
-    result,
-    place_row(plot, marks, [Request { extents, previous: options.previous }], options)
-      .map(row => row[0]),
-  )
+  claim if result is some(placed) { rules.is_cheapest(placed, plot, marks, request, options) }
+  claim if result is none {
+    rules.has_no_room_outside(plot, marks, request.extents, options)
+  }
 
-  requests = [Request { extents, previous: options.previous }]
-  spec offered = offers(plot, requests, options)
-  placed = place_row(plot, marks, requests, options) else {
-    proof blocked_offers_leave_no_room(offered, requests[0], plot, marks, options)
+  claim identical(result, place_row(plot, marks, [request], options).map(row => row[0]))
+
+  spec offered = offers(plot, [request], options)
+  placed = place_row(plot, marks, [request], options) else {
+    proof blocked_offers_leave_no_room(offered, request, plot, marks, options)
     return none
   }
 
-  proof best_row_of_one_is_cheapest(placed, offered, requests[0], plot, marks, options)
+  proof best_row_of_one_is_cheapest(placed, offered, request, plot, marks, options)
   placed[0]
 }
 
@@ -46,7 +44,7 @@ pub spec fn is_sound(
   plot: Rect,
   marks: [Mark],
   requests: [Request],
-  options: Options,
+  options: SharedOptions,
 ) -> Bool {
   opaque
   row.size == requests.size and every at, placed in row {
@@ -67,7 +65,7 @@ pub fn place_row(
   plot: Rect,
   marks: [Mark],
   requests: [Request],
-  options: Options,
+  options: SharedOptions,
 ) -> List<Placement>? {
   claim if result is some(placed) { is_sound(placed, plot, marks, requests, options) }
   claim if result is some(placed) {
@@ -106,7 +104,7 @@ fn placements(
   frame: Rect,
   marks: [Mark],
   plot: Rect,
-  options: Options,
+  options: SharedOptions,
 ) -> List<Placement> {
   require frame.extent() == offer.row.extent, plot.contains(offer.rest)
   claim are_in_frame(result, offer, frame, plot, marks, options)
@@ -125,7 +123,7 @@ fn placements(
   })
 }
 
-fn covered(placed: Placement, marks: [Mark], plot: Rect, options: Options) -> List<Int> {
+fn covered(placed: Placement, marks: [Mark], plot: Rect, options: SharedOptions) -> List<Int> {
   require plot.contains(placed.plot)
   claim result
     == range_list(0, marks.size).filter(index => rules.covers(placed, marks[index], plot, options))
@@ -141,7 +139,7 @@ fn covered(placed: Placement, marks: [Mark], plot: Rect, options: Options) -> Li
 }
 
 // Each row on each side where it fits, starting with the one that costs the plot least.
-fn offers(plot: Rect, requests: [Request], options: Options) -> List<Offer> {
+fn offers(plot: Rect, requests: [Request], options: SharedOptions) -> List<Offer> {
   claim every offer in result { is_allowed(offer, plot, requests, options) }
   claim if requests.size == 1 {
     has_every_fit(result, plot, requests[0].extents, options.outside, options)
@@ -165,7 +163,12 @@ fn offers(plot: Rect, requests: [Request], options: Options) -> List<Offer> {
   found
 }
 
-fn offers_on(outside: Outside, plot: Rect, requests: [Request], options: Options) -> List<Offer> {
+fn offers_on(
+  outside: Outside,
+  plot: Rect,
+  requests: [Request],
+  options: SharedOptions,
+) -> List<Offer> {
   proved require options.outside.has(outside)
   claim every offer in result { is_allowed(offer, plot, requests, options) }
   claim if requests.size == 1 {
@@ -185,7 +188,7 @@ fn cost(offer: Offer, plot: Rect, requests: [Request]) -> Int {
   if was_there { 3 * lost } else { 4 * lost }
 }
 
-fn beside(plot: Rect, outside: Outside, row: Row, options: Options) -> Offer? {
+fn beside(plot: Rect, outside: Outside, row: Row, options: SharedOptions) -> Offer? {
   claim (result is not none) == rules.fits_outside(plot, row.extent, outside, options)
   claim if result is some(offer) {
     rules.is_beside(offer.as_one(), plot, outside, options)

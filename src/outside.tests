@@ -1,8 +1,13 @@
 import random
+import ./options { Options }
 import ./outside_model
 import ./samples { random_marks, rect, small }
 
 const plot: Rect = rect(0, 0, 400, 300)
+
+fn search(area: Rect, marks: [Mark], extents: [Extent], options: Options) -> Placement? {
+  place(area, marks, Request { extents, previous: options.previous }, SharedOptions(options))
+}
 
 test "the legend goes beyond the axis, and uses the spare room first" {
   (side, size, rest, box) = each(
@@ -13,26 +18,26 @@ test "the legend goes beyond the axis, and uses the spare room first" {
   )
 
   options = Options { outside: [Outside { side, axis: 30, spare: 10 }] }
-  placement = place(plot, [], [Extent(60, 80)], options) else panic("it fits")
+  placement = search(plot, [], [Extent(60, 80)], options) else panic("it fits")
   expect placement.margin == Margin { side, size }
   expect placement.plot == rest and placement.box == box
 }
 
 test "with enough spare room, the plot gives up nothing" {
   options = Options { outside: [Outside { side: :top }, Outside { side: :right, spare: 100 }] }
-  expect place(plot, [], [Extent(60, 10)], options)?.margin == Margin { side: :right, size: 0 }
+  expect search(plot, [], [Extent(60, 10)], options)?.margin == Margin { side: :right, size: 0 }
 }
 
 test "the side and shape that cost the least area win" {
-  expect place(plot, [], [Extent(60, 80), Extent(400, 20)], Options {})?.margin
+  expect search(plot, [], [Extent(60, 80), Extent(400, 20)], Options {})?.margin
     == Margin { side: :top, size: 28 }
-  expect place(plot, [], [Extent(60, 80), Extent(401, 20)], Options {})?.margin
+  expect search(plot, [], [Extent(60, 80), Extent(401, 20)], Options {})?.margin
     == Margin { side: :right, size: 68 }
 }
 
 test "a legend can't take the whole plot, or be longer than its side" {
   options = Options { max_margin: each(0.5, 1.0) }
-  expect place(plot, [], [each(Extent(392, 292), Extent(10, 301))], options) is none
+  expect search(plot, [], [each(Extent(392, 292), Extent(10, 301))], options) is none
 }
 
 test "a margin of just the allowed share fits, and one more unit doesn't" {
@@ -43,49 +48,49 @@ test "a margin of just the allowed share fits, and one more unit doesn't" {
       max_margin: F64(percent) / 100.0,
     }
 
-    expect place(plot, [], [Extent(4 * percent, 3 * percent)], options) is not none
-    expect place(plot, [], [Extent(4 * percent + 1, 3 * percent + 1)], options) is none
+    expect search(plot, [], [Extent(4 * percent, 3 * percent)], options) is not none
+    expect search(plot, [], [Extent(4 * percent + 1, 3 * percent + 1)], options) is none
   }
 }
 
 test "the previous side's discount doesn't stretch the limit" {
   options = Options { previous: :outside(:right), max_margin: 0.1 }
-  expect place(plot, [], [Extent(36, 80), Extent(400, 20)], options)?.position() == :outside(:top)
+  expect search(plot, [], [Extent(36, 80), Extent(400, 20)], options)?.position() == :outside(:top)
 }
 
 test "even with no gap, the legend doesn't touch the plot" {
-  placement = place(plot, [], [Extent(60, 80)], Options { gap: 0 }) else panic("it fits")
+  placement = search(plot, [], [Extent(60, 80)], Options { gap: 0 }) else panic("it fits")
   expect not placement.box.meets(placement.plot)
 }
 
 test "the previous side is kept if it costs only a little more" {
   extents = [Extent(36, 80), Extent(400, 20)]
-  expect place(plot, [], extents, Options {})?.position() == :outside(:top)
-  expect place(plot, [], extents, Options { previous: :outside(:right) })?.position()
+  expect search(plot, [], extents, Options {})?.position() == :outside(:top)
+  expect search(plot, [], extents, Options { previous: :outside(:right) })?.position()
     == :outside(:right)
 }
 
 test "a legend can't go past the end of the coordinates" {
   far = rect(max_coordinate - 400, 0, max_coordinate, 300)
   options = Options { outside: [Outside { side: :right }] }
-  expect place(far, [], [Extent(60, 80)], options)?.box.right == max_coordinate
-  expect place(far, [], [Extent(60, 80)], Options { outside: [Outside { side: :right, axis: 1 }] })
+  expect search(far, [], [Extent(60, 80)], options)?.box.right == max_coordinate
+  expect search(far, [], [Extent(60, 80)], Options { outside: [Outside { side: :right, axis: 1 }] })
     is none
 }
 
 test "if every side touches a mark, the cheapest that spares the essential ones wins" {
   (around, above) = (Mark.rect(plot.grown(50), :weight(1)), rect(190, -20, 210, -15))
   extents = [Extent(60, 80), Extent(400, 20)]
-  expect place(plot, [around], extents, Options {})?.margin == Margin { side: :top, size: 28 }
+  expect search(plot, [around], extents, Options {})?.margin == Margin { side: :top, size: 28 }
 
-  placed = place(plot, [around, Mark.rect(above, :essential)], extents, Options {})
+  placed = search(plot, [around, Mark.rect(above, :essential)], extents, Options {})
   expect placed?.margin == Margin { side: :right, size: 68 } and placed?.hidden == [0]
 }
 
 test "what's cut off at the frame isn't in the way" {
   marks = [Mark.rect(plot.grown(50), :essential)]
-  expect place(plot, marks, [Extent(60, 80)], Options {}) is none
-  expect place(plot, marks, [Extent(60, 80)], Options { is_clipped: true })?.hidden == []
+  expect search(plot, marks, [Extent(60, 80)], Options {}) is none
+  expect search(plot, marks, [Extent(60, 80)], Options { is_clipped: true })?.hidden == []
 }
 
 // These always allow a side, and often give it many stops to slide to.
@@ -108,7 +113,7 @@ test "the legend goes where the model says" (seed: u32) {
   marks = random_marks(edit rng, 12)
   extents = List.filled_by(rng.between(1, 3), _ => Extent(rng.below(30), rng.below(30)))
   options = random_sliding_options(edit rng)
-  expect place(shifted, marks, extents, options)
+  expect search(shifted, marks, extents, options)
     == outside_model.place(shifted, marks, extents, options)
 }
 
@@ -123,16 +128,16 @@ test "a row goes where the model says" (seed: u32) {
   })
 
   options = random_sliding_options(edit rng)
-  expect place_row(shifted, marks, requests, options)
+  expect place_row(shifted, marks, requests, SharedOptions(options))
     == outside_model.place_row(shifted, marks, requests, options)
 }
 
 test "while ordinary marks come and go, the plot keeps its size" (seed: u32) {
   var rng = random.new(seed)
   extents = List.filled_by(3, _ => Extent(rng.below(18), rng.below(18)))
-  first = place(small, random_weighted_marks(edit rng), extents, Options { gap: 1 })
+  first = search(small, random_weighted_marks(edit rng), extents, Options { gap: 1 })
   options = Options { gap: 1, previous: first?.position() }
-  next = place(small, random_weighted_marks(edit rng), extents, options)
+  next = search(small, random_weighted_marks(edit rng), extents, options)
   expect first is not none and next?.plot == first?.plot
 }
 

@@ -2,7 +2,7 @@
 
 part of outside
 
-spec fn is_allowed(offer: Offer, plot: Rect, requests: [Request], options: Options) -> Bool {
+spec fn is_allowed(offer: Offer, plot: Rect, requests: [Request], options: SharedOptions) -> Bool {
   opaque
   (any outside in options.outside { rules.is_beside(offer.as_one(), plot, outside, options) })
     and rules.is_usual(offer.as_one(), plot)
@@ -14,7 +14,7 @@ spec fn has_every_fit(
   plot: Rect,
   extents: [Extent],
   sides: [Outside],
-  options: Options,
+  options: SharedOptions,
 ) -> Bool {
   every outside in sides {
     every extent in extents {
@@ -28,7 +28,7 @@ spec fn is_offered_if_it_fits(
   offered: [Offer],
   plot: Rect,
   outside: Outside,
-  options: Options,
+  options: SharedOptions,
 ) -> Bool {
   if rules.fits_outside(plot, extent, outside, options) {
     any offer in offered {
@@ -52,7 +52,7 @@ spec fn is_least(
   plot: Rect,
   marks: [Mark],
   requests: [Request],
-  options: Options,
+  options: SharedOptions,
 ) -> Bool {
   every other in offered {
     if cost(other, plot, requests) < price { other.is_blocked(plot, marks, options) }
@@ -66,7 +66,7 @@ spec fn is_best(
   plot: Rect,
   marks: [Mark],
   requests: [Request],
-  options: Options,
+  options: SharedOptions,
 ) -> Bool {
   opaque
   any offer in offered {
@@ -84,7 +84,7 @@ spec fn are_in_frame(
   frame: Rect,
   plot: Rect,
   marks: [Mark],
-  options: Options,
+  options: SharedOptions,
 ) -> Bool {
   opaque
   frame.extent() == offer.row.extent
@@ -107,7 +107,7 @@ proof fn sliding_keeps_the_rules(
   plot: Rect,
   marks: [Mark],
   requests: [Request],
-  options: Options,
+  options: SharedOptions,
 ) {
   require is_allowed(offer, plot, requests, options)
   require offer.is_nearest_free(frame, plot, marks, options)

@@ -7,7 +7,7 @@ import ./alone
 import ./geometry { Extent, Rect }
 import ./inside
 import ./mark { Mark }
-import ./options { Options }
+import ./options { SharedOptions }
 import ./outside
 import ./placement { Arrangement, Margin, PlacedItem, Placement }
 import ./request { Request }
@@ -34,12 +34,16 @@ data Round { rest: Rect, margin: Margin?, row: List<Placement?> }
 type Outcome = finished(Arrangement) | again(Round)
 
 // Every box starts inside. This treats each as an inset, so none has any contents.
-pub fn try_once(plot: Rect, marks: [Mark], requests: [Request], options: Options) -> Arrangement
-    fails NoRoomFor {
+pub fn try_once(
+  plot: Rect,
+  marks: [Mark],
+  requests: [Request],
+  options: SharedOptions,
+) -> Arrangement fails NoRoomFor {
   claim if succeeds { is_answer(result, plot, marks, requests, options) }
   claim if requests.is_empty() { succeeds and result.margin is none }
   claim if requests.size == 1 {
-    if first_alone(plot, marks, requests, options) is some(placed) {
+    if alone.answer(plot, marks, requests[0], options) is some(placed) {
       succeeds and identical(result.boxes[0].placement, placed)
     } else {
       fails
@@ -54,7 +58,7 @@ pub fn try_keeping_row(
   plot: Rect,
   marks: [Mark],
   requests: [Request],
-  options: Options,
+  options: SharedOptions,
 ) -> Arrangement fails NoRoomFor {
   claim if succeeds { is_answer(result, plot, marks, requests, options) }
 
@@ -78,14 +82,14 @@ fn Round.play_to_the_end(
   plot: Rect,
   marks: [Mark],
   requests: [Request],
-  options: Options,
+  options: SharedOptions,
 ) -> Arrangement fails NoRoomFor {
   proved require @is_sound(plot, marks, requests, options)
   spec is_alone = @follows_alone(plot, marks, requests, options)
   claim if succeeds { is_answer(result, plot, marks, requests, options) }
   claim if requests.is_empty() { succeeds and result.margin == @margin }
   claim if is_alone {
-    if first_alone(plot, marks, requests, options) is some(placed) {
+    if alone.answer(plot, marks, requests[0], options) is some(placed) {
       succeeds and identical(result.boxes[0].placement, placed)
     } else {
       fails
@@ -114,7 +118,7 @@ pub spec fn is_answer(
   plot: Rect,
   marks: [Mark],
   requests: [Request],
-  options: Options,
+  options: SharedOptions,
 ) -> Bool {
   are_kept(arranged, plot, marks, options)
     and have_shapes(arranged.boxes, requests)
@@ -128,8 +132,13 @@ pub spec fn have_shapes(boxes: [PlacedItem], requests: [Request]) -> Bool {
 }
 
 // Lets each box that isn't outside choose in turn, until one of them joins the row.
-fn Round.play(self, plot: Rect, marks: [Mark], requests: [Request], options: Options) -> Outcome
-    fails NoRoomFor {
+fn Round.play(
+  self,
+  plot: Rect,
+  marks: [Mark],
+  requests: [Request],
+  options: SharedOptions,
+) -> Outcome fails NoRoomFor {
   proved require @is_sound(plot, marks, requests, options)
   claim if succeeds {
     match result {
@@ -144,7 +153,7 @@ fn Round.play(self, plot: Rect, marks: [Mark], requests: [Request], options: Opt
   }
 
   claim if @follows_alone(plot, marks, requests, options) {
-    expected = first_alone(plot, marks, requests, options)
+    expected = alone.answer(plot, marks, requests[0], options)
     if fails {
       expected is none
     } else {
@@ -164,7 +173,7 @@ fn Round.play(self, plot: Rect, marks: [Mark], requests: [Request], options: Opt
     invariant boxes.size == index and taken.share <= options.tolerance
     invariant @has_placed(boxes, taken, plot, marks, requests, options)
     invariant if index == 1 and @follows_alone(plot, marks, requests, options) {
-      first_alone(plot, marks, requests, options) is some(placed)
+      alone.answer(plot, marks, requests[0], options) is some(placed)
         and identical(boxes[0].placement, placed)
     }
 
@@ -174,14 +183,13 @@ fn Round.play(self, plot: Rect, marks: [Mark], requests: [Request], options: Opt
       continue
     }
 
-    own = Options { ..copy options, previous: request.previous }
-    best = inside.place(@rest, drawn, request.extents, own, taken)
+    best = inside.place(@rest, drawn, request, options, taken)
     prove if requests.size == 1 and @rest == plot {
-      identical(best, inside.place(plot, marks, request.extents, own))
+      identical(best, inside.place(plot, marks, request, options))
     }
 
-    if alone.prefers_outside(best, own, taken)
-        and @joined_by(index, plot, marks, requests, own) is some(next) {
+    if alone.prefers_outside(best, request, options, taken)
+        and @joined_by(index, plot, marks, requests, options) is some(next) {
       return :again(next)
     }
 
@@ -208,13 +216,13 @@ fn Round.joined_by(
   plot: Rect,
   marks: [Mark],
   requests: [Request],
-  options: Options,
+  options: SharedOptions,
 ) -> Round? {
   require newcomer < requests.size, @row.size == requests.size, @row[newcomer] is none
   claim if result is some(next) { next.is_sound(plot, marks, requests, options) }
   claim if result is some(next) { next.inside_count() < @inside_count() }
-  claim if requests.size == 1 and options.previous == requests[0].previous {
-    expected = outside.place(plot, marks, requests[0].extents, options)
+  claim if requests.size == 1 {
+    expected = outside.place(plot, marks, requests[0], options)
     if result is some(next) {
       expected is not none and identical(next.row[0], expected)
     } else {
@@ -224,9 +232,7 @@ fn Round.joined_by(
 
   members = @members_with(newcomer)
   prove if requests.size == 1 {
-    members.size == 1 and identical(members.map(index => requests[index]), [
-      Request { extents: requests[0].extents, previous: requests[0].previous },
-    ])
+    members.size == 1 and identical(members.map(index => requests[index]), [requests[0]])
   }
 
   placed = try outside.place_row(plot, marks, members.map(index => requests[index]), options)

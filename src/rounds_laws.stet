@@ -10,7 +10,7 @@ spec fn Round.is_sound(
   plot: Rect,
   marks: [Mark],
   requests: [Request],
-  options: Options,
+  options: SharedOptions,
 ) -> Bool {
   @row.size == requests.size
     and is_margin_of(@margin, @rest, plot, options)
@@ -38,7 +38,7 @@ spec fn Round.has_placed(
   plot: Rect,
   marks: [Mark],
   requests: [Request],
-  options: Options,
+  options: SharedOptions,
 ) -> Bool {
   opaque
   boxes.size <= min(@row.size, requests.size)
@@ -69,7 +69,7 @@ proof fn passing_keeps_the_rules(
   plot: Rect,
   marks: [Mark],
   requests: [Request],
-  options: Options,
+  options: SharedOptions,
 ) {
   require round.is_sound(plot, marks, requests, options), boxes.size < requests.size
   require round.has_placed(boxes, taken, plot, marks, requests, options)
@@ -92,7 +92,7 @@ proof fn choosing_keeps_the_rules(
   plot: Rect,
   marks: [Mark],
   requests: [Request],
-  options: Options,
+  options: SharedOptions,
 ) {
   require round.row.size == requests.size, boxes.size < requests.size
   require round.has_placed(boxes, before, plot, marks, requests, options)
@@ -125,7 +125,7 @@ proof fn inside_is_apart_from_outside(
   round: Round,
   plot: Rect,
   marks: [Mark],
-  options: Options,
+  options: SharedOptions,
 ) {
   require hold_for(a, round.rest, round.margin, plot, marks, options)
   require hold_for(b, round.rest, round.margin, plot, marks, options)
@@ -140,17 +140,16 @@ proof fn only_earlier_boxes_take_room(
   plot: Rect,
   marks: [Mark],
   requests: [Request],
-  options: Options,
+  options: SharedOptions,
 ) {
   require boxes.size < requests.size, plot.contains(round.rest), placement.plot == round.rest
   require round.has_placed(boxes, taken, plot, marks, requests, options)
 
   spec request = requests[boxes.size]
   spec drawn = marks.map(mark => mark.redrawn(plot, round.rest))
-  spec own = Options { ..options, previous: request.previous }
 
   require placement.hidden.is_empty()
-    or rules.has_no_clear_position(round.rest, drawn, request.extents, own, taken)
+    or rules.has_no_clear_position(round.rest, drawn, request, options, taken)
 
   claim takes_any_clear_position(placement, placements(boxes), request, plot, marks, options)
 }
@@ -183,16 +182,6 @@ proof fn joining_leaves_one_fewer(before: [Placement?], after: [Placement?], new
   }
 }
 
-pub spec fn first_alone(
-  plot: Rect,
-  marks: [Mark],
-  requests: [Request],
-  options: Options,
-) -> Placement? {
-  only = try requests.first()
-  alone.answer(plot, marks, only.extents, Options { ..options, previous: only.previous })
-}
-
 // The only box is still to choose, in the full plot, or else is outside just where it would go
 // alone.
 spec fn Round.follows_alone(
@@ -200,13 +189,14 @@ spec fn Round.follows_alone(
   plot: Rect,
   marks: [Mark],
   requests: [Request],
-  options: Options,
+  options: SharedOptions,
 ) -> Bool {
-  @row.size == 1
+  requests.size == 1
+    and @row.size == 1
     and if @row[0] is none {
       @rest == plot
     } else {
-      identical(@row[0], first_alone(plot, marks, requests, options))
+      identical(@row[0], alone.answer(plot, marks, requests[0], options))
     }
 }
 

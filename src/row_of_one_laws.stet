@@ -3,9 +3,8 @@
 part of outside
 
 // The offers are all those for this box by itself.
-spec fn are_for_one(offered: [Offer], only: Request, plot: Rect, options: Options) -> Bool {
-  only.previous == options.previous
-    and has_every_fit(offered, plot, only.extents, options.outside, options)
+spec fn are_for_one(offered: [Offer], only: Request, plot: Rect, options: SharedOptions) -> Bool {
+  has_every_fit(offered, plot, only.extents, options.outside, options)
     and every offer in offered { is_allowed(offer, plot, [only], options) }
 }
 
@@ -14,15 +13,15 @@ proof fn one_box_fills_its_frame(
   only: Request,
   plot: Rect,
   marks: [Mark],
-  options: Options,
+  options: SharedOptions,
 ) {
-  require is_allowed(offer, plot, [only], options), only.previous == options.previous
+  require is_allowed(offer, plot, [only], options)
   claim every box: Rect {
     offer.is_free(box, plot, marks, options)
       == rules.is_free(box, offer.as_one(), plot, marks, options)
   }
 
-  claim cost(offer, plot, [only]) == rules.cost(offer.as_one(), plot, options)
+  claim cost(offer, plot, [only]) == rules.cost(offer.as_one(), plot, only.previous)
 
   prove offer.row.slots.size == 1 and plot.contains(offer.rest)
   prove every box: Rect {
@@ -35,13 +34,13 @@ proof fn open_positions_are_offered(
   only: Request,
   plot: Rect,
   marks: [Mark],
-  options: Options,
+  options: SharedOptions,
 ) {
   require are_for_one(offered, only, plot, options)
   claim every other: Placement {
     if rules.is_open(other, plot, marks, only.extents, options) {
       any offer in offered {
-        cost(offer, plot, [only]) == rules.cost(other, plot, options)
+        cost(offer, plot, [only]) == rules.cost(other, plot, only.previous)
           and not offer.is_blocked(plot, marks, options)
       }
     }
@@ -66,7 +65,7 @@ proof fn blocked_offers_leave_no_room(
   only: Request,
   plot: Rect,
   marks: [Mark],
-  options: Options,
+  options: SharedOptions,
 ) {
   require are_for_one(offered, only, plot, options)
   require every offer in offered { offer.is_blocked(plot, marks, options) }
@@ -84,12 +83,12 @@ proof fn best_row_of_one_is_cheapest(
   only: Request,
   plot: Rect,
   marks: [Mark],
-  options: Options,
+  options: SharedOptions,
 ) {
   require are_for_one(offered, only, plot, options), placed.size == 1
   require is_best(placed, offered, plot, marks, [only], options)
   claim rules.hold_outside(placed[0], plot, marks, options)
-  claim rules.is_cheapest(placed[0], plot, marks, only.extents, options)
+  claim rules.is_cheapest(placed[0], plot, marks, only, options)
 
   offer = offered.first_where(each => {
     is_least(cost(each, plot, [only]), offered, plot, marks, [only], options) and any frame: Rect {
@@ -113,15 +112,15 @@ proof fn one_box_slides_as_its_row(
   only: Request,
   plot: Rect,
   marks: [Mark],
-  options: Options,
+  options: SharedOptions,
 ) {
-  require is_allowed(offer, plot, [only], options), only.previous == options.previous
+  require is_allowed(offer, plot, [only], options)
   require placed.margin == offer.margin, placed.plot == offer.rest
   require offer.is_nearest_free(placed.box, plot, marks, options)
   claim any outside in options.outside { rules.is_beside(placed, plot, outside, options) }
   claim not rules.covers_an_essential(placed, marks, plot, options)
   claim rules.is_nearest_free(placed.box, placed, plot, marks, options)
-  claim cost(offer, plot, [only]) == rules.cost(placed, plot, options)
+  claim cost(offer, plot, [only]) == rules.cost(placed, plot, only.previous)
 
   one_box_fills_its_frame(offer, only, plot, marks, options)
 }

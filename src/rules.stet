@@ -3,8 +3,9 @@
 import ./geometry { Extent, Length, Rect, max_coordinate }
 import ./layout { Contents, Legend }
 import ./mark { Mark }
-import ./options { Options, Outside, Side, Steps }
+import ./options { Outside, Position, SharedOptions, Side, Steps }
 import ./placement { Margin, Placement }
+import ./request { Request }
 import ./taken { Taken }
 import ./weight_rules
 
@@ -17,19 +18,24 @@ pub spec fn touches_only_background(box: Rect, marks: [Mark]) -> Bool {
 }
 
 // Nothing but background is within half the gap. The previous box only has to miss the other marks.
-pub spec fn keeps_its_distance(box: Rect, marks: [Mark], options: Options) -> Bool {
+pub spec fn keeps_its_distance(box: Rect, marks: [Mark], previous: Position?, gap: Length) -> Bool {
   touches_only_background(box, marks)
-    and (options.previous == :inside(box)
-      or touches_only_background(box.grown(options.gap / 2), marks))
+    and (previous == :inside(box) or touches_only_background(box.grown(gap / 2), marks))
 }
 
 // The box touches only background, and keeps its distance if any tested position does. Where some
 // are completely clear, only those count.
-pub spec fn keeps_off_the_data(box: Rect, tested: [Rect], marks: [Mark], options: Options) -> Bool {
+pub spec fn keeps_off_the_data(
+  box: Rect,
+  tested: [Rect],
+  marks: [Mark],
+  previous: Position?,
+  gap: Length,
+) -> Bool {
   touches_only_background(box, marks) and every other in tested {
-    if keeps_its_distance(other, marks, options)
+    if keeps_its_distance(other, marks, previous, gap)
         and (is_clear(other, marks) or not is_clear(box, marks)) {
-      keeps_its_distance(box, marks, options)
+      keeps_its_distance(box, marks, previous, gap)
     }
   }
 }
@@ -43,30 +49,28 @@ pub spec fn fits_inside(box: Rect, plot: Rect, gap: Int) -> Bool {
 }
 
 // Both across and down, a tested box is at a stop, or has an edge where the previous box had it.
-pub spec fn is_tested(box: Rect, plot: Rect, options: Options) -> Bool {
+pub spec fn is_tested(box: Rect, plot: Rect, previous: Position?, options: SharedOptions) -> Bool {
   opaque
   gap = options.gap
   fits_inside(box, plot, gap)
     and (is_stop(box.left - plot.left - gap, plot.width() - 2 * gap - box.width(), options.steps)
-      or (options.previous is some(:inside(was))
-        and (box.left == was.left or box.right == was.right)))
+      or (previous is some(:inside(was)) and (box.left == was.left or box.right == was.right)))
     and (is_stop(box.top - plot.top - gap, plot.height() - 2 * gap - box.height(), options.steps)
-      or (options.previous is some(:inside(was))
-        and (box.top == was.top or box.bottom == was.bottom)))
+      or (previous is some(:inside(was)) and (box.top == was.top or box.bottom == was.bottom)))
 }
 
 // Each tested position that the earlier boxes leave room for touches a mark.
 pub spec fn has_no_clear_position(
   plot: Rect,
   marks: [Mark],
-  extents: [Extent],
-  options: Options,
+  request: Request,
+  options: SharedOptions,
   taken: Taken,
 ) -> Bool {
   opaque
   every box: Rect {
-    if extents.has(box.extent())
-        and is_tested(box, plot, options)
+    if request.extents.has(box.extent())
+        and is_tested(box, plot, request.previous, options)
         and taken.leaves_room_for(box, options) {
       not is_clear(box, marks)
     }
@@ -76,14 +80,14 @@ pub spec fn has_no_clear_position(
 // However few steps a search takes, it tests each shape in each corner, and at each corner of the
 // previous box, wherever that fits. So it tests the previous box itself, if that's one of the
 // shapes.
-pub spec fn must_be_tested(box: Rect, plot: Rect, extents: [Extent], options: Options) -> Bool {
-  extents.has(box.extent()) and is_key_position(box, plot, options)
+pub spec fn must_be_tested(box: Rect, plot: Rect, request: Request, gap: Length) -> Bool {
+  request.extents.has(box.extent()) and is_key_position(box, plot, request.previous, gap)
 }
 
-pub spec fn is_key_position(box: Rect, plot: Rect, options: Options) -> Bool {
-  fits_inside(box, plot, options.gap)
-    and (is_in_corner(box, plot, options.gap)
-      or (options.previous is some(:inside(previous)) and is_in_corner(box, previous, 0)))
+pub spec fn is_key_position(box: Rect, plot: Rect, previous: Position?, gap: Length) -> Bool {
+  fits_inside(box, plot, gap)
+    and (is_in_corner(box, plot, gap)
+      or (previous is some(:inside(was)) and is_in_corner(box, was, 0)))
 }
 
 spec fn is_in_corner(box: Rect, frame: Rect, gap: Int) -> Bool {
@@ -91,7 +95,7 @@ spec fn is_in_corner(box: Rect, frame: Rect, gap: Int) -> Bool {
     and (box.top == frame.top + gap or box.bottom == frame.bottom - gap)
 }
 
-pub spec fn are_kept(placed: Placement, plot: Rect, marks: [Mark], options: Options) -> Bool {
+pub spec fn are_kept(placed: Placement, plot: Rect, marks: [Mark], options: SharedOptions) -> Bool {
   loses_at_most(options.max_margin, plot.width(), placed.plot.width())
     and loses_at_most(options.max_margin, plot.height(), placed.plot.height())
     and if placed.margin is none {
@@ -105,12 +109,22 @@ spec fn loses_at_most(share: F64, before: Length, after: Length) -> Bool {
   after == before or F64(before - after) / F64(before) <= share
 }
 
-pub spec fn hold_inside(placed: Placement, plot: Rect, marks: [Mark], options: Options) -> Bool {
+pub spec fn hold_inside(
+  placed: Placement,
+  plot: Rect,
+  marks: [Mark],
+  options: SharedOptions,
+) -> Bool {
   sits_inside(placed, plot, marks, options) and placed.hidden_share <= options.tolerance
 }
 
 // The rules inside apart from the tolerance, which several boxes have to share.
-pub spec fn sits_inside(placed: Placement, plot: Rect, marks: [Mark], options: Options) -> Bool {
+pub spec fn sits_inside(
+  placed: Placement,
+  plot: Rect,
+  marks: [Mark],
+  options: SharedOptions,
+) -> Bool {
   spares_essentials(placed.box, marks)
     and placed.hidden == range_list(0, marks.size).filter(index => marks[index].touches(placed.box))
     and weight_rules.is_share_under(placed.hidden_share, placed.box, plot, marks)
@@ -130,13 +144,14 @@ pub spec fn has_no_room_inside(
   tested: [Rect],
   plot: Rect,
   marks: [Mark],
-  options: Options,
+  previous: Position?,
+  options: SharedOptions,
   taken: Taken,
 ) -> Bool {
   sparing = tested.filter(box => spares_essentials(box, marks))
   refused = sparing.count(box => may_hide_too_much(box, plot, marks, options, taken))
   refused >= min(sparing.size, options.weighings) and every box in tested {
-    if is_key_position(box, plot, options) and spares_essentials(box, marks) {
+    if is_key_position(box, plot, previous, options.gap) and spares_essentials(box, marks) {
       may_hide_too_much(box, plot, marks, options, taken)
     }
   }
@@ -146,7 +161,7 @@ pub spec fn may_hide_too_much(
   box: Rect,
   plot: Rect,
   marks: [Mark],
-  options: Options,
+  options: SharedOptions,
   taken: Taken,
 ) -> Bool {
   any share: F64 {
@@ -155,7 +170,12 @@ pub spec fn may_hide_too_much(
   }
 }
 
-pub spec fn hold_outside(placed: Placement, plot: Rect, marks: [Mark], options: Options) -> Bool {
+pub spec fn hold_outside(
+  placed: Placement,
+  plot: Rect,
+  marks: [Mark],
+  options: SharedOptions,
+) -> Bool {
   (any outside in options.outside { is_beside(placed, plot, outside, options) })
     and not covers_an_essential(placed, marks, plot, options)
     and placed.hidden
@@ -165,7 +185,7 @@ pub spec fn hold_outside(placed: Placement, plot: Rect, marks: [Mark], options: 
 }
 
 // Whether a legend outside touches the mark, once the plot has given up the margin.
-pub spec fn covers(placed: Placement, mark: Mark, plot: Rect, options: Options) -> Bool {
+pub spec fn covers(placed: Placement, mark: Mark, plot: Rect, options: SharedOptions) -> Bool {
   not options.is_clipped
     and plot.contains(placed.plot)
     and mark.redrawn(plot, placed.plot).touches(placed.box)
@@ -175,14 +195,19 @@ pub spec fn covers_an_essential(
   placed: Placement,
   marks: [Mark],
   plot: Rect,
-  options: Options,
+  options: SharedOptions,
 ) -> Bool {
   any mark in marks {
     mark.importance is :essential and covers(placed, mark, plot, options)
   }
 }
 
-pub spec fn is_beside(placed: Placement, plot: Rect, outside: Outside, options: Options) -> Bool {
+pub spec fn is_beside(
+  placed: Placement,
+  plot: Rect,
+  outside: Outside,
+  options: SharedOptions,
+) -> Bool {
   placed.margin is some(margin)
     and margin.side == outside.side
     and is_left_after(placed.plot, plot, margin)
@@ -192,7 +217,7 @@ pub spec fn is_beside(placed: Placement, plot: Rect, outside: Outside, options: 
     and may_give_up(plot, margin, options)
 }
 
-pub spec fn may_give_up(plot: Rect, margin: Margin, options: Options) -> Bool {
+pub spec fn may_give_up(plot: Rect, margin: Margin, options: SharedOptions) -> Bool {
   whole = if margin.side is :left | :right { plot.width() } else { plot.height() }
   F64(margin.size) / F64(whole) <= options.max_margin
 }
@@ -228,12 +253,12 @@ pub spec fn is_cheapest(
   placed: Placement,
   plot: Rect,
   marks: [Mark],
-  extents: [Extent],
-  options: Options,
+  request: Request,
+  options: SharedOptions,
 ) -> Bool {
   every other: Placement {
-    if is_open(other, plot, marks, extents, options) {
-      cost(placed, plot, options) <= cost(other, plot, options)
+    if is_open(other, plot, marks, request.extents, options) {
+      cost(placed, plot, request.previous) <= cost(other, plot, request.previous)
     }
   }
 }
@@ -244,7 +269,7 @@ pub spec fn is_open(
   plot: Rect,
   marks: [Mark],
   extents: [Extent],
-  options: Options,
+  options: SharedOptions,
 ) -> Bool {
   (any outside in options.outside { is_beside(placed, plot, outside, options) })
     and extents.has(placed.box.extent())
@@ -252,10 +277,10 @@ pub spec fn is_open(
 }
 
 // The margin's area, in quarters. On the side that the legend was on, only three of them count.
-pub spec fn cost(placed: Placement, plot: Rect, options: Options) -> Int {
+pub spec fn cost(placed: Placement, plot: Rect, previous: Position?) -> Int {
   margin = placed.margin else return 0
   length = if margin.side is :left | :right { plot.height() } else { plot.width() }
-  (if options.previous == :outside(margin.side) { 3 } else { 4 }) * (margin.size * length)
+  (if previous == :outside(margin.side) { 3 } else { 4 }) * (margin.size * length)
 }
 
 // The box is free, and none that's free is nearer to the usual position, or as near and further up
@@ -265,7 +290,7 @@ pub spec fn is_nearest_free(
   from: Placement,
   plot: Rect,
   marks: [Mark],
-  options: Options,
+  options: SharedOptions,
 ) -> Bool {
   opaque
   margin = from.margin else return false
@@ -287,7 +312,7 @@ pub spec fn is_free(
   from: Placement,
   plot: Rect,
   marks: [Mark],
-  options: Options,
+  options: SharedOptions,
 ) -> Bool {
   margin = from.margin else return false
   is_in_line(box, from.box, margin.side)
@@ -336,7 +361,7 @@ pub spec fn has_no_room_outside(
   plot: Rect,
   marks: [Mark],
   extents: [Extent],
-  options: Options,
+  options: SharedOptions,
 ) -> Bool {
   (every other: Placement { not is_open(other, plot, marks, extents, options) })
     and every outside in options.outside {
@@ -356,7 +381,7 @@ pub spec fn is_offer(
   plot: Rect,
   extent: Extent,
   outside: Outside,
-  options: Options,
+  options: SharedOptions,
 ) -> Bool {
   opaque
   is_beside(placed, plot, outside, options) and placed.box.extent() == extent
@@ -364,7 +389,12 @@ pub spec fn is_offer(
 
 // It's no longer than the side, leaves some of the plot, ends within the coordinates, and takes no
 // more than `max_margin`.
-pub spec fn fits_outside(plot: Rect, extent: Extent, outside: Outside, options: Options) -> Bool {
+pub spec fn fits_outside(
+  plot: Rect,
+  extent: Extent,
+  outside: Outside,
+  options: SharedOptions,
+) -> Bool {
   side = outside.side
   is_upright = side is :left | :right
   needed =

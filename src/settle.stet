@@ -5,7 +5,7 @@ import ./candidates
 import ./geometry { Rect }
 import ./mark { Mark }
 import ./obstacles { Obstacles }
-import ./options { Options }
+import ./options { SharedOptions }
 import ./placement { Arrangement }
 import ./request { Request }
 import ./rounds { NoRoomFor, have_shapes, is_answer, try_keeping_row }
@@ -29,7 +29,7 @@ pub fn place_looking_ahead(
   plot: Rect,
   marks: [Mark],
   requests: [Request],
-  options: Options,
+  options: SharedOptions,
 ) -> Arrangement fails NoRoomFor {
   claim fails == (place_with_retries(plot, marks, requests, options) fails)
   claim if succeeds {
@@ -64,7 +64,7 @@ fn remedy_for(
   plot: Rect,
   marks: [Mark],
   requests: [Request],
-  options: Options,
+  options: SharedOptions,
 ) -> Remedy {
   proved require are_sound(lap, plot, marks, requests, options)
   claim if result is :stay_in(layout) { is_answer(layout, plot, marks, requests, options) }
@@ -94,7 +94,7 @@ spec fn are_sound(
   plot: Rect,
   marks: [Mark],
   requests: [Request],
-  options: Options,
+  options: SharedOptions,
 ) -> Bool {
   every layout in layouts {
     are_kept(layout, plot, marks, options) and have_shapes(layout.boxes, requests)
@@ -108,7 +108,7 @@ fn lap_after(
   plot: Rect,
   marks: [Mark],
   requests: [Request],
-  options: Options,
+  options: SharedOptions,
 ) -> List<Arrangement>? {
   proved require are_kept(next, plot, marks, options), have_shapes(next.boxes, requests)
   claim if result is some(lap) { are_sound(lap, plot, marks, requests, options) }
@@ -146,7 +146,7 @@ fn can_stay(
   plot: Rect,
   marks: [Mark],
   requests: [Request],
-  options: Options,
+  options: SharedOptions,
 ) -> Bool {
   require plot.contains(layout.plot), layout.boxes.size == requests.size
   proved require every one in layout.boxes { one.placement.plot == layout.plot }
@@ -158,11 +158,10 @@ fn can_stay(
   var taken = Taken {}
   for at, one in layout.boxes {
     placed = one.placement
-    own = Options { ..copy options, previous: requests[at].previous }
     if placed.margin is none and not placed.hidden.is_empty() {
-      tested = candidates.ranked(layout.plot, requests[at].extents, own)
+      tested = candidates.ranked(layout.plot, requests[at], options)
       if tested.any(
-        each => taken.leaves_room_for(each.box, own) and not obstacles.touches(each.box)
+        each => taken.leaves_room_for(each.box, options) and not obstacles.touches(each.box)
       ) {
         return false
       }

@@ -5,13 +5,13 @@ import ./geometry { Rect }
 import ./mark { Mark, nothing_is_outside_the_bounds, touching_a_part_is_touching }
 import ./obstacles { Obstacles }
 import ./offer { Offer, spares }
-import ./options { Options, Side, Steps }
+import ./options { SharedOptions, Side, Steps }
 import ./row { Slot }
 import ./rules
 
 // Returns the offer's own frame if its boxes spare the essential marks, or else the nearest stop
 // where they do. Of two that are equally near, the left or upper one wins.
-pub fn off_essentials(offer: Offer, marks: [Mark], plot: Rect, options: Options) -> Rect? {
+pub fn off_essentials(offer: Offer, marks: [Mark], plot: Rect, options: SharedOptions) -> Rect? {
   proved require rules.is_usual(offer.as_one(), plot)
   claim if result is some(frame) {
     offer.is_nearest_free(frame, plot, marks, options)

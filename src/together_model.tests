@@ -5,7 +5,7 @@ import ./candidates
 import ./geometry { Rect }
 import ./mark { Mark }
 import ./model
-import ./options { Options }
+import ./options { Options, SharedOptions }
 import ./outside_model
 import ./placement { Placement }
 import ./request { Request }
@@ -73,9 +73,8 @@ fn best_inside(
   earlier: [Placement],
   options: Options,
 ) -> Placement? {
-  own = Options { ..options, previous: request.previous }
   var scales = Scales(plot, marks), allowed = List<Placement>()
-  for candidate in candidates.ranked(plot, request.extents, own) {
+  for candidate in candidates.ranked(plot, request, SharedOptions(options)) {
     box = candidate.box
     if earlier.any(other => not are_apart(box, other.box, options)) { continue }
 
@@ -100,11 +99,13 @@ fn best_inside(
   others = marks.filter(mark => mark.importance != :weight(0))
   clear = allowed.filter(each => touched(others, each.box).is_empty())
   roomy = clear.filter(each => {
-    own.previous == each.position() or touched(others, each.box.grown(options.gap / 2)).is_empty()
+    request.previous == each.position()
+      or touched(others, each.box.grown(options.gap / 2)).is_empty()
   })
 
   (roomy + clear + allowed).min_by(
-    each => each.hidden_share * candidates.standing(each.box, plot, own).factor
+    each => each.hidden_share
+      * candidates.standing(each.box, plot, request.previous, options.gap).factor
   )
 }
 

@@ -2,12 +2,17 @@
 
 import ./geometry { Rect }
 import ./mark { Mark }
-import ./options { Options, Outside }
+import ./options { Outside, SharedOptions }
 import ./placement { Arrangement, Margin, PlacedItem, Placement }
 import ./request { Request }
 import ./rules { inner_edge, outer_edge }
 
-pub spec fn are_kept(arranged: Arrangement, plot: Rect, marks: [Mark], options: Options) -> Bool {
+pub spec fn are_kept(
+  arranged: Arrangement,
+  plot: Rect,
+  marks: [Mark],
+  options: SharedOptions,
+) -> Bool {
   placed = placements(arranged.boxes)
   are_all_apart(placed, options.gap)
     and (every one in placed {
@@ -42,7 +47,7 @@ pub spec fn are_apart(a: Rect, b: Rect, gap: Int) -> Bool {
 }
 
 // The margin is just what the plot lost. It's within `max_margin`, and leaves some of the plot.
-pub spec fn is_margin_of(margin: Margin?, rest: Rect, plot: Rect, options: Options) -> Bool {
+pub spec fn is_margin_of(margin: Margin?, rest: Rect, plot: Rect, options: SharedOptions) -> Bool {
   lost = margin else return rest == plot
   rules.is_left_after(rest, plot, lost)
     and rules.may_give_up(plot, lost, options)
@@ -56,7 +61,7 @@ pub spec fn hold_for(
   margin: Margin?,
   plot: Rect,
   marks: [Mark],
-  options: Options,
+  options: SharedOptions,
 ) -> Bool {
   opaque
   plot.contains(rest)
@@ -68,7 +73,12 @@ pub spec fn hold_for(
     }
 }
 
-pub spec fn hold_in_row(placed: Placement, plot: Rect, marks: [Mark], options: Options) -> Bool {
+pub spec fn hold_in_row(
+  placed: Placement,
+  plot: Rect,
+  marks: [Mark],
+  options: SharedOptions,
+) -> Bool {
   (any outside in options.outside { is_on_side(placed, plot, outside, options) })
     and not rules.covers_an_essential(placed, marks, plot, options)
     and placed.hidden == range_list(0, marks.size)
@@ -77,7 +87,12 @@ pub spec fn hold_in_row(placed: Placement, plot: Rect, marks: [Mark], options: O
 }
 
 // The box is just past the axis and the gap, and within the room that the caller has on that side.
-pub spec fn is_on_side(placed: Placement, plot: Rect, outside: Outside, options: Options) -> Bool {
+pub spec fn is_on_side(
+  placed: Placement,
+  plot: Rect,
+  outside: Outside,
+  options: SharedOptions,
+) -> Bool {
   side = outside.side
   placed.margin?.side == side
     and rules.is_alongside(placed.box, placed.plot, side)
@@ -93,15 +108,14 @@ pub spec fn takes_any_clear_position(
   request: Request,
   plot: Rect,
   marks: [Mark],
-  options: Options,
+  options: SharedOptions,
 ) -> Bool {
   opaque
   if placed.margin is not none or placed.hidden.is_empty() { return true }
 
-  own = Options { ..options, previous: request.previous }
   plot.contains(placed.plot) and every box: Rect {
     if request.extents.has(box.extent())
-        and rules.is_tested(box, placed.plot, own)
+        and rules.is_tested(box, placed.plot, request.previous, options)
         and every other in earlier { are_apart(box, other.box, options.gap) } {
       not rules.is_clear(box, marks.map(mark => mark.redrawn(plot, placed.plot)))
     }
@@ -113,7 +127,7 @@ pub spec fn take_any_clear_positions(
   requests: [Request],
   plot: Rect,
   marks: [Mark],
-  options: Options,
+  options: SharedOptions,
 ) -> Bool {
   placed.size <= requests.size and every at, one in placed {
     takes_any_clear_position(one, placed[..at], requests[at], plot, marks, options)

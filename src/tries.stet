@@ -1,11 +1,12 @@
 // Tries up to three times to place several boxes, forgetting more of where they were each time.
 
+import ./alone
 import ./geometry { Rect }
 import ./mark { Mark }
-import ./options { Options }
+import ./options { SharedOptions }
 import ./placement { Arrangement, Placement }
 import ./request { Request, without_positions, without_sides }
-import ./rounds { NoRoomFor, first_alone, have_shapes, is_answer, try_once }
+import ./rounds { NoRoomFor, have_shapes, is_answer, try_once }
 import ./together_rules { are_kept, placements, take_any_clear_positions }
 
 // Gives the answer of the first try that finds room, or else the failure of the last.
@@ -13,7 +14,7 @@ pub fn place_with_retries(
   plot: Rect,
   marks: [Mark],
   requests: [Request],
-  options: Options,
+  options: SharedOptions,
 ) -> Arrangement fails NoRoomFor {
   claim if succeeds {
     are_kept(result, plot, marks, options) and have_shapes(result.boxes, requests)
@@ -25,7 +26,7 @@ pub fn place_with_retries(
 
   claim if requests.is_empty() { succeeds and result.margin is none }
   claim if requests.size == 1 {
-    if first_alone(plot, marks, requests, options) is some(placed) {
+    if alone.answer(plot, marks, requests[0], options) is some(placed) {
       succeeds and identical(result.boxes[0].placement, placed)
     } else {
       fails
@@ -59,12 +60,22 @@ pub fn place_with_retries(
   try_once(plot, marks, afresh, options)
 }
 
-fn try_or_none(plot: Rect, marks: [Mark], requests: [Request], options: Options) -> Arrangement? {
+fn try_or_none(
+  plot: Rect,
+  marks: [Mark],
+  requests: [Request],
+  options: SharedOptions,
+) -> Arrangement? {
   try_once(plot, marks, requests, options) catch NoRoomFor(_) { return none }
 }
 
 // One try fails.
-spec fn has_no_room(plot: Rect, marks: [Mark], requests: [Request], options: Options) -> Bool {
+spec fn has_no_room(
+  plot: Rect,
+  marks: [Mark],
+  requests: [Request],
+  options: SharedOptions,
+) -> Bool {
   try_once(plot, marks, requests, options) fails
 }
 
@@ -75,7 +86,7 @@ pub spec fn take_clear_positions_as_tried(
   requests: [Request],
   plot: Rect,
   marks: [Mark],
-  options: Options,
+  options: SharedOptions,
 ) -> Bool {
   take_any_clear_positions(placed, requests, plot, marks, options)
     or (requests.size > 1
@@ -85,7 +96,12 @@ pub spec fn take_clear_positions_as_tried(
 }
 
 // So the second try's answer keeps the rules for the boxes as they were given.
-proof fn sides_change_no_rule(plot: Rect, marks: [Mark], requests: [Request], options: Options) {
+proof fn sides_change_no_rule(
+  plot: Rect,
+  marks: [Mark],
+  requests: [Request],
+  options: SharedOptions,
+) {
   require requests.size <= 1 << 48
   claim every arranged: Arrangement {
     if is_answer(arranged, plot, marks, without_sides(requests), options) {

@@ -1,5 +1,6 @@
 import random
 import ./model
+import ./options { Options }
 import ./samples { add_random_grid, random_marks, random_options, random_request, small }
 import ./together_model { Answer }
 
@@ -16,7 +17,7 @@ fn random_case(seed: u32) -> (List<Mark>, List<Request>, Options) {
 }
 
 fn answer(marks: [Mark], requests: [Request], options: Options) -> Answer {
-  arranged = place_with_retries(small, marks, requests, options) catch e {
+  arranged = place_with_retries(small, marks, requests, SharedOptions(options)) catch e {
     return :no_room_for(e.index)
   }
 
@@ -32,7 +33,10 @@ test "with enough weighings, the boxes go where the model says" (seed: u32) {
 test "on the plot as it's drawn, the boxes keep the rules" (seed: u32) {
   (marks, requests, usual) = random_case(seed)
   options = Options { ..usual, weighings: each(1, 100) }
-  arranged = place_with_retries(small, marks, requests, options) catch NoRoomFor(_) { return }
+  arranged = place_with_retries(small, marks, requests, SharedOptions(options)) catch NoRoomFor(_) {
+    return
+  }
+
   placed = arranged.boxes.map(box => box.placement)
   drawn = marks.map(mark => model.squeezed(mark, small, arranged.plot))
 
