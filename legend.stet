@@ -209,7 +209,7 @@ pub fn place_all(
   }
 
   claim if succeeds {
-    tries.take_clear_positions_as_tried(
+    together_rules.take_clear_positions_as_tried(
       together_rules.placements(result.boxes),
       item.requests_for(items),
       plot,

@@ -10,8 +10,10 @@ import ./placement { Arrangement }
 import ./request { Request }
 import ./rounds { NoRoomFor, have_shapes, is_answer, try_keeping_row }
 import ./taken { Taken }
-import ./together_rules { are_kept, placements, take_any_clear_positions }
-import ./tries { place_with_retries, take_clear_positions_as_tried }
+import ./together_rules {
+  are_kept, placements, take_any_clear_positions, take_clear_positions_as_tried,
+}
+import ./tries { place_with_retries }
 
 type Loss = (Int, Int)
 

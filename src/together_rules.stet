@@ -4,7 +4,8 @@ import ./geometry { Rect }
 import ./mark { Mark }
 import ./options { Outside, SharedOptions }
 import ./placement { Arrangement, Margin, PlacedItem, Placement }
-import ./request { Request }
+import ./request { Request, without_positions, without_sides }
+import ./rounds
 import ./rules { inner_edge, outer_edge }
 
 pub spec fn are_kept(
@@ -132,4 +133,30 @@ pub spec fn take_any_clear_positions(
   placed.size <= requests.size and every at, one in placed {
     takes_any_clear_position(one, placed[..at], requests[at], plot, marks, options)
   }
+}
+
+// One try fails.
+pub spec fn has_no_room(
+  plot: Rect,
+  marks: [Mark],
+  requests: [Request],
+  options: SharedOptions,
+) -> Bool {
+  rounds.try_once(plot, marks, requests, options) fails
+}
+
+// Each box hides nothing if a tested position is clear. Only a third try tests other positions than
+// those of the boxes as they were given.
+pub spec fn take_clear_positions_as_tried(
+  placed: [Placement],
+  requests: [Request],
+  plot: Rect,
+  marks: [Mark],
+  options: SharedOptions,
+) -> Bool {
+  take_any_clear_positions(placed, requests, plot, marks, options)
+    or (requests.size > 1
+      and has_no_room(plot, marks, requests, options)
+      and has_no_room(plot, marks, without_sides(requests), options)
+      and take_any_clear_positions(placed, without_positions(requests), plot, marks, options))
 }

@@ -7,7 +7,7 @@ import ./options { SharedOptions }
 import ./placement { Arrangement, Placement }
 import ./request { Request, without_positions, without_sides }
 import ./rounds { NoRoomFor, have_shapes, is_answer, try_once }
-import ./together_rules { are_kept, placements, take_any_clear_positions }
+import ./together_rules { are_kept, placements, has_no_room, take_clear_positions_as_tried }
 
 // Gives the answer of the first try that finds room, or else the failure of the last.
 pub fn place_with_retries(
@@ -67,32 +67,6 @@ fn try_or_none(
   options: SharedOptions,
 ) -> Arrangement? {
   try_once(plot, marks, requests, options) catch NoRoomFor(_) { return none }
-}
-
-// One try fails.
-spec fn has_no_room(
-  plot: Rect,
-  marks: [Mark],
-  requests: [Request],
-  options: SharedOptions,
-) -> Bool {
-  try_once(plot, marks, requests, options) fails
-}
-
-// Each box hides nothing if a tested position is clear. Only a third try tests other positions than
-// those of the boxes as they were given.
-pub spec fn take_clear_positions_as_tried(
-  placed: [Placement],
-  requests: [Request],
-  plot: Rect,
-  marks: [Mark],
-  options: SharedOptions,
-) -> Bool {
-  take_any_clear_positions(placed, requests, plot, marks, options)
-    or (requests.size > 1
-      and has_no_room(plot, marks, requests, options)
-      and has_no_room(plot, marks, without_sides(requests), options)
-      and take_any_clear_positions(placed, without_positions(requests), plot, marks, options))
 }
 
 // So the second try's answer keeps the rules for the boxes as they were given.
