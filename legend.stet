@@ -68,10 +68,9 @@ pub fn place(
   legend: Legend,
   options: Options = Options {},
 ) -> (Placement, Contents) fails NoRoom {
+  spec shared = SharedOptions(options)
   claim terminates
-  claim if succeeds {
-    rules.are_kept(result.0, plot, marks, SharedOptions(options))
-  }
+  claim if succeeds { rules.is_valid_placement(result.0, plot, marks, shared) }
 
   claim if succeeds { rules.is_laid_out(result.1, legend, result.0.box) }
   claim if any box in tested_positions(plot, shapes(legend), options) {
@@ -92,24 +91,17 @@ pub fn place(
 
   claim if succeeds and result.0.margin is not none {
     request = Request { extents: shapes(legend), previous: options.previous }
-    rules.is_cheapest(result.0, plot, marks, request, SharedOptions(options))
+    rules.is_cheapest(result.0, plot, marks, request, shared)
   }
 
   // It only gives up on the inside when it has to, and only fails if nothing fits outside either.
   claim if fails {
-    rules.has_no_room_outside(plot, marks, shapes(legend), SharedOptions(options))
+    rules.has_no_room_outside(plot, marks, shapes(legend), shared)
   }
 
   claim if fails or (result.0.margin is not none and options.previous is not some(:outside(_))) {
     tested = tested_positions(plot, shapes(legend), options)
-    rules.has_no_room_inside(
-      tested,
-      plot,
-      marks,
-      options.previous,
-      SharedOptions(options),
-      Taken {},
-    )
+    rules.has_no_room_inside(tested, plot, marks, options.previous, shared, Taken {})
   }
 
   layouts = layout.layouts(legend)
@@ -126,7 +118,10 @@ pub fn place_inset(
 ) -> Placement fails NoRoom {
   spec only = Request { extents, previous: options.previous }
   claim terminates
-  claim if succeeds { rules.are_kept(result, plot, marks, SharedOptions(options)) }
+  claim if succeeds {
+    rules.is_valid_placement(result, plot, marks, SharedOptions(options))
+  }
+
   claim if succeeds { extents.get(result.shape) == result.box.extent() }
   claim if any box in tested_positions(plot, extents, options) { rules.is_clear(box, marks) } {
     succeeds and result.margin is none and result.hidden.is_empty()
@@ -198,9 +193,10 @@ pub fn place_all(
   items: [Item],
   options: Options = Options {},
 ) -> Arrangement fails NoRoomFor {
+  spec shared = SharedOptions(options)
   claim terminates
   claim if succeeds {
-    together_rules.are_kept(result, plot, marks, SharedOptions(options))
+    together_rules.is_valid_arrangement(result, plot, marks, item.requests_for(items), shared)
   }
 
   claim if succeeds {
@@ -209,12 +205,12 @@ pub fn place_all(
   }
 
   claim if succeeds {
-    together_rules.take_clear_positions_as_tried(
+    together_rules.are_clear_if_possible_as_tried(
       together_rules.placements(result.boxes),
       item.requests_for(items),
       plot,
       marks,
-      SharedOptions(options),
+      shared,
     )
   }
 
@@ -222,21 +218,14 @@ pub fn place_all(
 
   // A list of one gets the answer that `place_inset` claims too.
   claim if items.size == 1 {
-    if alone.answer(plot, marks, item.request_for(items[0]), SharedOptions(options))
-        is some(placed) {
+    if alone.answer(plot, marks, item.request_for(items[0]), shared) is some(placed) {
       succeeds and identical(result.boxes[0].placement, placed)
     } else {
       fails
     }
   }
 
-  claim fails
-    == (tries.place_with_retries(
-      plot,
-      marks,
-      item.requests_for(items),
-      SharedOptions(options),
-    ) fails)
+  claim fails == (tries.place_with_retries(plot, marks, item.requests_for(items), shared) fails)
 
   requests = item.requests_for(items)
   arranged = settle.place_looking_ahead(plot, marks, requests, SharedOptions(options))

@@ -30,7 +30,7 @@ pub fn place(
 ) -> Placement? {
   proved require taken.share <= options.tolerance
   claim if result is some(placed) {
-    placed.margin is none and rules.sits_inside(placed, plot, marks, options)
+    placed.margin is none and rules.is_valid_inside(placed, plot, marks, options)
   }
 
   claim if result is some(placed) { request.extents.get(placed.shape) == placed.box.extent() }

@@ -3,8 +3,8 @@
 
 part of rules
 
-// The rules inside apart from the tolerance, which several boxes have to share.
-pub spec fn sits_inside(
+// This leaves out the tolerance, which several boxes have to share.
+pub spec fn is_valid_inside(
   placed: Placement,
   plot: Rect,
   marks: [Mark],

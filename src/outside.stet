@@ -16,7 +16,7 @@ import ./together_rules
 // Places a legend by itself, as a row of one.
 pub fn place(plot: Rect, marks: [Mark], request: Request, options: SharedOptions) -> Placement? {
   claim if result is some(placed) {
-    rules.hold_outside(placed, plot, marks, options)
+    rules.is_valid_outside(placed, plot, marks, options)
       and request.extents.get(placed.shape) == placed.box.extent()
   }
 
@@ -39,7 +39,7 @@ pub fn place(plot: Rect, marks: [Mark], request: Request, options: SharedOptions
 
 // Each box has one of its shapes, and keeps the rules. They share one margin, and are the gap
 // apart.
-pub spec fn is_sound(
+pub spec fn is_valid_row(
   row: [Placement],
   plot: Rect,
   marks: [Mark],
@@ -52,7 +52,7 @@ pub spec fn is_sound(
       and placed.margin == row[0].margin
       and placed.plot == row[0].plot
       and together_rules.is_margin_of(placed.margin, placed.plot, plot, options)
-      and together_rules.hold_in_row(placed, plot, marks, options)
+      and together_rules.is_valid_in_row(placed, plot, marks, options)
       and every earlier in 0..at {
         together_rules.are_apart(row[earlier].box, placed.box, options.gap)
       }
@@ -67,7 +67,7 @@ pub fn place_row(
   requests: [Request],
   options: SharedOptions,
 ) -> List<Placement>? {
-  claim if result is some(placed) { is_sound(placed, plot, marks, requests, options) }
+  claim if result is some(placed) { is_valid_row(placed, plot, marks, requests, options) }
   claim if result is some(placed) {
     is_best(placed, offers(plot, requests, options), plot, marks, requests, options)
   } else {
@@ -80,7 +80,7 @@ pub fn place_row(
     invariant if cheapest is some((least, best)) {
       is_least(least, offered, plot, marks, requests, options)
         and is_best(best, offered, plot, marks, requests, options)
-        and is_sound(best, plot, marks, requests, options)
+        and is_valid_row(best, plot, marks, requests, options)
     } else {
       every tried in offered[..at] { tried.is_blocked(plot, marks, options) }
     }

@@ -112,7 +112,7 @@ proof fn sliding_keeps_the_rules(
   require is_allowed(offer, plot, requests, options)
   require offer.is_nearest_free(frame, plot, marks, options)
   require are_in_frame(placed, offer, frame, plot, marks, options)
-  claim is_sound(placed, plot, marks, requests, options)
+  claim is_valid_row(placed, plot, marks, requests, options)
 
   prove offer.is_free(frame, plot, marks, options)
 

@@ -3,7 +3,8 @@
 
 part of rules
 
-pub spec fn hold_outside(
+// For a lone box. One that shares its side goes by `together_rules.is_valid_in_row`.
+pub spec fn is_valid_outside(
   placed: Placement,
   plot: Rect,
   marks: [Mark],

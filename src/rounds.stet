@@ -14,8 +14,8 @@ import ./request { Request }
 import ./rules
 import ./taken { Taken }
 import ./together_rules {
-  are_all_apart, are_apart, are_kept, hold_for, is_margin_of, placements, take_any_clear_positions,
-  takes_any_clear_position, total,
+  are_all_apart, are_apart, have_shapes, is_margin_of, is_valid_among_others, is_valid_arrangement,
+  placements, are_clear_if_possible, is_clear_if_possible, total,
 }
 
 // The box at this position in the list has no room inside the plot, and can't join the row outside.
@@ -40,7 +40,10 @@ pub fn try_once(
   requests: [Request],
   options: SharedOptions,
 ) -> Arrangement fails NoRoomFor {
-  claim if succeeds { is_answer(result, plot, marks, requests, options) }
+  claim if succeeds {
+    is_valid_and_clear_if_possible(result, plot, marks, requests, options)
+  }
+
   claim if requests.is_empty() { succeeds and result.margin is none }
   claim if requests.size == 1 {
     if alone.answer(plot, marks, requests[0], options) is some(placed) {
@@ -60,7 +63,9 @@ pub fn try_keeping_row(
   requests: [Request],
   options: SharedOptions,
 ) -> Arrangement fails NoRoomFor {
-  claim if succeeds { is_answer(result, plot, marks, requests, options) }
+  claim if succeeds {
+    is_valid_and_clear_if_possible(result, plot, marks, requests, options)
+  }
 
   var round = Round(plot, requests.size)
   for index, request in requests {
@@ -84,9 +89,12 @@ fn Round.play_to_the_end(
   requests: [Request],
   options: SharedOptions,
 ) -> Arrangement fails NoRoomFor {
-  proved require @is_sound(plot, marks, requests, options)
+  proved require @has_valid_row(plot, marks, requests, options)
   spec is_alone = @follows_alone(plot, marks, requests, options)
-  claim if succeeds { is_answer(result, plot, marks, requests, options) }
+  claim if succeeds {
+    is_valid_and_clear_if_possible(result, plot, marks, requests, options)
+  }
+
   claim if requests.is_empty() { succeeds and result.margin == @margin }
   claim if is_alone {
     if alone.answer(plot, marks, requests[0], options) is some(placed) {
@@ -99,7 +107,7 @@ fn Round.play_to_the_end(
   var round = copy self
   loop {
     // This is why a round only has to judge the boxes inside.
-    invariant round.is_sound(plot, marks, requests, options)
+    invariant round.has_valid_row(plot, marks, requests, options)
 
     invariant if requests.is_empty() { round.margin == @margin }
     invariant if is_alone { round.follows_alone(plot, marks, requests, options) }
@@ -112,25 +120,6 @@ fn Round.play_to_the_end(
   }
 }
 
-// The rules are kept, and each box has one of its own shapes.
-pub spec fn is_answer(
-  arranged: Arrangement,
-  plot: Rect,
-  marks: [Mark],
-  requests: [Request],
-  options: SharedOptions,
-) -> Bool {
-  are_kept(arranged, plot, marks, options)
-    and have_shapes(arranged.boxes, requests)
-    and take_any_clear_positions(placements(arranged.boxes), requests, plot, marks, options)
-}
-
-pub spec fn have_shapes(boxes: [PlacedItem], requests: [Request]) -> Bool {
-  boxes.size == requests.size and every at, one in boxes {
-    requests[at].extents.get(one.placement.shape) == one.placement.box.extent()
-  }
-}
-
 // Lets each box that isn't outside choose in turn, until one of them joins the row.
 fn Round.play(
   self,
@@ -139,12 +128,13 @@ fn Round.play(
   requests: [Request],
   options: SharedOptions,
 ) -> Outcome fails NoRoomFor {
-  proved require @is_sound(plot, marks, requests, options)
+  proved require @has_valid_row(plot, marks, requests, options)
   claim if succeeds {
     match result {
-      :finished(arranged) => is_answer(arranged, plot, marks, requests, options)
+      :finished(arranged) =>
+        is_valid_and_clear_if_possible(arranged, plot, marks, requests, options)
       :again(next) =>
-        next.is_sound(plot, marks, requests, options) and next.inside_count() < @inside_count()
+        next.has_valid_row(plot, marks, requests, options) and next.inside_count() < @inside_count()
     }
   }
 
@@ -219,7 +209,7 @@ fn Round.joined_by(
   options: SharedOptions,
 ) -> Round? {
   require newcomer < requests.size, @row.size == requests.size, @row[newcomer] is none
-  claim if result is some(next) { next.is_sound(plot, marks, requests, options) }
+  claim if result is some(next) { next.has_valid_row(plot, marks, requests, options) }
   claim if result is some(next) { next.inside_count() < @inside_count() }
   claim if requests.size == 1 {
     expected = outside.place(plot, marks, requests[0], options)

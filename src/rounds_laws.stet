@@ -2,10 +2,22 @@
 
 part of rounds
 
+// What every try's answer is proved to be.
+pub spec fn is_valid_and_clear_if_possible(
+  arranged: Arrangement,
+  plot: Rect,
+  marks: [Mark],
+  requests: [Request],
+  options: SharedOptions,
+) -> Bool {
+  is_valid_arrangement(arranged, plot, marks, requests, options)
+    and are_clear_if_possible(placements(arranged.boxes), requests, plot, marks, options)
+}
+
 spec fn Round.inside_count(self) -> Int { @row.count(member => member is none) }
 
 // The boxes that are outside so far keep the rules.
-spec fn Round.is_sound(
+spec fn Round.has_valid_row(
   self,
   plot: Rect,
   marks: [Mark],
@@ -18,7 +30,7 @@ spec fn Round.is_sound(
       if member is some(placed) {
         placed.margin is not none
           and requests[at].extents.get(placed.shape) == placed.box.extent()
-          and hold_for(placed, @rest, @margin, plot, marks, options)
+          and is_valid_among_others(placed, @rest, @margin, plot, marks, options)
       }
     })
     and every later in 0..@row.size {
@@ -44,14 +56,14 @@ spec fn Round.has_placed(
   boxes.size <= min(@row.size, requests.size)
     and have_shapes(boxes, requests[..boxes.size])
     and are_all_apart(placements(boxes), options.gap)
-    and take_any_clear_positions(placements(boxes), requests, plot, marks, options)
+    and are_clear_if_possible(placements(boxes), requests, plot, marks, options)
     and taken.share == total(placements(boxes))
     and (every box in taken.boxes {
       any one in boxes { one.placement.box == box }
     })
     and every at, one in boxes {
       placed = one.placement
-      hold_for(placed, @rest, @margin, plot, marks, options)
+      is_valid_among_others(placed, @rest, @margin, plot, marks, options)
         and if placed.margin is none {
           taken.boxes.has(placed.box)
         } else {
@@ -71,13 +83,13 @@ proof fn passing_keeps_the_rules(
   requests: [Request],
   options: SharedOptions,
 ) {
-  require round.is_sound(plot, marks, requests, options), boxes.size < requests.size
+  require round.has_valid_row(plot, marks, requests, options), boxes.size < requests.size
   require round.has_placed(boxes, taken, plot, marks, requests, options)
   require round.row[boxes.size] is some(member) and identical(member, placement)
   claim round.has_placed(boxes + [PlacedItem { placement }], taken, plot, marks, requests, options)
 
   prove placement.margin is not none
-    and hold_for(placement, round.rest, round.margin, plot, marks, options)
+    and is_valid_among_others(placement, round.rest, round.margin, plot, marks, options)
   prove every one in boxes { are_apart(one.placement.box, placement.box, options.gap) }
 
   one_more_adds_its_share(boxes, PlacedItem { placement }, taken.share)
@@ -97,9 +109,9 @@ proof fn choosing_keeps_the_rules(
   require round.row.size == requests.size, boxes.size < requests.size
   require round.has_placed(boxes, before, plot, marks, requests, options)
   require placement.margin is none,
-    hold_for(placement, round.rest, round.margin, plot, marks, options)
+    is_valid_among_others(placement, round.rest, round.margin, plot, marks, options)
   require requests[boxes.size].extents.get(placement.shape) == placement.box.extent()
-  require takes_any_clear_position(
+  require is_clear_if_possible(
     placement,
     placements(boxes),
     requests[boxes.size],
@@ -127,8 +139,8 @@ proof fn inside_is_apart_from_outside(
   marks: [Mark],
   options: SharedOptions,
 ) {
-  require hold_for(a, round.rest, round.margin, plot, marks, options)
-  require hold_for(b, round.rest, round.margin, plot, marks, options)
+  require is_valid_among_others(a, round.rest, round.margin, plot, marks, options)
+  require is_valid_among_others(b, round.rest, round.margin, plot, marks, options)
   claim if (a.margin is none) != (b.margin is none) { are_apart(a.box, b.box, options.gap) }
 }
 
@@ -151,7 +163,7 @@ proof fn only_earlier_boxes_take_room(
   require placement.hidden.is_empty()
     or rules.has_no_clear_position(round.rest, drawn, request, options, taken)
 
-  claim takes_any_clear_position(placement, placements(boxes), request, plot, marks, options)
+  claim is_clear_if_possible(placement, placements(boxes), request, plot, marks, options)
 }
 
 proof fn one_more_adds_its_share(boxes: [PlacedItem], next: PlacedItem, so_far: F64) {

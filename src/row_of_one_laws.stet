@@ -87,7 +87,7 @@ proof fn best_row_of_one_is_cheapest(
 ) {
   require are_for_one(offered, only, plot, options), placed.size == 1
   require is_best(placed, offered, plot, marks, [only], options)
-  claim rules.hold_outside(placed[0], plot, marks, options)
+  claim rules.is_valid_outside(placed[0], plot, marks, options)
   claim rules.is_cheapest(placed[0], plot, marks, only, options)
 
   offer = offered.first_where(each => {

@@ -15,27 +15,24 @@ import ./request { Request }
 import ./taken { Taken }
 import ./weight_rules
 
-pub spec fn are_kept(placed: Placement, plot: Rect, marks: [Mark], options: SharedOptions) -> Bool {
-  loses_at_most(options.max_margin, plot.width(), placed.plot.width())
-    and loses_at_most(options.max_margin, plot.height(), placed.plot.height())
-    and if placed.margin is none {
-      hold_inside(placed, plot, marks, options)
-    } else {
-      hold_outside(placed, plot, marks, options)
-    }
-}
-
-spec fn loses_at_most(share: F64, before: Length, after: Length) -> Bool {
-  after == before or F64(before - after) / F64(before) <= share
-}
-
-pub spec fn hold_inside(
+// All that holds for a lone box wherever it goes. Other terms say how good its position is.
+pub spec fn is_valid_placement(
   placed: Placement,
   plot: Rect,
   marks: [Mark],
   options: SharedOptions,
 ) -> Bool {
-  sits_inside(placed, plot, marks, options) and placed.hidden_share <= options.tolerance
+  loses_at_most(options.max_margin, plot.width(), placed.plot.width())
+    and loses_at_most(options.max_margin, plot.height(), placed.plot.height())
+    and if placed.margin is none {
+      is_valid_inside(placed, plot, marks, options) and placed.hidden_share <= options.tolerance
+    } else {
+      is_valid_outside(placed, plot, marks, options)
+    }
+}
+
+spec fn loses_at_most(share: F64, before: Length, after: Length) -> Bool {
+  after == before or F64(before - after) / F64(before) <= share
 }
 
 // The box is at least the gap away from each edge of the plot.

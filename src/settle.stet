@@ -8,10 +8,10 @@ import ./obstacles { Obstacles }
 import ./options { SharedOptions }
 import ./placement { Arrangement }
 import ./request { Request }
-import ./rounds { NoRoomFor, have_shapes, is_answer, try_keeping_row }
+import ./rounds { NoRoomFor, is_valid_and_clear_if_possible, try_keeping_row }
 import ./taken { Taken }
 import ./together_rules {
-  are_kept, placements, take_any_clear_positions, take_clear_positions_as_tried,
+  is_valid_arrangement, placements, are_clear_if_possible, are_clear_if_possible_as_tried,
 }
 import ./tries { place_with_retries }
 
@@ -34,12 +34,10 @@ pub fn place_looking_ahead(
   options: SharedOptions,
 ) -> Arrangement fails NoRoomFor {
   claim fails == (place_with_retries(plot, marks, requests, options) fails)
-  claim if succeeds {
-    are_kept(result, plot, marks, options) and have_shapes(result.boxes, requests)
-  }
+  claim if succeeds { is_valid_arrangement(result, plot, marks, requests, options) }
 
   claim if succeeds {
-    take_clear_positions_as_tried(placements(result.boxes), requests, plot, marks, options)
+    are_clear_if_possible_as_tried(placements(result.boxes), requests, plot, marks, options)
   }
 
   claim if succeeds and requests.size < 2 {
@@ -68,12 +66,16 @@ fn remedy_for(
   requests: [Request],
   options: SharedOptions,
 ) -> Remedy {
-  proved require are_sound(lap, plot, marks, requests, options)
-  claim if result is :stay_in(layout) { is_answer(layout, plot, marks, requests, options) }
+  proved require are_valid_arrangements(lap, plot, marks, requests, options)
+  claim if result is :stay_in(layout) {
+    is_valid_and_clear_if_possible(layout, plot, marks, requests, options)
+  }
 
   var best: Loss? = none, here: Arrangement? = none
   for layout in lap {
-    invariant if here is some(kept) { is_answer(kept, plot, marks, requests, options) }
+    invariant if here is some(kept) {
+      is_valid_and_clear_if_possible(kept, plot, marks, requests, options)
+    }
 
     moved = passed_back(layout, requests)
     if not can_stay(layout, plot, marks, moved, options) { continue }
@@ -91,16 +93,14 @@ fn loss(layout: Arrangement) -> Loss {
   (-layout.plot.area(), layout.boxes.count(each => each.placement.margin is not none))
 }
 
-spec fn are_sound(
+spec fn are_valid_arrangements(
   layouts: [Arrangement],
   plot: Rect,
   marks: [Mark],
   requests: [Request],
   options: SharedOptions,
 ) -> Bool {
-  every layout in layouts {
-    are_kept(layout, plot, marks, options) and have_shapes(layout.boxes, requests)
-  }
+  every layout in layouts { is_valid_arrangement(layout, plot, marks, requests, options) }
 }
 
 // The layouts that the boxes would end up going round, if each answer from `next` on were passed
@@ -112,12 +112,12 @@ fn lap_after(
   requests: [Request],
   options: SharedOptions,
 ) -> List<Arrangement>? {
-  proved require are_kept(next, plot, marks, options), have_shapes(next.boxes, requests)
-  claim if result is some(lap) { are_sound(lap, plot, marks, requests, options) }
+  proved require is_valid_arrangement(next, plot, marks, requests, options)
+  claim if result is some(lap) { are_valid_arrangements(lap, plot, marks, requests, options) }
 
   var shown: List<Arrangement> = [next]
   loop {
-    invariant are_sound(shown, plot, marks, requests, options)
+    invariant are_valid_arrangements(shown, plot, marks, requests, options)
 
     // There are only so many layouts, and a list only holds so many.
     decreases (1 << 48) - shown.size
@@ -153,7 +153,7 @@ fn can_stay(
   require plot.contains(layout.plot), layout.boxes.size == requests.size
   proved require every one in layout.boxes { one.placement.plot == layout.plot }
   claim if result {
-    take_any_clear_positions(placements(layout.boxes), requests, plot, marks, options)
+    are_clear_if_possible(placements(layout.boxes), requests, plot, marks, options)
   }
 
   obstacles = Obstacles(marks.map(mark => mark.redrawn(plot, layout.plot)), :all)

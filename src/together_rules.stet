@@ -8,20 +8,30 @@ import ./request { Request, without_positions, without_sides }
 import ./rounds
 import ./rules { inner_edge, outer_edge }
 
-pub spec fn are_kept(
+// All that holds for several boxes wherever they go.
+pub spec fn is_valid_arrangement(
   arranged: Arrangement,
   plot: Rect,
   marks: [Mark],
+  requests: [Request],
   options: SharedOptions,
 ) -> Bool {
   placed = placements(arranged.boxes)
-  are_all_apart(placed, options.gap)
+  have_shapes(arranged.boxes, requests)
+    and are_all_apart(placed, options.gap)
     and (every one in placed {
-      hold_for(one, arranged.plot, arranged.margin, plot, marks, options)
+      is_valid_among_others(one, arranged.plot, arranged.margin, plot, marks, options)
     })
     and arranged.hidden_share == total(placed)
     and arranged.hidden_share <= options.tolerance
     and is_margin_of(arranged.margin, arranged.plot, plot, options)
+}
+
+// Each box has one of its own shapes.
+pub spec fn have_shapes(boxes: [PlacedItem], requests: [Request]) -> Bool {
+  boxes.size == requests.size and every at, one in boxes {
+    requests[at].extents.get(one.placement.shape) == one.placement.box.extent()
+  }
 }
 
 pub spec fn placements(boxes: [PlacedItem]) -> [Placement] { boxes.map(each => each.placement) }
@@ -55,8 +65,8 @@ pub spec fn is_margin_of(margin: Margin?, rest: Rect, plot: Rect, options: Share
     and inner_edge(rest, lost.side) < outer_edge(rest, lost.side)
 }
 
-// A box inside is judged in `rest`, with the marks scaled to it.
-pub spec fn hold_for(
+// One box of an arrangement. If it's inside, it's judged in `rest`, with the marks scaled to it.
+pub spec fn is_valid_among_others(
   placed: Placement,
   rest: Rect,
   margin: Margin?,
@@ -68,13 +78,15 @@ pub spec fn hold_for(
   plot.contains(rest)
     and placed.plot == rest
     and if placed.margin is none {
-      rules.sits_inside(placed, rest, marks.map(mark => mark.redrawn(plot, rest)), options)
+      rules.is_valid_inside(placed, rest, marks.map(mark => mark.redrawn(plot, rest)), options)
     } else {
-      placed.margin == margin and hold_in_row(placed, plot, marks, options)
+      placed.margin == margin and is_valid_in_row(placed, plot, marks, options)
     }
 }
 
-pub spec fn hold_in_row(
+// Unlike `is_valid_outside`, this doesn't say where along its side the box is, or that it needs all
+// of the margin, since those depend on the rest of the row.
+pub spec fn is_valid_in_row(
   placed: Placement,
   plot: Rect,
   marks: [Mark],
@@ -103,7 +115,7 @@ pub spec fn is_on_side(
 }
 
 // A box inside hides nothing if any tested position is clear, and the gap apart from earlier boxes.
-pub spec fn takes_any_clear_position(
+pub spec fn is_clear_if_possible(
   placed: Placement,
   earlier: [Placement],
   request: Request,
@@ -123,7 +135,7 @@ pub spec fn takes_any_clear_position(
   }
 }
 
-pub spec fn take_any_clear_positions(
+pub spec fn are_clear_if_possible(
   placed: [Placement],
   requests: [Request],
   plot: Rect,
@@ -131,7 +143,7 @@ pub spec fn take_any_clear_positions(
   options: SharedOptions,
 ) -> Bool {
   placed.size <= requests.size and every at, one in placed {
-    takes_any_clear_position(one, placed[..at], requests[at], plot, marks, options)
+    is_clear_if_possible(one, placed[..at], requests[at], plot, marks, options)
   }
 }
 
@@ -147,16 +159,16 @@ pub spec fn has_no_room(
 
 // Each box hides nothing if a tested position is clear. Only a third try tests other positions than
 // those of the boxes as they were given.
-pub spec fn take_clear_positions_as_tried(
+pub spec fn are_clear_if_possible_as_tried(
   placed: [Placement],
   requests: [Request],
   plot: Rect,
   marks: [Mark],
   options: SharedOptions,
 ) -> Bool {
-  take_any_clear_positions(placed, requests, plot, marks, options)
+  are_clear_if_possible(placed, requests, plot, marks, options)
     or (requests.size > 1
       and has_no_room(plot, marks, requests, options)
       and has_no_room(plot, marks, without_sides(requests), options)
-      and take_any_clear_positions(placed, without_positions(requests), plot, marks, options))
+      and are_clear_if_possible(placed, without_positions(requests), plot, marks, options))
 }

@@ -6,8 +6,10 @@ import ./mark { Mark }
 import ./options { SharedOptions }
 import ./placement { Arrangement, Placement }
 import ./request { Request, without_positions, without_sides }
-import ./rounds { NoRoomFor, have_shapes, is_answer, try_once }
-import ./together_rules { are_kept, placements, has_no_room, take_clear_positions_as_tried }
+import ./rounds { NoRoomFor, is_valid_and_clear_if_possible, try_once }
+import ./together_rules {
+  is_valid_arrangement, placements, has_no_room, are_clear_if_possible_as_tried,
+}
 
 // Gives the answer of the first try that finds room, or else the failure of the last.
 pub fn place_with_retries(
@@ -16,12 +18,10 @@ pub fn place_with_retries(
   requests: [Request],
   options: SharedOptions,
 ) -> Arrangement fails NoRoomFor {
-  claim if succeeds {
-    are_kept(result, plot, marks, options) and have_shapes(result.boxes, requests)
-  }
+  claim if succeeds { is_valid_arrangement(result, plot, marks, requests, options) }
 
   claim if succeeds {
-    take_clear_positions_as_tried(placements(result.boxes), requests, plot, marks, options)
+    are_clear_if_possible_as_tried(placements(result.boxes), requests, plot, marks, options)
   }
 
   claim if requests.is_empty() { succeeds and result.margin is none }
@@ -78,8 +78,8 @@ proof fn sides_change_no_rule(
 ) {
   require requests.size <= 1 << 48
   claim every arranged: Arrangement {
-    if is_answer(arranged, plot, marks, without_sides(requests), options) {
-      is_answer(arranged, plot, marks, requests, options)
+    if is_valid_and_clear_if_possible(arranged, plot, marks, without_sides(requests), options) {
+      is_valid_and_clear_if_possible(arranged, plot, marks, requests, options)
     }
   }
 }
