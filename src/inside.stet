@@ -44,8 +44,8 @@ pub fn place(
     result is some(placed) and placed.hidden.is_empty() and placed.hidden_share == 0.0
   }
 
-  claim if result is some(placed) and not placed.hidden.is_empty() {
-    rules.has_no_clear_position(plot, marks, request, options, taken)
+  claim if result is some(placed) {
+    rules.is_clear_if_possible(placed, taken.boxes, marks, request, options)
   }
 
   claim if any tested in vacancies(plot, request, options, taken) {

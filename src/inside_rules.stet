@@ -56,19 +56,20 @@ pub spec fn is_clear(box: Rect, marks: [Mark]) -> Bool {
   every mark in marks { not mark.touches(box) }
 }
 
-// Each tested position that the earlier boxes leave room for touches a mark.
-pub spec fn has_no_clear_position(
-  plot: Rect,
+// The box hides nothing if any tested position is clear, and is the gap apart from the earlier
+// boxes.
+pub spec fn is_clear_if_possible(
+  placed: Placement,
+  earlier: [Rect],
   marks: [Mark],
   request: Request,
   options: SharedOptions,
-  taken: Taken,
 ) -> Bool {
   opaque
-  every box: Rect {
+  placed.hidden.is_empty() or every box: Rect {
     if request.extents.has(box.extent())
-        and is_tested(box, plot, request.previous, options)
-        and taken.leaves_room_for(box, options) {
+        and is_tested(box, placed.plot, request.previous, options)
+        and every other in earlier { are_apart(box, other, options.gap) } {
       not is_clear(box, marks)
     }
   }

@@ -53,9 +53,7 @@ pub spec fn is_valid_row(
       and placed.plot == row[0].plot
       and together_rules.is_margin_of(placed.margin, placed.plot, plot, options)
       and together_rules.is_valid_in_row(placed, plot, marks, options)
-      and every earlier in 0..at {
-        together_rules.are_apart(row[earlier].box, placed.box, options.gap)
-      }
+      and every earlier in 0..at { rules.are_apart(row[earlier].box, placed.box, options.gap) }
   }
 }
 

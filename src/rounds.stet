@@ -11,11 +11,11 @@ import ./options { SharedOptions }
 import ./outside
 import ./placement { Arrangement, Margin, PlacedItem, Placement }
 import ./request { Request }
-import ./rules
+import ./rules { are_apart, is_clear_if_possible }
 import ./taken { Taken }
 import ./together_rules {
-  are_all_apart, are_apart, have_shapes, is_margin_of, is_valid_among_others, is_valid_arrangement,
-  placements, are_clear_if_possible, is_clear_if_possible, total,
+  are_all_apart, have_shapes, is_margin_of, is_valid_among_others, is_valid_arrangement, placements,
+  are_clear_if_possible, total,
 }
 
 // The box at this position in the list has no room inside the plot, and can't join the row outside.

@@ -111,14 +111,14 @@ proof fn choosing_keeps_the_rules(
   require placement.margin is none,
     is_valid_among_others(placement, round.rest, round.margin, plot, marks, options)
   require requests[boxes.size].extents.get(placement.shape) == placement.box.extent()
-  require is_clear_if_possible(
-    placement,
-    placements(boxes),
-    requests[boxes.size],
-    plot,
-    marks,
-    options,
-  )
+  require plot.contains(round.rest),
+    is_clear_if_possible(
+      placement,
+      placements(boxes).map(earlier => earlier.box),
+      marks.map(mark => mark.redrawn(plot, round.rest)),
+      requests[boxes.size],
+      options,
+    )
   require before.leaves_room_for(placement.box, options)
   require after.boxes == before.boxes + [placement.box],
     after.share == before.share + placement.hidden_share
@@ -160,10 +160,15 @@ proof fn only_earlier_boxes_take_room(
   spec request = requests[boxes.size]
   spec drawn = marks.map(mark => mark.redrawn(plot, round.rest))
 
-  require placement.hidden.is_empty()
-    or rules.has_no_clear_position(round.rest, drawn, request, options, taken)
+  require is_clear_if_possible(placement, taken.boxes, drawn, request, options)
 
-  claim is_clear_if_possible(placement, placements(boxes), request, plot, marks, options)
+  claim is_clear_if_possible(
+    placement,
+    placements(boxes).map(earlier => earlier.box),
+    drawn,
+    request,
+    options,
+  )
 }
 
 proof fn one_more_adds_its_share(boxes: [PlacedItem], next: PlacedItem, so_far: F64) {

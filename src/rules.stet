@@ -43,6 +43,15 @@ pub spec fn fits_inside(box: Rect, plot: Rect, gap: Int) -> Bool {
     and box.bottom <= plot.bottom - gap
 }
 
+// The gap, or 1 if that's more, separates them across or down.
+pub spec fn are_apart(a: Rect, b: Rect, gap: Int) -> Bool {
+  space = max(gap, 1)
+  a.right + space <= b.left
+    or b.right + space <= a.left
+    or a.bottom + space <= b.top
+    or b.bottom + space <= a.top
+}
+
 pub spec fn is_stop(offset: Int, slack: Int, steps: Steps) -> Bool {
   opaque
 

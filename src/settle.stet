@@ -159,6 +159,10 @@ fn can_stay(
   obstacles = Obstacles(marks.map(mark => mark.redrawn(plot, layout.plot)), :all)
   var taken = Taken {}
   for at, one in layout.boxes {
+    // These invariants keep the proof quick.
+    invariant taken.boxes == placements(layout.boxes)[..at].map(earlier => earlier.box)
+    invariant are_clear_if_possible(placements(layout.boxes)[..at], requests, plot, marks, options)
+
     placed = one.placement
     if placed.margin is none and not placed.hidden.is_empty() {
       tested = candidates.ranked(layout.plot, requests[at], options)

@@ -6,7 +6,7 @@ import ./options { Outside, SharedOptions }
 import ./placement { Arrangement, Margin, PlacedItem, Placement }
 import ./request { Request, without_positions, without_sides }
 import ./rounds
-import ./rules { inner_edge, outer_edge }
+import ./rules { are_apart, inner_edge, outer_edge }
 
 // All that holds for several boxes wherever they go.
 pub spec fn is_valid_arrangement(
@@ -46,15 +46,6 @@ pub spec fn are_all_apart(placed: [Placement], gap: Int) -> Bool {
   every later in 0..placed.size {
     every earlier in 0..later { are_apart(placed[earlier].box, placed[later].box, gap) }
   }
-}
-
-// The gap, or 1 if that's more, separates them across or down.
-pub spec fn are_apart(a: Rect, b: Rect, gap: Int) -> Bool {
-  space = max(gap, 1)
-  a.right + space <= b.left
-    or b.right + space <= a.left
-    or a.bottom + space <= b.top
-    or b.bottom + space <= a.top
 }
 
 // The margin is just what the plot lost. It's within `max_margin`, and leaves some of the plot.
@@ -114,27 +105,7 @@ pub spec fn is_on_side(
     and outer_edge(placed.box, side) <= outer_edge(plot, side) + outside.axis + outside.spare
 }
 
-// A box inside hides nothing if any tested position is clear, and the gap apart from earlier boxes.
-pub spec fn is_clear_if_possible(
-  placed: Placement,
-  earlier: [Placement],
-  request: Request,
-  plot: Rect,
-  marks: [Mark],
-  options: SharedOptions,
-) -> Bool {
-  opaque
-  if placed.margin is not none or placed.hidden.is_empty() { return true }
-
-  plot.contains(placed.plot) and every box: Rect {
-    if request.extents.has(box.extent())
-        and rules.is_tested(box, placed.plot, request.previous, options)
-        and every other in earlier { are_apart(box, other.box, options.gap) } {
-      not rules.is_clear(box, marks.map(mark => mark.redrawn(plot, placed.plot)))
-    }
-  }
-}
-
+// Each box inside is clear if possible, in the plot as it's drawn.
 pub spec fn are_clear_if_possible(
   placed: [Placement],
   requests: [Request],
@@ -143,7 +114,16 @@ pub spec fn are_clear_if_possible(
   options: SharedOptions,
 ) -> Bool {
   placed.size <= requests.size and every at, one in placed {
-    is_clear_if_possible(one, placed[..at], requests[at], plot, marks, options)
+    if one.margin is none {
+      plot.contains(one.plot)
+        and rules.is_clear_if_possible(
+          one,
+          placed[..at].map(earlier => earlier.box),
+          marks.map(mark => mark.redrawn(plot, one.plot)),
+          requests[at],
+          options,
+        )
+    }
   }
 }
 
@@ -157,8 +137,8 @@ pub spec fn has_no_room(
   rounds.try_once(plot, marks, requests, options) fails
 }
 
-// Each box hides nothing if a tested position is clear. Only a third try tests other positions than
-// those of the boxes as they were given.
+// The same, for the positions that were tested on the try that succeeded. Only a third try tests
+// others than those of the boxes as they were given.
 pub spec fn are_clear_if_possible_as_tried(
   placed: [Placement],
   requests: [Request],
