@@ -3,7 +3,7 @@
 part mark_laws
 
 import ./geometry { Length, Point, Rect }
-import ./spot { Progress, Spot, at, between, wrapped }
+import ./spot { Spot, at, wrapped }
 import ./stroke { Stroke, any_touches, total_winding }
 
 pub type Shape =

@@ -130,7 +130,8 @@ spec fn is_in_disc(spot: Point, center: Point, radius: Int) -> Bool {
     <= radius * radius
 }
 
-// A box touches a point exactly when it covers some spot of the point's disc.
+// For a disc, the shared spot can always be at whole coordinates. `touching_is_sharing_a_spot`
+// doesn't say that.
 pub proof fn touching_a_point_is_covering_some_of_it(mark: Mark, box: Rect) {
   claim if mark.shape is :point(center, radius) {
     mark.touches(box) == any spot: Point { box.has(spot) and is_in_disc(spot, center, radius) }
@@ -141,58 +142,6 @@ pub proof fn touching_a_point_is_covering_some_of_it(mark: Mark, box: Rect) {
     within_radius(nearest.x - center.x, nearest.y - center.y, radius)
     prove mark.touches(box) == is_in_disc(nearest, center, radius)
   }
-}
-
-// A box that covers any point that a line or an area was drawn through touches it.
-pub proof fn covering_a_data_point_is_touching(mark: Mark, box: Rect, index: Size) {
-  claim if mark.shape is :line(points, _) and index < points.size and box.has(points[index]) {
-    mark.touches(box)
-  }
-
-  claim if mark.shape is :area(outline) and index < outline.size and box.has(outline[index]) {
-    mark.touches(box)
-  }
-}
-
-// Whether the box covers the spot that's `part / whole` of the way from `a` to `b`.
-spec fn covers_between(box: Rect, a: Point, b: Point, part: Int, whole: Int) -> Bool {
-  0 < part < whole
-    and box.left * whole <= a.x * whole + (b.x - a.x) * part <= box.right * whole
-    and box.top * whole <= a.y * whole + (b.y - a.y) * part <= box.bottom * whole
-}
-
-// So does a box that a line only passes through, between two of its points.
-pub proof fn crossing_a_line_is_touching(
-  mark: Mark,
-  box: Rect,
-  index: Size,
-  part: Int,
-  whole: Int,
-) {
-  claim if mark.shape is :line(points, _)
-      and index + 1 < points.size
-      and covers_between(box, points[index], points[index + 1], part, whole) {
-    mark.touches(box)
-  }
-
-  if mark.shape is :line(points, width) and index + 1 < points.size {
-    segment = Stroke { from: points[index], to: points[index + 1], thickness: width }
-    if covers_between(box, segment.from, segment.to, part, whole) {
-      crossing_a_stroke(segment, box, part, whole)
-    }
-  }
-}
-
-proof fn crossing_a_stroke(segment: Stroke, box: Rect, part: Int, whole: Int) {
-  require covers_between(box, segment.from, segment.to, part, whole)
-  claim segment.touches(box)
-
-  stroke.sharing_a_spot_is_touching(
-    segment,
-    box,
-    between(segment.from, segment.to, part, whole),
-    part,
-  )
 }
 
 proof fn within_radius(x: Int, y: Int, radius: Int) {
