@@ -284,21 +284,6 @@ pub fn tested_positions(
   extents: [Extent],
   options: Options = Options {},
 ) -> List<Rect> {
-  claim every box in result {
-    rules.fits_inside(box, plot, options.gap) and extents.has(box.extent())
-  }
-
-  claim every box: Rect {
-    if rules.must_be_tested(
-      box,
-      plot,
-      Request { extents, previous: options.previous },
-      options.gap,
-    ) {
-      result.has(box)
-    }
-  }
-
   claim every box: Rect {
     result.has(box)
       == (extents.has(box.extent())

@@ -19,18 +19,8 @@ pub table Standing | factor: F64 {
 // Every position of every shape that fits, with the most preferred first.
 pub fn ranked(plot: Rect, request: Request, options: SharedOptions) -> List<Candidate> {
   claim every candidate in result {
-    rules.fits_inside(candidate.box, plot, options.gap)
-      and request.extents.get(candidate.shape) == candidate.box.extent()
-  }
-
-  claim every box: Rect {
-    if rules.must_be_tested(box, plot, request, options.gap) {
-      any candidate in result { candidate.box == box }
-    }
-  }
-
-  claim every candidate in result {
-    rules.is_tested(candidate.box, plot, request.previous, options)
+    request.extents.get(candidate.shape) == candidate.box.extent()
+      and rules.is_tested(candidate.box, plot, request.previous, options)
   }
 
   claim every box: Rect {
@@ -62,20 +52,8 @@ fn positions(
   previous: Position?,
   options: SharedOptions,
 ) -> List<Rect> {
-  claim every box in result {
-    rules.fits_inside(box, plot, options.gap) and box.extent() == extent
-  }
-
   claim every box: Rect {
-    if box.extent() == extent and rules.is_key_position(box, plot, previous, options.gap) {
-      result.has(box)
-    }
-  }
-
-  claim every box: Rect {
-    if box.extent() == extent {
-      result.has(box) == rules.is_tested(box, plot, previous, options)
-    }
+    result.has(box) == (box.extent() == extent and rules.is_tested(box, plot, previous, options))
   }
 
   gap = options.gap
@@ -86,6 +64,13 @@ fn positions(
     add_stop(edit lefts, was.right - extent.width)
     add_stop(edit tops, was.top)
     add_stop(edit tops, was.bottom - extent.height)
+  }
+
+  // This step keeps the proof quick.
+  prove every box: Rect {
+    if box.extent() == extent and rules.is_tested(box, plot, previous, options) {
+      lefts.has(box.left) and tops.has(box.top)
+    }
   }
 
   boxes_at(lefts, tops, extent)

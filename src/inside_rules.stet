@@ -26,6 +26,12 @@ pub spec fn spares_essentials(box: Rect, marks: [Mark]) -> Bool {
 // Both across and down, a tested box is at a stop, or has an edge where the previous box had it.
 pub spec fn is_tested(box: Rect, plot: Rect, previous: Position?, options: SharedOptions) -> Bool {
   opaque
+
+  claim if result { fits_inside(box, plot, options.gap) }
+
+  // However few steps a search takes, it tests the corners, and so the previous box itself.
+  claim if is_key_position(box, plot, previous, options.gap) { result }
+
   gap = options.gap
   fits_inside(box, plot, gap)
     and (is_stop(box.left - plot.left - gap, plot.width() - 2 * gap - box.width(), options.steps)
@@ -34,13 +40,7 @@ pub spec fn is_tested(box: Rect, plot: Rect, previous: Position?, options: Share
       or (previous is some(:inside(was)) and (box.top == was.top or box.bottom == was.bottom)))
 }
 
-// However few steps a search takes, it tests each shape in each corner, and at each corner of the
-// previous box, wherever that fits. So it tests the previous box itself, if that's one of the
-// shapes.
-pub spec fn must_be_tested(box: Rect, plot: Rect, request: Request, gap: Length) -> Bool {
-  request.extents.has(box.extent()) and is_key_position(box, plot, request.previous, gap)
-}
-
+// The box fits, and is in a corner of the plot or of the previous box.
 pub spec fn is_key_position(box: Rect, plot: Rect, previous: Position?, gap: Length) -> Bool {
   fits_inside(box, plot, gap)
     and (is_in_corner(box, plot, gap)

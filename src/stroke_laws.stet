@@ -115,7 +115,7 @@ proof fn crossing_shares_a_spot(stroke: Stroke, box: Rect) {
   is_shared(stroke, box, between(a, b, part, scale), part)
 }
 
-pub proof fn sharing_a_spot_is_touching(stroke: Stroke, box: Rect, common: Spot, part: Int) {
+proof fn sharing_a_spot_is_touching(stroke: Stroke, box: Rect, common: Spot, part: Int) {
   require common.is_in(box), common.is_under_pen(stroke.from, stroke.to, stroke.thickness, part)
   claim stroke.touches(box)
 
