@@ -1,11 +1,9 @@
 // A map of where a plot's weight lies, which weighs any box in constant time.
 
+import ./footprint { Footprint }
 import ./geometry { Rect }
-import ./grid { Boundary, Footprint, Grid }
+import ./grid { Boundary, Grid, max_resolution }
 import ./mark { Mark }
-
-// The cells along each side. On a plot that fills a screen, a cell is about the size of a marker.
-const resolution = 256
 
 // A weight is counted in this many parts, so that sharing it among all the cells loses little.
 const parts_per_weight = 1 << 30
@@ -21,7 +19,7 @@ pub type Occupancy { grid: Grid, sums: List<i128> }
 
 spec fn is_table_for(sums: [i128], grid: Grid) -> Bool {
   sums.size == (grid.columns + 1) * (grid.rows + 1)
-    and are_at_most(sums, resolution * resolution * heaviest_cell)
+    and are_at_most(sums, max_resolution * max_resolution * heaviest_cell)
 }
 
 spec fn are_at_most(weights: [i128], limit: Int) -> Bool {
@@ -31,7 +29,7 @@ spec fn are_at_most(weights: [i128], limit: Int) -> Bool {
 // Spreads each mark's weight evenly over the cells that it touches. Essential marks aren't on the
 // map, since they're never traded against anything.
 pub fn Occupancy.new(plot: Rect, marks: [Mark]) -> Occupancy {
-  grid = Grid(plot, resolution)
+  grid = Grid(plot, max_resolution)
   var weights = List.filled(grid.columns * grid.rows, i128(0))
   var footprint = Footprint(grid)
   for done, mark in marks {
@@ -58,7 +56,7 @@ fn summed(weights: [i128], grid: Grid) -> List<i128> {
   stride = grid.rows + 1
   var sums = List.filled((grid.columns + 1) * stride, i128(0))
   for column in 0..grid.columns {
-    invariant are_at_most(sums, column * resolution * heaviest_cell)
+    invariant are_at_most(sums, column * max_resolution * heaviest_cell)
 
     var above: i128 = 0
     for row in 0..grid.rows {
