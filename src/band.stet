@@ -7,6 +7,13 @@ import ./stroke { Stroke }
 // `top` and `bottom` in column 0, and `fall` lower in each column than in the one before.
 pub type Band { top: F64, bottom: F64, fall: F64 }
 
+// One float operation is off by about 1e-16 of its result. A band takes a few dozen, so this share
+// of the numbers that go into it is far more than they can lose together.
+const relative_error = 1e-13
+
+// The same share of the stroke's offset from the top of the plot, which is at most 1e9.
+const offset_error = 1e-4
+
 // Rounding only ever widens it, and by so little that it seldom takes in a cell that's missed.
 pub fn Band.new(grid: Grid, stroke: Stroke) -> Band {
   (from, to) = (stroke.from, stroke.to)
@@ -16,7 +23,7 @@ pub fn Band.new(grid: Grid, stroke: Stroke) -> Band {
   (run, fall) = (slope * F64(grid.plot.left - from.x), slope * F64(grid.cell_width))
   y = F64(from.y - grid.plot.top) + run
   pen = F64(stroke.thickness) / 2.0 * (1.0 + slope * slope).sqrt()
-  depth = pen + 1e-4 + 1e-13 * (pen + run.abs() + fall.abs() * F64(grid.columns))
+  depth = pen + offset_error + relative_error * (pen + run.abs() + fall.abs() * F64(grid.columns))
   height = F64(grid.cell_height)
   Band {
     top: (y + min(fall, 0.0) - depth) / height,

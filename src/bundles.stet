@@ -47,6 +47,9 @@ pub fn Bundles.touches(self, box: Rect) -> Bool {
 fn Bundle.touches(self, box: Rect) -> Bool {
   claim result == any_touches(@strokes, box)
 
+  // Only here is each stroke asked about many boxes that it misses, as when a long segment slants
+  // past them, so only here does the cheap test pay. A footprint has already narrowed its cells to
+  // the stroke's band, and `Mark.touches` is mostly asked about a few chosen boxes.
   @bounds.meets(box) and @strokes.any(stroke => stroke.may_touch(box) and stroke.touches(box))
 }
 

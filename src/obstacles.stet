@@ -13,9 +13,18 @@ pub type Obstacles { tiers: List<Bundles>, areas: List<Area> }
 // `size` is the area of the rectangle around it.
 type Area { edges: Bundles, size: Int } where size >= 0
 
-const tier_count = 8
+// Each tier takes marks up to 2^8 times slower than the last. That's fine enough to separate dots
+// from a long unsorted line, so a box that touches a dot never asks the line. It's coarse because a
+// box that's clear has to ask every tier. The exact factor only affects speed.
+const bits_per_tier = 8
 
-// A tier that's being filled, and the sum of its marks' slowness.
+// Slowness is an Int, so this many tiers cover all of its range.
+const tier_count = 64 / bits_per_tier
+
+// A tier that's still being filled. Bundles can't be added to, and can only be cut once their
+// strokes are sorted, so the strokes are piled up first. `slowness` is the sum for the pile's
+// marks, and sets the order of the tiers, since a million quick marks can take longer than one slow
+// one.
 data Pile { strokes: List<Stroke> = [], slowness: Int = 0 }
 
 // The foreground is every mark that isn't background, so it includes the essential ones.
@@ -67,7 +76,7 @@ pub fn Obstacles.new(marks: [Mark], selection: Selection) -> Obstacles {
     }
 
     slowness = slowness_of(own)
-    edit pile = piles[min(slowness.bit_width() / 8, tier_count - 1)]
+    edit pile = piles[min(slowness.bit_width() / bits_per_tier, tier_count - 1)]
     pile.strokes.extend(own)
     pile.slowness = pile.slowness.saturating_add(slowness)
   }
