@@ -4,7 +4,7 @@
 part rounds_laws
 
 import ./alone
-import ./geometry { Extent, Rect }
+import ./geometry { Rect }
 import ./inside
 import ./mark { Mark }
 import ./options { SharedOptions }
@@ -14,8 +14,8 @@ import ./request { Request }
 import ./rules { are_apart, is_clear_if_possible }
 import ./taken { Taken }
 import ./together_rules {
-  are_all_apart, have_shapes, is_margin_of, is_valid_among_others, is_valid_arrangement, placements,
-  are_clear_if_possible, total,
+  are_all_apart, are_clear_if_possible, have_shapes, is_margin_of, is_valid_among_others,
+  is_valid_arrangement, placements, total,
 }
 
 // The box at this position in the list has no room inside the plot, and can't join the row outside.

@@ -2,7 +2,7 @@
 // in the three parts below. A box's hidden share is in weight_rules.stet, the answer that it gets
 // by itself is in alone.stet, and the terms for several boxes are in together_rules.stet.
 //
-// Lemmas, and the terms that only proofs use, are in the files whose names end in `_laws`.
+// A file whose name ends in `_laws` has its module's lemmas, and terms that only those proofs use.
 
 part inside_rules, outside_rules, layout_rules
 
@@ -52,6 +52,7 @@ pub spec fn are_apart(a: Rect, b: Rect, gap: Int) -> Bool {
     or b.bottom + space <= a.top
 }
 
+// The offset is a whole number of steps along the slack, rounded down.
 pub spec fn is_stop(offset: Int, slack: Int, steps: Steps) -> Bool {
   opaque
 

@@ -11,7 +11,7 @@ import ./request { Request }
 import ./rounds { NoRoomFor, is_valid_and_clear_if_possible, try_keeping_row }
 import ./taken { Taken }
 import ./together_rules {
-  is_valid_arrangement, placements, are_clear_if_possible, are_clear_if_possible_as_tried,
+  are_clear_if_possible, are_clear_if_possible_as_tried, is_valid_arrangement, placements,
 }
 import ./tries { place_with_retries }
 

@@ -4,11 +4,11 @@ import ./alone
 import ./geometry { Rect }
 import ./mark { Mark }
 import ./options { SharedOptions }
-import ./placement { Arrangement, Placement }
+import ./placement { Arrangement }
 import ./request { Request, without_positions, without_sides }
 import ./rounds { NoRoomFor, is_valid_and_clear_if_possible, try_once }
 import ./together_rules {
-  is_valid_arrangement, placements, has_no_room, are_clear_if_possible_as_tried,
+  are_clear_if_possible_as_tried, has_no_room, is_valid_arrangement, placements,
 }
 
 // Gives the answer of the first try that finds room, or else the failure of the last.
