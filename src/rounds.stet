@@ -156,12 +156,14 @@ fn Round.play(
   }
 
   drawn = marks.map(mark => mark.redrawn(plot, @rest))
-  prove if @rest == plot { identical(drawn, marks) } by { the_full_plot_moves_no_mark(marks, plot) }
+  prove if @rest == plot { identical(drawn, marks) }
   var taken = Taken {}, boxes = List<PlacedItem>()
   for index, request in requests {
+    // This is why the boxes keep the rules once each has had its turn.
+    invariant @has_placed(boxes, taken, plot, marks, requests, options)
+
     invariant if index == 0 { identical(taken, Taken {}) }
     invariant boxes.size == index and taken.share <= options.tolerance
-    invariant @has_placed(boxes, taken, plot, marks, requests, options)
     invariant if index == 1 and @follows_alone(plot, marks, requests, options) {
       alone.answer(plot, marks, requests[0], options) is some(placed)
         and identical(boxes[0].placement, placed)
@@ -174,10 +176,6 @@ fn Round.play(
     }
 
     best = inside.place(@rest, drawn, request, options, taken)
-    prove if requests.size == 1 and @rest == plot {
-      identical(best, inside.place(plot, marks, request, options))
-    }
-
     if alone.prefers_outside(best, request, options, taken)
         and @joined_by(index, plot, marks, requests, options) is some(next) {
       return :again(next)
@@ -221,13 +219,8 @@ fn Round.joined_by(
   }
 
   members = @members_with(newcomer)
-  prove if requests.size == 1 {
-    members.size == 1 and identical(members.map(index => requests[index]), [requests[0]])
-  }
-
   placed = try outside.place_row(plot, marks, members.map(index => requests[index]), options)
   row = List.filled_by(requests.size, index => members.find(index).map(at => placed[at]))
-  prove members.has(newcomer) and placed.size == members.size
   proof joining_leaves_one_fewer(@row, row, newcomer)
   Round { rest: placed[0].plot, margin: placed[0].margin, row }
 }

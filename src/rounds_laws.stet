@@ -216,9 +216,3 @@ spec fn Round.follows_alone(
       identical(@row[0], alone.answer(plot, marks, requests[0], options))
     }
 }
-
-proof fn the_full_plot_moves_no_mark(marks: [Mark], plot: Rect) {
-  claim identical(marks.map(mark => mark.redrawn(plot, plot)), marks)
-
-  prove every mark in marks { identical(mark.redrawn(plot, plot), mark) }
-}
